@@ -3,7 +3,8 @@
 
 pub module
 
-import ./core/ledger { Ledger }
+import ./core/ledger { Bag, Ledger }
+import ./core/vocabularies { Neighbor, Vector, Vocabularies }
 
 // Items are numbered from 0, in the order that they were accepted, so `Int(item)` is an index into
 // your own list of them.
@@ -12,10 +13,27 @@ pub type ItemId = ledger.ItemId
 // Stories are numbered from 0, in the order that they began.
 pub type StoryId = ledger.StoryId
 
-pub type Verdict = first_report | repeat
+pub type Threshold = F64 where 0.0 < it <= 1.0
+
+pub data Options {
+  // An item joins the most similar live story if their similarity is at least this.
+  join_similarity: Threshold = 0.3,
+  // An item that joins a story is a development if its novelty is at least this.
+  development_novelty: Threshold = 0.25,
+}
+
+pub type Verdict = first_report | development | repeat
 
 // What the stream made of one item.
-pub data Arrival { item: ItemId, story: StoryId, verdict: Verdict }
+pub data Arrival {
+  item: ItemId,
+  story: StoryId,
+  verdict: Verdict,
+  // The item's terms that its story didn't have, in sorted order. An exact copy has none.
+  new_terms: List<Text>,
+  // The share of the item's weight that's in its new terms, from 0 to 1.
+  novelty: F64,
+}
 
 pub type Refusal = no_terms
 
@@ -27,9 +45,11 @@ Refusal is Shown {
   }
 }
 
-pub type Stream { ledger: Ledger }
+pub type Stream { options: Options, ledger: Ledger, vocabularies: Vocabularies }
 
-pub fn Stream.new() -> Stream { Stream { ledger: Ledger.new() } }
+pub fn Stream.new(options: Options = Options {}) -> Stream {
+  Stream { options, ledger: Ledger.new(), vocabularies: Vocabularies.new() }
+}
 
 // Sorts one item into a story. Terms are compared exactly as they're spelled, and their order
 // doesn't matter.
@@ -37,9 +57,35 @@ pub fn Stream.add(edit self, terms: [Text]) -> Arrival fails Refusal {
   if terms.is_empty() { fail :no_terms }
 
   bag = terms.sorted()
+  vector = @vocabularies.weigh(bag)
+  neighbors = @vocabularies.neighbors(vector)
+  Judgment { joins, verdict, new_terms, novelty } = @judge(bag, vector, neighbors)
+
   item = ItemId(@ledger.item_count())
-  verdict: Verdict = if @ledger.original_of(bag) is none { :first_report } else { :repeat }
-  Arrival { item, story: @ledger.admit(bag, none), verdict }
+  story = @ledger.admit(bag, joins)
+  @vocabularies.learn(story, vector)
+  Arrival { item, story, verdict, new_terms, novelty }
+}
+
+type Judgment { joins: StoryId?, verdict: Verdict, new_terms: List<Text>, novelty: F64 }
+
+fn Stream.judge(self, bag: Bag, vector: Vector, neighbors: [Neighbor]) -> Judgment {
+  if @ledger.original_of(bag) is some(original) {
+    return Judgment { joins: @story_of(original), verdict: :repeat, new_terms: [], novelty: 0.0 }
+  }
+
+  closest = vocabularies.closest(neighbors, @options.join_similarity) else {
+    new_terms = vector.map(entry => entry.term)
+    return Judgment { joins: none, verdict: :first_report, new_terms, novelty: 1.0 }
+  }
+
+  added = @vocabularies.addition(closest.story, vector)
+  Judgment {
+    joins: closest.story,
+    verdict: if added.novelty >= @options.development_novelty { :development } else { :repeat },
+    new_terms: added.new_terms,
+    novelty: added.novelty,
+  }
 }
 
 // The number of items that have been accepted.
