@@ -15,7 +15,17 @@ pub type StoryId = ledger.StoryId
 
 pub type Threshold = F64 where 0.0 < it <= 1.0
 
+// A length of time that's more than zero.
+pub type Period = vocabularies.Period
+
+// A term and its weight.
+pub type WeightedTerm = vocabularies.WeightedTerm
+
 pub data Options {
+  // The time that it takes an item's weight in its story's vocabulary to halve.
+  half_life: Period = 12h,
+  // A term is new to a story again when none of its items has had it for this long.
+  forget_after: Period = 72h,
   // An item joins the most similar live story if their similarity is at least this.
   join_similarity: Threshold = 0.3,
   // An item that joins a story is a development if its novelty is at least this.
@@ -29,7 +39,8 @@ pub data Arrival {
   item: ItemId,
   story: StoryId,
   verdict: Verdict,
-  // The item's terms that its story didn't have, in sorted order. An exact copy has none.
+  // The item's terms that its story lacked or had forgotten, in sorted order. An exact copy has
+  // none.
   new_terms: List<Text>,
   // The share of the item's weight that's in its new terms, from 0 to 1.
   novelty: F64,
@@ -45,31 +56,37 @@ Refusal is Shown {
   }
 }
 
-pub type Stream { options: Options, ledger: Ledger, vocabularies: Vocabularies }
+pub type Stream { options: Options, clock: Moment?, ledger: Ledger, vocabularies: Vocabularies }
 
 pub fn Stream.new(options: Options = Options {}) -> Stream {
-  Stream { options, ledger: Ledger.new(), vocabularies: Vocabularies.new() }
+  Stream {
+    options,
+    clock: none,
+    ledger: Ledger.new(),
+    vocabularies: Vocabularies.new(options.half_life, options.forget_after),
+  }
 }
 
 // Sorts one item into a story. Terms are compared exactly as they're spelled, and their order
-// doesn't matter.
-pub fn Stream.add(edit self, terms: [Text]) -> Arrival fails Refusal {
+// doesn't matter. An item may be late, and its terms then start out partly faded.
+pub fn Stream.add(edit self, at: Moment, terms: [Text]) -> Arrival fails Refusal {
   if terms.is_empty() { fail :no_terms }
 
+  @clock = max(@clock else at, at)
   bag = terms.sorted()
   vector = @vocabularies.weigh(bag)
   neighbors = @vocabularies.neighbors(vector)
-  Judgment { joins, verdict, new_terms, novelty } = @judge(bag, vector, neighbors)
+  Judgment { joins, verdict, new_terms, novelty } = @judge(at, bag, vector, neighbors)
 
   item = ItemId(@ledger.item_count())
   story = @ledger.admit(bag, joins)
-  @vocabularies.learn(story, vector)
+  @vocabularies.learn(story, vector, at)
   Arrival { item, story, verdict, new_terms, novelty }
 }
 
 type Judgment { joins: StoryId?, verdict: Verdict, new_terms: List<Text>, novelty: F64 }
 
-fn Stream.judge(self, bag: Bag, vector: Vector, neighbors: [Neighbor]) -> Judgment {
+fn Stream.judge(self, at: Moment, bag: Bag, vector: Vector, neighbors: [Neighbor]) -> Judgment {
   if @ledger.original_of(bag) is some(original) {
     return Judgment { joins: @story_of(original), verdict: :repeat, new_terms: [], novelty: 0.0 }
   }
@@ -79,7 +96,7 @@ fn Stream.judge(self, bag: Bag, vector: Vector, neighbors: [Neighbor]) -> Judgme
     return Judgment { joins: none, verdict: :first_report, new_terms, novelty: 1.0 }
   }
 
-  added = @vocabularies.addition(closest.story, vector)
+  added = @vocabularies.addition(closest.story, vector, at)
   Judgment {
     joins: closest.story,
     verdict: if added.novelty >= @options.development_novelty { :development } else { :repeat },
@@ -87,6 +104,9 @@ fn Stream.judge(self, bag: Bag, vector: Vector, neighbors: [Neighbor]) -> Judgme
     novelty: added.novelty,
   }
 }
+
+// The latest time that the stream has been given, if any.
+pub fn Stream.now(self) -> Moment? { @clock }
 
 // The number of items that have been accepted.
 pub fn Stream.item_count(self) -> Size { @ledger.item_count() }
@@ -96,3 +116,8 @@ pub fn Stream.story_of(self, item: ItemId) -> StoryId? { @ledger.story_of(item) 
 
 // Returns a story's items, in the order that they arrived.
 pub fn Stream.members(self, story: StoryId) -> List<ItemId> { @ledger.members(story).sorted() }
+
+// Returns the terms that a live story remembers, heaviest first, with their faded weights.
+pub fn Stream.vocabulary(self, story: StoryId) -> List<WeightedTerm> {
+  @vocabularies.terms(story, @now() else return [])
+}

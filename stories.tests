@@ -1,4 +1,12 @@
-fn Stream.hear(edit self, text: Str) -> Arrival { @add(text.words().map(word => Text(word))) }
+const start = Moment.epoch()
+
+fn Stream.hear(edit self, text: Str, after: Duration = 0s) -> Arrival {
+  @add(start + after, text.words().map(word => Text(word)))
+}
+
+fn Stream.weights(self, story: StoryId) -> List<(Text, F64)> {
+  @vocabulary(story).map(entry => (entry.term, entry.weight.round_to(9)))
+}
 
 test "unrelated items begin their own stories" {
   var stream = Stream.new()
@@ -76,4 +84,59 @@ test "terms that many stories have don't tie items together" {
   for n in 0..20 { _ = stream.hear("the of a{n} b{n} c{n} d{n} e{n} f{n} g{n}") }
   _ = stream.hear("the of quake")
   expect stream.hear("the of budget").verdict == :first_report
+}
+
+test "a term's weight halves in each half-life" {
+  var stream = Stream.new(Options { half_life: 1h })
+  story = stream.hear("a b c d").story
+  _ = stream.hear("c d e f", 2h)
+  expect stream.weights(story)
+    == [("c", 0.625), ("d", 0.625), ("e", 0.5), ("f", 0.5), ("a", 0.125), ("b", 0.125)]
+}
+
+test "a story that has moved on no longer draws items about its beginning" {
+  half_life = each(1h, 1000h)
+  var stream = Stream.new(Options { half_life })
+  _ = stream.hear("quake hits coast town")
+  _ = stream.hear("coast town rebuilding funds", 10h)
+  expect (stream.hear("quake hits", 10h).verdict == :first_report) == (half_life == 1h)
+}
+
+test "a term is new again once it's forgotten" {
+  after = each(3h - 1us, 3h)
+  var stream = Stream.new(Options { forget_after: 3h })
+  story = stream.hear("quake coast tsunami").story
+  _ = stream.hear("quake coast rescue", 2h)
+  _ = stream.hear("unrelated", after)
+  expect stream.vocabulary(story).any(entry => entry.term == "tsunami") == (after < 3h)
+  expect stream.hear("quake tsunami", after).new_terms == if after < 3h { [] } else { ["tsunami"] }
+}
+
+test "a copy is a repeat even when its story has forgotten all its terms" {
+  var stream = Stream.new(Options { half_life: 1ms, forget_after: 1h })
+  first = stream.hear("a b c d")
+  _ = stream.hear("c d e f", 2h)
+  expect stream.hear("e f g h", 4h).story == first.story
+  again = stream.hear("a b c d", 6h)
+  expect again.verdict == :repeat and again.story == first.story
+  expect again.new_terms.is_empty() and again.novelty == 0.0
+}
+
+test "a late item's terms start out faded, and the clock doesn't go back" {
+  var stream = Stream.new(Options { half_life: 1h })
+  story = stream.hear("a b c d", 2h).story
+  expect stream.hear("c d e f", 1h).new_terms == ["e", "f"]
+  expect stream.now() == start + 2h
+  expect stream.weights(story)
+    == [("c", 0.75), ("d", 0.75), ("a", 0.5), ("b", 0.5), ("e", 0.25), ("f", 0.25)]
+}
+
+test "weights stay right over thousands of half-lives" {
+  var stream = Stream.new(Options { half_life: 1s, forget_after: 1s })
+  story = stream.hear("a b c first").story
+  for n in 1..=3000 {
+    expect stream.hear("a b c t{n}", n * 1s).story == story
+    weight = 1.0 - 0.5.powi(n + 1)
+    expect stream.vocabulary(story)[0].weight.is_near(weight, 1e-12)
+  }
 }
