@@ -4,7 +4,7 @@
 pub module
 
 import ./core/ledger { Bag, Ledger }
-import ./core/vocabularies { Neighbor, Vector, Vocabularies }
+import ./core/vocabularies { Addition, Neighbor, Vector, Vocabularies }
 
 // Items are numbered from 0, in the order that they were accepted, so `Int(item)` is an index into
 // your own list of them.
@@ -20,6 +20,9 @@ pub type Period = vocabularies.Period
 
 // A term and its weight.
 pub type WeightedTerm = vocabularies.WeightedTerm
+
+// An earlier item, and how similar it is.
+pub type Resemblance = vocabularies.Resemblance
 
 pub data Options {
   // The time that it takes an item's weight in its story's vocabulary to halve.
@@ -44,6 +47,9 @@ pub data Arrival {
   new_terms: List<Text>,
   // The share of the item's weight that's in its new terms, from 0 to 1.
   novelty: F64,
+  // The most similar earlier item in any live story, or none if none shares a term with this one.
+  // For an exact copy, it's the original.
+  nearest: Resemblance?,
 }
 
 pub type Refusal = no_terms
@@ -76,33 +82,45 @@ pub fn Stream.add(edit self, at: Moment, terms: [Text]) -> Arrival fails Refusal
   bag = terms.sorted()
   vector = @vocabularies.weigh(bag)
   neighbors = @vocabularies.neighbors(vector)
-  Judgment { joins, verdict, new_terms, novelty } = @judge(at, bag, vector, neighbors)
+  original = @ledger.original_of(bag)
+  Judgment { joins, verdict, new_terms, novelty, nearest } = if original is some(first) {
+    judge_copy(first)
+  } else {
+    @judge(at, vector, neighbors)
+  }
 
   item = ItemId(@ledger.item_count())
   story = @ledger.admit(bag, joins)
-  @vocabularies.learn(story, vector, at)
-  Arrival { item, story, verdict, new_terms, novelty }
+  @vocabularies.learn(story, if original is none { item } else { none }, vector, at)
+  Arrival { item, story, verdict, new_terms, novelty, nearest }
 }
 
-type Judgment { joins: StoryId?, verdict: Verdict, new_terms: List<Text>, novelty: F64 }
+type Judgment {
+  // The story that the item's similarity points to.
+  joins: StoryId? = none,
+  verdict: Verdict,
+  new_terms: List<Text>,
+  novelty: F64,
+  nearest: Resemblance?,
+}
 
-fn Stream.judge(self, at: Moment, bag: Bag, vector: Vector, neighbors: [Neighbor]) -> Judgment {
-  if @ledger.original_of(bag) is some(original) {
-    return Judgment { joins: @story_of(original), verdict: :repeat, new_terms: [], novelty: 0.0 }
-  }
+// A copy isn't compared with anything, since its story may have moved on or forgotten its terms.
+// The ledger puts it with its original.
+fn judge_copy(original: ItemId) -> Judgment {
+  nearest = Resemblance { item: original, similarity: 1.0 }
+  Judgment { verdict: :repeat, new_terms: [], novelty: 0.0, nearest }
+}
 
+fn Stream.judge(self, at: Moment, vector: Vector, neighbors: [Neighbor]) -> Judgment {
+  nearest = @vocabularies.nearest_item(vector, neighbors)
   closest = vocabularies.closest(neighbors, @options.join_similarity) else {
     new_terms = vector.map(entry => entry.term)
-    return Judgment { joins: none, verdict: :first_report, new_terms, novelty: 1.0 }
+    return Judgment { verdict: :first_report, new_terms, novelty: 1.0, nearest }
   }
 
-  added = @vocabularies.addition(closest.story, vector, at)
-  Judgment {
-    joins: closest.story,
-    verdict: if added.novelty >= @options.development_novelty { :development } else { :repeat },
-    new_terms: added.new_terms,
-    novelty: added.novelty,
-  }
+  Addition { new_terms, novelty } = @vocabularies.addition(closest.story, vector, at)
+  verdict: Verdict = if novelty >= @options.development_novelty { :development } else { :repeat }
+  Judgment { joins: closest.story, verdict, new_terms, novelty, nearest }
 }
 
 // The latest time that the stream has been given, if any.

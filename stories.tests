@@ -140,3 +140,31 @@ test "weights stay right over thousands of half-lives" {
     expect stream.vocabulary(story)[0].weight.is_near(weight, 1e-12)
   }
 }
+
+test "the nearest item is the most similar, and the earliest of a tie" {
+  var stream = Stream.new()
+  first = stream.hear("a b c d")
+  expect first.nearest is none
+  second = stream.hear("a b e f")
+  expect stream.hear("a b g h").nearest == Resemblance { item: first.item, similarity: 0.5 }
+  expect stream.hear("a e f i").nearest == Resemblance { item: second.item, similarity: 0.75 }
+  expect stream.hear("x y").nearest is none
+}
+
+test "a first report can still resemble an item, however faded" {
+  var stream = Stream.new(Options { half_life: 1ms })
+  first = stream.hear("a b c d")
+  _ = stream.hear("c d e f", 1h)
+  late = stream.hear("a b x y", 1h)
+  expect late.verdict == :first_report
+  expect late.nearest == Resemblance { item: first.item, similarity: 0.5 }
+}
+
+test "every copy points to the original" {
+  var stream = Stream.new()
+  _ = stream.hear("a a b b")
+  first = stream.hear("a b")
+  for _ in 0..3 {
+    expect stream.hear("b a").nearest == Resemblance { item: first.item, similarity: 1.0 }
+  }
+}

@@ -5,7 +5,7 @@
 // alone, and a newer item is scaled up instead: it doubles for each half-life since the story's
 // origin. The origin moves forward before that could overflow.
 
-import ./ledger { Bag, StoryId }
+import ./ledger { Bag, ItemId, StoryId }
 
 // A weight that has doubled this often can still be squared, with hundreds of doublings to spare.
 const max_doublings = 200.0
@@ -17,18 +17,41 @@ pub type Vector = List<WeightedTerm>
 
 pub data WeightedTerm { term: Text, weight: F64 }
 
-// A story that shares a term with an item. The similarity is the cosine of their weights.
-pub data Neighbor { story: StoryId, similarity: F64 }
+// A story that shares a term with an item.
+pub data Neighbor {
+  story: StoryId,
+  // The cosine of the item's weights and the story's.
+  similarity: F64,
+  // None of the story's items is more similar to the item than this.
+  item_bound: F64,
+}
+
+pub data Resemblance {
+  item: ItemId,
+  // The cosine of the two items' weights, from 0 to 1.
+  similarity: F64,
+}
 
 // A story's position in `profiles`.
 type Slot = Size
 
 // What one story knows of one term.
-type Mention { weight: F64 = 0.0, latest: Moment }
+type Mention {
+  weight: F64,
+  latest: Moment,
+  uses: List<Use>,
+  // The greatest weight in `uses`.
+  peak: F64,
+}
+
+// A term's weight in one item, which doesn't fade. The position is in the Profile's `originals`.
+type Use { position: Size, weight: F64 }
 
 type Profile {
   story: StoryId,
   terms: List<Text> = [],
+  // Its items, apart from exact copies.
+  originals: List<ItemId> = [],
   // The time at which its weights are as stored. One of its items has this timestamp, so however
   // far the others have faded, its length is at least 1.
   origin: Moment,
@@ -71,18 +94,22 @@ pub fn Vocabularies.weigh(self, bag: Bag) -> Vector {
 
 // Returns the stories that share a term with the item, in no particular order.
 pub fn Vocabularies.neighbors(self, vector: Vector) -> List<Neighbor> {
-  var products = List.filled(@profiles.size, 0.0)
+  var sums = List.filled(@profiles.size, (0.0, 0.0))
   for entry in vector {
     holders = @mentions.get(entry.term) else continue
-    for slot, mention in holders { products[slot] += entry.weight * mention.weight }
+    for slot, mention in holders {
+      edit sum = sums[slot]
+      sum.0 += entry.weight * mention.weight
+      sum.1 += entry.weight * mention.peak
+    }
   }
 
   var neighbors = List<Neighbor>()
-  for slot, product in products {
-    if product == 0.0 { continue }
+  for slot, (product, bound) in sums {
+    if bound == 0.0 { continue }
     profile = @profiles[slot]
     similarity = rounded(product / profile.squared_length.sqrt())
-    neighbors.push(Neighbor { story: profile.story, similarity })
+    neighbors.push(Neighbor { story: profile.story, similarity, item_bound: rounded(bound) })
   }
 
   neighbors
@@ -93,6 +120,45 @@ pub fn closest(neighbors: [Neighbor], threshold: F64) -> Neighbor? {
   neighbors
     .filter(neighbor => neighbor.similarity >= threshold)
     .min_by(neighbor => (-neighbor.similarity, neighbor.story))
+}
+
+// Returns the item that's most similar to this one, among those that share a term with it. A tie
+// goes to the earlier one.
+pub fn Vocabularies.nearest_item(self, vector: Vector, neighbors: [Neighbor]) -> Resemblance? {
+  // Searching the likeliest story first lets most of the others be skipped.
+  likeliest = try neighbors.max_by(neighbor => neighbor.item_bound)
+  var best = @nearest_in(likeliest.story, vector)
+  for neighbor in neighbors {
+    if neighbor.item_bound < best.similarity or neighbor.story == likeliest.story { continue }
+    found = @nearest_in(neighbor.story, vector)
+    if is_nearer(found, best) { best = found }
+  }
+
+  best
+}
+
+fn Vocabularies.nearest_in(self, story: StoryId, vector: Vector) -> Resemblance {
+  slot = @slots[story]
+  originals = @profiles[slot].originals
+  var products = List.filled(originals.size, 0.0)
+  for entry in vector {
+    mention = @mention(entry.term, slot) else continue
+    for use in mention.uses { products[use.position] += entry.weight * use.weight }
+  }
+
+  var best: Resemblance? = none
+  for position, product in products {
+    if product == 0.0 { continue }
+    found = Resemblance { item: originals[position], similarity: rounded(product) }
+    if best is some(so_far) and not is_nearer(found, so_far) { continue }
+    best = found
+  }
+
+  best else panic("a neighbor has an item that shares a term")
+}
+
+fn is_nearer(a: Resemblance, b: Resemblance) -> Bool {
+  a.similarity > b.similarity or (a.similarity == b.similarity and a.item < b.item)
 }
 
 // What an item adds to a story: the terms that it lacks or has forgotten, and their share of the
@@ -127,13 +193,28 @@ pub fn Vocabularies.terms(self, story: StoryId, now: Moment) -> List<WeightedTer
   terms
 }
 
-// Adds an item's terms to a story's vocabulary, which is begun if the story has none.
-pub fn Vocabularies.learn(edit self, story: StoryId, vector: Vector, at: Moment) {
+// Adds an item's terms to a story's vocabulary, which is begun if the story has none. `original` is
+// the item, or none if it's an exact copy, which `nearest_item` should never find.
+pub fn Vocabularies.learn(
+  edit self,
+  story: StoryId,
+  original: ItemId?,
+  vector: Vector,
+  at: Moment,
+) {
   slot = @slots.get(story) else { @begin(story, at) }
   if @doublings(@profiles[slot].origin, at) > max_doublings { @move_origin(slot, at) }
   scale = @doublings(@profiles[slot].origin, at).exp2()
+  position = @profiles[slot].originals.size
+  if original is some(item) { @profiles[slot].originals.push(item) }
   for entry in vector {
-    @add_mention(slot, entry.term, Mention { weight: entry.weight * scale, latest: at })
+    var mention = Mention { weight: entry.weight * scale, latest: at, uses: [], peak: 0.0 }
+    if original is not none {
+      mention.uses.push(Use { position, weight: entry.weight })
+      mention.peak = entry.weight
+    }
+
+    @add_mention(slot, entry.term, mention)
   }
 }
 
@@ -151,6 +232,8 @@ fn Vocabularies.add_mention(edit self, slot: Slot, term: Str, take added: Mentio
     profile.squared_length += added.weight * (2.0 * mention.weight + added.weight)
     mention.weight += added.weight
     mention.latest = max(mention.latest, added.latest)
+    mention.uses.extend(added.uses)
+    mention.peak = max(mention.peak, added.peak)
   } else {
     profile.squared_length += added.weight * added.weight
     profile.terms.push(term)
