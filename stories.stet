@@ -16,7 +16,7 @@ pub type StoryId = ledger.StoryId
 pub type Threshold = F64 where 0.0 < it <= 1.0
 
 // A length of time that's more than zero.
-pub type Period = vocabularies.Period
+pub type Period = ledger.Period
 
 // A term and its weight.
 pub type WeightedTerm = vocabularies.WeightedTerm
@@ -29,11 +29,16 @@ pub data Options {
   half_life: Period = 12h,
   // A term is new to a story again when none of its items has had it for this long.
   forget_after: Period = 72h,
+  // A story retires when nothing has arrived for it for this long.
+  retire_after: Period = 48h,
   // An item joins the most similar live story if their similarity is at least this.
   join_similarity: Threshold = 0.3,
   // An item that joins a story is a development if its novelty is at least this.
   development_novelty: Threshold = 0.25,
 }
+
+// A story is `:live` or `:retired`.
+pub type Status = ledger.Status
 
 pub type Verdict = first_report | development | repeat
 
@@ -50,6 +55,8 @@ pub data Arrival {
   // The most similar earlier item in any live story, or none if none shares a term with this one.
   // For an exact copy, it's the original.
   nearest: Resemblance?,
+  // The stories that retired in the time up to this item.
+  retired: List<StoryId>,
 }
 
 pub type Refusal = no_terms
@@ -62,13 +69,12 @@ Refusal is Shown {
   }
 }
 
-pub type Stream { options: Options, clock: Moment?, ledger: Ledger, vocabularies: Vocabularies }
+pub type Stream { options: Options, ledger: Ledger, vocabularies: Vocabularies }
 
 pub fn Stream.new(options: Options = Options {}) -> Stream {
   Stream {
     options,
-    clock: none,
-    ledger: Ledger.new(),
+    ledger: Ledger.new(options.retire_after),
     vocabularies: Vocabularies.new(options.half_life, options.forget_after),
   }
 }
@@ -78,7 +84,7 @@ pub fn Stream.new(options: Options = Options {}) -> Stream {
 pub fn Stream.add(edit self, at: Moment, terms: [Text]) -> Arrival fails Refusal {
   if terms.is_empty() { fail :no_terms }
 
-  @clock = max(@clock else at, at)
+  retired = @advance(at)
   bag = terms.sorted()
   vector = @vocabularies.weigh(bag)
   neighbors = @vocabularies.neighbors(vector)
@@ -92,7 +98,15 @@ pub fn Stream.add(edit self, at: Moment, terms: [Text]) -> Arrival fails Refusal
   item = ItemId(@ledger.item_count())
   story = @ledger.admit(bag, joins)
   @vocabularies.learn(story, if original is none { item } else { none }, vector, at)
-  Arrival { item, story, verdict, new_terms, novelty, nearest }
+  Arrival { item, story, verdict, new_terms, novelty, nearest, retired }
+}
+
+// Lets time pass without an item, and returns the stories that retire, in the order that they fell
+// quiet. The stream's clock never goes back, so an earlier time does nothing.
+pub fn Stream.advance(edit self, time: Moment) -> List<StoryId> {
+  retired = @ledger.advance(time)
+  for story in retired { @vocabularies.remove(story) }
+  retired
 }
 
 type Judgment {
@@ -124,13 +138,19 @@ fn Stream.judge(self, at: Moment, vector: Vector, neighbors: [Neighbor]) -> Judg
 }
 
 // The latest time that the stream has been given, if any.
-pub fn Stream.now(self) -> Moment? { @clock }
+pub fn Stream.now(self) -> Moment? { @ledger.clock }
 
 // The number of items that have been accepted.
 pub fn Stream.item_count(self) -> Size { @ledger.item_count() }
 
 // Returns the story that an item is in now, or none if there's no such item.
 pub fn Stream.story_of(self, item: ItemId) -> StoryId? { @ledger.story_of(item) }
+
+// Returns none if there's no such story.
+pub fn Stream.status(self, story: StoryId) -> Status? { @ledger.status(story) }
+
+// Returns the live stories, oldest first.
+pub fn Stream.live_stories(self) -> List<StoryId> { @vocabularies.stories() }
 
 // Returns a story's items, in the order that they arrived.
 pub fn Stream.members(self, story: StoryId) -> List<ItemId> { @ledger.members(story).sorted() }

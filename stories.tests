@@ -34,6 +34,7 @@ test "an item with no terms is refused" {
 test "identifiers that were never given out find nothing" {
   stream = Stream.new()
   expect stream.story_of(0) is none and stream.members(0).is_empty()
+  expect stream.status(0) is none and stream.vocabulary(0).is_empty()
 }
 
 test "a first report is all new" {
@@ -167,4 +168,47 @@ test "every copy points to the original" {
   for _ in 0..3 {
     expect stream.hear("b a").nearest == Resemblance { item: first.item, similarity: 1.0 }
   }
+}
+
+test "a story retires exactly when it has been quiet for long enough" {
+  var stream = Stream.new(Options { retire_after: 2h })
+  quake = stream.hear("quake hits coast").story
+  vote = stream.hear("council passes budget").story
+  _ = stream.hear("quake hits coast", 1h)
+  expect stream.advance(start + 2h - 1us).is_empty() and stream.live_stories() == [quake, vote]
+  expect stream.advance(start + 2h) == [vote] and stream.live_stories() == [quake]
+  expect stream.status(vote) == :retired and stream.status(quake) == :live
+  expect stream.hear("unrelated", 3h).retired == [quake]
+}
+
+test "a retired story keeps its members, and even a copy doesn't join it" {
+  var stream = Stream.new(Options { retire_after: 2h })
+  first = stream.hear("quake hits coast")
+  second = stream.hear("quake hits coast", 2h)
+  expect second.verdict == :first_report and second.nearest is none
+  expect stream.members(first.story) == [first.item] and stream.story_of(first.item) == first.story
+  expect stream.vocabulary(first.story).is_empty()
+
+  // Nor does one whose timestamp is from when that story was live.
+  third = stream.hear("quake hits coast", 0s)
+  expect third.verdict == :repeat and third.story == second.story
+}
+
+test "a late item keeps its story live from when it arrives" {
+  var stream = Stream.new(Options { retire_after: 2h })
+  _ = stream.advance(start + 10h)
+  story = stream.hear("quake hits coast", 1h).story
+  expect stream.advance(start + 11h).is_empty()
+  expect stream.advance(start + 12h) == [story]
+}
+
+test "the earliest and latest possible times are handled" {
+  earliest = Moment.epoch() - Duration.from_seconds(Int.max_value())
+  latest = Moment.epoch() + Duration.from_seconds(Int.max_value())
+  var stream = Stream.new(Options { half_life: 1us })
+  first = stream.add(earliest, ["a", "b"])
+  second = stream.add(latest, ["a", "b"])
+  expect second.retired == [first.story]
+  expect stream.add(earliest, ["a", "c"]).story == second.story
+  expect stream.vocabulary(second.story).all(entry => entry.weight.is_finite())
 }

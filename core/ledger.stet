@@ -10,41 +10,92 @@ pub type StoryId = distinct Int where Int(it) >= 0
 // An item's terms in sorted order, so that exact copies have equal bags.
 pub type Bag = List<Text>
 
-type Item { story: StoryId }
+pub type Period = Duration where it > 0s
 
-type Story { members: List<ItemId> }
+pub type Status = live | retired
+
+// `arrived` is the clock's time when the item was accepted, which for a late item is after its own.
+type Item { story: StoryId, arrived: Moment }
+
+type Story { status: Status, members: List<ItemId>, latest: ItemId }
 
 pub type Ledger {
+  pub readonly retire_after: Period,
+  // The latest time that it has been given.
+  pub readonly clock: Moment? = none,
   items: List<Item> = [],
   stories: List<Story> = [],
-  // The first item that had each bag.
+  // The items before this position arrived too long ago to keep a story live.
+  first_recent: Size = 0,
+  // The first item of a live story that had each bag. Those of retired stories are swept out in
+  // batches, so an entry only counts if its story is live.
   originals: Map<Bag, ItemId> = Map(),
+  // How many items have been in stories that retired since the last sweep.
+  unswept: Size = 0,
 }
 
-pub fn Ledger.new() -> Ledger { Ledger {} }
+pub fn Ledger.new(retire_after: Period) -> Ledger { Ledger { retire_after } }
 
 pub fn Ledger.item_count(self) -> Size { @items.size }
 
 pub fn Ledger.story_of(self, item: ItemId) -> StoryId? { @items.get(Int(item))?.story }
+
+pub fn Ledger.status(self, story: StoryId) -> Status? { @stories.get(Int(story))?.status }
 
 // Returns a story's items, in no particular order.
 pub fn Ledger.members(self, story: StoryId) -> [ItemId] {
   if Int(story) < @stories.size { @stories[Int(story)].members } else { [] }
 }
 
-// Returns the first item that had exactly this bag.
-pub fn Ledger.original_of(self, bag: Bag) -> ItemId? { try @originals.get(bag) }
+// Returns the first item of a live story that had exactly this bag.
+pub fn Ledger.original_of(self, bag: Bag) -> ItemId? {
+  item = try @originals.get(bag)
+  if @status(try @story_of(item)) == :live { item } else { none }
+}
+
+// Moves the clock forward to `time`, unless it's already later, and retires the stories that are
+// then quiet. Returns them in the order that they fell quiet.
+pub fn Ledger.advance(edit self, time: Moment) -> List<StoryId> {
+  now = max(@clock else time, time)
+  @clock = now
+  var retired = List<StoryId>()
+  while @items.get(@first_recent) is some(item) and now - item.arrived >= @retire_after {
+    edit story = @stories[Int(item.story)]
+    if Int(story.latest) == @first_recent {
+      story.status = :retired
+      @unswept += story.members.size
+      retired.push(item.story)
+    }
+
+    @first_recent += 1
+  }
+
+  if @unswept > @originals.size / 2 { @sweep() }
+  retired
+}
+
+fn Ledger.sweep(edit self) {
+  @originals.retain((_, item) => @stories[Int(@items[Int(item)].story)].status == :live)
+  @unswept = 0
+}
 
 // Records the next item in the given story, or in a new one if that's none. A copy always goes
 // where its original is. Returns the story that got the item.
 pub fn Ledger.admit(edit self, bag: Bag, chosen: StoryId?) -> StoryId {
+  require if chosen is some(story) { @status(story) == :live }
+
+  arrived = @clock else panic("the clock is set before an item is admitted")
   item = ItemId(@items.size)
   original = @original_of(bag)
   existing = if original is some(first) { @story_of(first) } else { chosen }
   story = existing else StoryId(@stories.size)
-  if existing is none { @stories.push(Story { members: [] }) }
+  if existing is none {
+    @stories.push(Story { status: :live, members: [], latest: item })
+  }
+
   if original is none { @originals[bag] = item }
   @stories[Int(story)].members.push(item)
-  @items.push(Item { story })
+  @stories[Int(story)].latest = item
+  @items.push(Item { story, arrived })
   story
 }

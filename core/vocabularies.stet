@@ -5,12 +5,10 @@
 // alone, and a newer item is scaled up instead: it doubles for each half-life since the story's
 // origin. The origin moves forward before that could overflow.
 
-import ./ledger { Bag, ItemId, StoryId }
+import ./ledger { Bag, ItemId, Period, StoryId }
 
 // A weight that has doubled this often can still be squared, with hundreds of doublings to spare.
 const max_doublings = 200.0
-
-pub type Period = Duration where it > 0s
 
 // An item's distinct terms. The squares of their weights add up to 1.
 pub type Vector = List<WeightedTerm>
@@ -32,7 +30,7 @@ pub data Resemblance {
   similarity: F64,
 }
 
-// A story's position in `profiles`.
+// A story's position in `profiles`, which another story may take once it's gone.
 type Slot = Size
 
 // What one story knows of one term.
@@ -65,6 +63,7 @@ pub type Vocabularies {
   mentions: Map<Text, Map<Slot, Mention>> = Map(),
   profiles: List<Profile> = [],
   slots: Map<StoryId, Slot> = Map(),
+  vacant: List<Slot> = [],
 }
 
 pub fn Vocabularies.new(half_life: Period, forget_after: Period) -> Vocabularies {
@@ -218,11 +217,35 @@ pub fn Vocabularies.learn(
   }
 }
 
+// The stories that have a vocabulary, oldest first.
+pub fn Vocabularies.stories(self) -> List<StoryId> { @slots.keys().sorted() }
+
+// Drops a story's vocabulary.
+pub fn Vocabularies.remove(edit self, story: StoryId) {
+  (slot, profile) = @vacate(story)
+  for term in profile.terms { _ = @take_mention(slot, term) }
+}
+
 fn Vocabularies.begin(edit self, story: StoryId, at: Moment) -> Slot {
-  slot = @profiles.size
-  @profiles.push(Profile { story, origin: at })
+  profile = Profile { story, origin: at }
+  slot = @vacant.pop() else @profiles.size
+  if slot == @profiles.size { @profiles.push(profile) } else { @profiles[slot] = profile }
   @slots[story] = slot
   slot
+}
+
+// Frees a story's slot. The caller has to take its mentions before the slot is used again.
+fn Vocabularies.vacate(edit self, story: StoryId) -> (Slot, Profile) {
+  slot = @slots.swap_remove(story) else panic("a live story has a vocabulary")
+  @vacant.push(slot)
+  (slot, replace(edit @profiles[slot], Profile { story, origin: Moment.epoch() }))
+}
+
+fn Vocabularies.take_mention(edit self, slot: Slot, term: Str) -> Mention {
+  edit holders = @mentions[term]
+  mention = holders.swap_remove(slot) else panic("each of a story's terms has a mention")
+  if holders.is_empty() { @mentions.swap_remove(term) }
+  mention
 }
 
 fn Vocabularies.add_mention(edit self, slot: Slot, term: Str, take added: Mention) {
