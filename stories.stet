@@ -35,16 +35,18 @@ pub data Options {
   join_similarity: Threshold = 0.3,
   // An item that joins a story is a development if its novelty is at least this.
   development_novelty: Threshold = 0.25,
+  // Two live stories merge as soon as their similarity is at least this.
+  merge_similarity: Threshold = 0.5,
 }
-
-// A story is `:live` or `:retired`.
-pub type Status = ledger.Status
+  // Otherwise a first report could be merged at once into the story that it was too far from.
+  where join_similarity <= merge_similarity, "merge_similarity can't be less than join_similarity"
 
 pub type Verdict = first_report | development | repeat
 
 // What the stream made of one item.
 pub data Arrival {
   item: ItemId,
+  // The story that it's in, after any merges that it caused.
   story: StoryId,
   verdict: Verdict,
   // The item's terms that its story lacked or had forgotten, in sorted order. An exact copy has
@@ -55,6 +57,8 @@ pub data Arrival {
   // The most similar earlier item in any live story, or none if none shares a term with this one.
   // For an exact copy, it's the original.
   nearest: Resemblance?,
+  // The stories that this item caused to be merged into `story`.
+  merged: List<StoryId>,
   // The stories that retired in the time up to this item.
   retired: List<StoryId>,
 }
@@ -96,9 +100,48 @@ pub fn Stream.add(edit self, at: Moment, terms: [Text]) -> Arrival fails Refusal
   }
 
   item = ItemId(@ledger.item_count())
-  story = @ledger.admit(bag, joins)
-  @vocabularies.learn(story, if original is none { item } else { none }, vector, at)
-  Arrival { item, story, verdict, new_terms, novelty, nearest, retired }
+  joined = @ledger.admit(bag, joins)
+  @vocabularies.learn(joined, if original is none { item } else { none }, vector, at)
+
+  // A first report is less similar than `join_similarity` to every story, so it can't merge.
+  (story, merged) = if verdict == :first_report {
+    (joined, [])
+  } else {
+    @converge(joined, neighbors)
+  }
+
+  Arrival { item, story, verdict, new_terms, novelty, nearest, merged, retired }
+}
+
+// Merges a story that has just gained an item with each one that it has converged on, closest
+// first, so that again no two live stories reach `merge_similarity`. Returns the survivor, and the
+// stories that were merged into it.
+fn Stream.converge(edit self, joined: StoryId, neighbors: [Neighbor]) -> (StoryId, List<StoryId>) {
+  threshold = @options.merge_similarity
+  var story = joined, merged = List<StoryId>()
+  var candidates = Set.of(vocabularies.drawn_closer(neighbors, story, threshold))
+  while @vocabularies.closest_among(candidates, story, threshold) is some(partner) {
+    (survivor, absorbed) = @larger_first(story, partner)
+    around = @vocabularies.neighbors(@vocabularies.vector_of(absorbed))
+    candidates.extend(vocabularies.drawn_closer(around, survivor, threshold))
+    candidates.swap_remove(survivor)
+    candidates.swap_remove(absorbed)
+
+    @ledger.merge(absorbed, survivor)
+    @vocabularies.merge(absorbed, survivor)
+    merged.push(absorbed)
+    story = survivor
+  }
+
+  (story, merged)
+}
+
+// The story with more items survives a merge, or the older of two with as many. So an item only
+// moves when its story at least doubles.
+fn Stream.larger_first(self, a: StoryId, b: StoryId) -> (StoryId, StoryId) {
+  a_size = @ledger.members(a).size
+  b_size = @ledger.members(b).size
+  if a_size > b_size or (a_size == b_size and a < b) { (a, b) } else { (b, a) }
 }
 
 // Lets time pass without an item, and returns the stories that retire, in the order that they fell
@@ -146,16 +189,24 @@ pub fn Stream.item_count(self) -> Size { @ledger.item_count() }
 // Returns the story that an item is in now, or none if there's no such item.
 pub fn Stream.story_of(self, item: ItemId) -> StoryId? { @ledger.story_of(item) }
 
-// Returns none if there's no such story.
-pub fn Stream.status(self, story: StoryId) -> Status? { @ledger.status(story) }
+// Returns the story that this one has been merged into, through any number of merges, or else this
+// one. Returns none if there's no such story. The other methods follow merges in the same way.
+pub fn Stream.resolve(self, story: StoryId) -> StoryId? { @ledger.resolve(story) }
+
+// Returns false if the story has retired, or if there's no such story.
+pub fn Stream.is_live(self, story: StoryId) -> Bool {
+  @resolve(story) is some(current) and @ledger.status(current) == :live
+}
 
 // Returns the live stories, oldest first.
 pub fn Stream.live_stories(self) -> List<StoryId> { @vocabularies.stories() }
 
 // Returns a story's items, in the order that they arrived.
-pub fn Stream.members(self, story: StoryId) -> List<ItemId> { @ledger.members(story).sorted() }
+pub fn Stream.members(self, story: StoryId) -> List<ItemId> {
+  @ledger.members(@resolve(story) else return []).sorted()
+}
 
 // Returns the terms that a live story remembers, heaviest first, with their faded weights.
 pub fn Stream.vocabulary(self, story: StoryId) -> List<WeightedTerm> {
-  @vocabularies.terms(story, @now() else return [])
+  @vocabularies.terms(@resolve(story) else return [], @now() else return [])
 }

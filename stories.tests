@@ -34,7 +34,7 @@ test "an item with no terms is refused" {
 test "identifiers that were never given out find nothing" {
   stream = Stream.new()
   expect stream.story_of(0) is none and stream.members(0).is_empty()
-  expect stream.status(0) is none and stream.vocabulary(0).is_empty()
+  expect stream.resolve(0) is none and not stream.is_live(0) and stream.vocabulary(0).is_empty()
 }
 
 test "a first report is all new" {
@@ -177,7 +177,7 @@ test "a story retires exactly when it has been quiet for long enough" {
   _ = stream.hear("quake hits coast", 1h)
   expect stream.advance(start + 2h - 1us).is_empty() and stream.live_stories() == [quake, vote]
   expect stream.advance(start + 2h) == [vote] and stream.live_stories() == [quake]
-  expect stream.status(vote) == :retired and stream.status(quake) == :live
+  expect not stream.is_live(vote) and stream.is_live(quake)
   expect stream.hear("unrelated", 3h).retired == [quake]
 }
 
@@ -211,4 +211,47 @@ test "the earliest and latest possible times are handled" {
   expect second.retired == [first.story]
   expect stream.add(earliest, ["a", "c"]).story == second.story
   expect stream.vocabulary(second.story).all(entry => entry.weight.is_finite())
+}
+
+test "stories merge when they converge, and the larger survives" {
+  // The last three items bring the stories' similarity to 0.26, 0.37 and 0.46.
+  var stream = Stream.new(Options { merge_similarity: 0.4 })
+  smoke = stream.hear("smoke over harbor district")
+  fire = stream.hear("warehouse fire crews called")
+  expect stream.hear("warehouse fire crews harbor").merged.is_empty()
+  expect stream.hear("warehouse fire smoke harbor").merged.is_empty()
+  expect stream.hear("smoke harbor district warehouse fire").merged.is_empty()
+  bridge = stream.hear("warehouse fire smoke over harbor district")
+  expect bridge.story == fire.story and bridge.merged == [smoke.story]
+  expect stream.live_stories() == [fire.story] and stream.story_of(smoke.item) == fire.story
+
+  // The old identifier works everywhere.
+  expect stream.resolve(smoke.story) == fire.story and stream.is_live(smoke.story)
+  expect stream.members(smoke.story) == [0, 1, 2, 3, 4, 5]
+  expect stream.weights(smoke.story) == stream.weights(fire.story)
+
+  again = stream.hear("smoke over harbor district")
+  expect again.verdict == :repeat and again.story == fire.story
+  expect stream.hear("smoke over district").nearest?.item == smoke.item
+}
+
+test "an identifier leads through a chain of merges, even to a retired story" {
+  var stream = Stream.new(Options { join_similarity: 0.2, merge_similarity: 0.2, retire_after: 1h })
+  first = stream.hear("a b").story
+  second = stream.hear("c d").story
+  expect stream.hear("c d a").merged == [first]
+  third = stream.hear("x y").story
+  for _ in 0..3 { _ = stream.hear("x y") }
+  for _ in 0..3 { _ = stream.hear("x y c d") }
+  expect stream.resolve(first) == third and stream.resolve(second) == third
+
+  expect stream.advance(start + 1h) == [third]
+  expect stream.resolve(first) == third and not stream.is_live(first)
+}
+
+test "one item can merge several stories" {
+  var stream = Stream.new(Options { join_similarity: 0.2, merge_similarity: 0.2 })
+  for text in ["a", "b", "c"] { _ = stream.hear(text) }
+  bridge = stream.hear("a b c")
+  expect bridge.story == 0 and bridge.merged == [1, 2] and stream.live_stories() == [0]
 }

@@ -12,12 +12,12 @@ pub type Bag = List<Text>
 
 pub type Period = Duration where it > 0s
 
-pub type Status = live | retired
+pub type Status = live | merged | retired
 
 // `arrived` is the clock's time when the item was accepted, which for a late item is after its own.
 type Item { story: StoryId, arrived: Moment }
 
-type Story { status: Status, members: List<ItemId>, latest: ItemId }
+type Story { status: Status, members: List<ItemId>, first: ItemId, latest: ItemId }
 
 pub type Ledger {
   pub readonly retire_after: Period,
@@ -42,7 +42,13 @@ pub fn Ledger.story_of(self, item: ItemId) -> StoryId? { @items.get(Int(item))?.
 
 pub fn Ledger.status(self, story: StoryId) -> Status? { @stories.get(Int(story))?.status }
 
-// Returns a story's items, in no particular order.
+// Returns the story that this one has been merged into, or else this one. That's wherever its first
+// item is now, so there's no chain of merges to follow.
+pub fn Ledger.resolve(self, story: StoryId) -> StoryId? {
+  @story_of((try @stories.get(Int(story))).first)
+}
+
+// Returns a story's items, in no particular order. A merged story has none.
 pub fn Ledger.members(self, story: StoryId) -> [ItemId] {
   if Int(story) < @stories.size { @stories[Int(story)].members } else { [] }
 }
@@ -90,7 +96,7 @@ pub fn Ledger.admit(edit self, bag: Bag, chosen: StoryId?) -> StoryId {
   existing = if original is some(first) { @story_of(first) } else { chosen }
   story = existing else StoryId(@stories.size)
   if existing is none {
-    @stories.push(Story { status: :live, members: [], latest: item })
+    @stories.push(Story { status: :live, members: [], first: item, latest: item })
   }
 
   if original is none { @originals[bag] = item }
@@ -98,4 +104,16 @@ pub fn Ledger.admit(edit self, bag: Bag, chosen: StoryId?) -> StoryId {
   @stories[Int(story)].latest = item
   @items.push(Item { story, arrived })
   story
+}
+
+// Moves all of one live story's items to another.
+pub fn Ledger.merge(edit self, absorbed: StoryId, survivor: StoryId) {
+  require absorbed != survivor, @status(absorbed) == :live, @status(survivor) == :live
+
+  moved = replace(edit @stories[Int(absorbed)].members, [])
+  @stories[Int(absorbed)].status = :merged
+  for item in moved { @items[Int(item)].story = survivor }
+  latest = max(@stories[Int(absorbed)].latest, @stories[Int(survivor)].latest)
+  @stories[Int(survivor)].members.extend(moved)
+  @stories[Int(survivor)].latest = latest
 }

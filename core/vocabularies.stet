@@ -10,6 +10,9 @@ import ./ledger { Bag, ItemId, Period, StoryId }
 // A weight that has doubled this often can still be squared, with hundreds of doublings to spare.
 const max_doublings = 200.0
 
+// More than all the error that `rounded` can put into a comparison.
+const rounding_margin = 1e-8
+
 // An item's distinct terms. The squares of their weights add up to 1.
 pub type Vector = List<WeightedTerm>
 
@@ -53,6 +56,8 @@ type Profile {
   // The time at which its weights are as stored. One of its items has this timestamp, so however
   // far the others have faded, its length is at least 1.
   origin: Moment,
+  // The latest of its items' timestamps.
+  latest: Moment,
   // The sum of the squares of its terms' weights.
   squared_length: F64 = 0.0,
 }
@@ -112,6 +117,53 @@ pub fn Vocabularies.neighbors(self, vector: Vector) -> List<Neighbor> {
   }
 
   neighbors
+}
+
+// Returns a story's whole vocabulary, as if it were an item.
+pub fn Vocabularies.vector_of(self, story: StoryId) -> Vector {
+  slot = @slots[story]
+  profile = @profiles[slot]
+  length = profile.squared_length.sqrt()
+  profile.terms.map(term => WeightedTerm { term, weight: @mentions[term][slot].weight / length })
+}
+
+// Returns the candidate that's most similar to a story, if it reaches the threshold. A tie goes to
+// the older one.
+pub fn Vocabularies.closest_among(
+  self,
+  candidates: Set<StoryId>,
+  story: StoryId,
+  threshold: F64,
+) -> StoryId? {
+  scored = candidates.map(other => (other, @similarity(story, other)))
+  (best, similarity) = try scored.min_by(((other, score)) => (-score, other))
+  if similarity >= threshold { best } else { none }
+}
+
+// Returns the cosine of two stories' weights.
+fn Vocabularies.similarity(self, a: StoryId, b: StoryId) -> F64 {
+  var small = @slots[a], large = @slots[b]
+  if @profiles[small].terms.size > @profiles[large].terms.size { swap(edit small, edit large) }
+  var product = 0.0
+  for term in @profiles[small].terms {
+    holders = @mentions[term]
+    if holders.get(large) is some(mention) { product += mention.weight * holders[small].weight }
+  }
+
+  rounded(product / (@profiles[small].squared_length * @profiles[large].squared_length).sqrt())
+}
+
+// Given the neighbors of a vector x that's added to a story S, returns the other stories whose
+// similarity to S could thereby rise to the threshold m from below it.
+//
+// For such a story T, adding x raises S·T/|T| by |x| cos(x, T), and raises |S| by at least
+// |x| cos(x, S). So their cosine can only reach m if cos(x, T) > m cos(x, S).
+pub fn drawn_closer(neighbors: [Neighbor], story: StoryId, threshold: F64) -> List<StoryId> {
+  own = neighbors.first_where(neighbor => neighbor.story == story)?.similarity else 0.0
+  least = threshold * own - rounding_margin
+  neighbors.filter_map(neighbor => {
+    if neighbor.story != story and neighbor.similarity >= least { neighbor.story } else { none }
+  })
 }
 
 // Returns the most similar story that reaches the threshold. A tie goes to the older one.
@@ -202,7 +254,7 @@ pub fn Vocabularies.learn(
   at: Moment,
 ) {
   slot = @slots.get(story) else { @begin(story, at) }
-  if @doublings(@profiles[slot].origin, at) > max_doublings { @move_origin(slot, at) }
+  @extend_to(slot, at)
   scale = @doublings(@profiles[slot].origin, at).exp2()
   position = @profiles[slot].originals.size
   if original is some(item) { @profiles[slot].originals.push(item) }
@@ -217,6 +269,22 @@ pub fn Vocabularies.learn(
   }
 }
 
+// Moves one story's vocabulary into another's, in time that depends on the absorbed one's size.
+pub fn Vocabularies.merge(edit self, absorbed: StoryId, survivor: StoryId) {
+  slot = @slots[survivor]
+  (absorbed_slot, profile) = @vacate(absorbed)
+  @extend_to(slot, profile.latest)
+  scale = @doublings(@profiles[slot].origin, profile.origin).exp2()
+  offset = @profiles[slot].originals.size
+  @profiles[slot].originals.extend(profile.originals)
+  for term in profile.terms {
+    var mention = @take_mention(absorbed_slot, term)
+    mention.weight *= scale
+    for edit use in mention.uses { use.position += offset }
+    @add_mention(slot, term, mention)
+  }
+}
+
 // The stories that have a vocabulary, oldest first.
 pub fn Vocabularies.stories(self) -> List<StoryId> { @slots.keys().sorted() }
 
@@ -227,7 +295,7 @@ pub fn Vocabularies.remove(edit self, story: StoryId) {
 }
 
 fn Vocabularies.begin(edit self, story: StoryId, at: Moment) -> Slot {
-  profile = Profile { story, origin: at }
+  profile = Profile { story, origin: at, latest: at }
   slot = @vacant.pop() else @profiles.size
   if slot == @profiles.size { @profiles.push(profile) } else { @profiles[slot] = profile }
   @slots[story] = slot
@@ -238,7 +306,8 @@ fn Vocabularies.begin(edit self, story: StoryId, at: Moment) -> Slot {
 fn Vocabularies.vacate(edit self, story: StoryId) -> (Slot, Profile) {
   slot = @slots.swap_remove(story) else panic("a live story has a vocabulary")
   @vacant.push(slot)
-  (slot, replace(edit @profiles[slot], Profile { story, origin: Moment.epoch() }))
+  blank = Profile { story, origin: Moment.epoch(), latest: Moment.epoch() }
+  (slot, replace(edit @profiles[slot], blank))
 }
 
 fn Vocabularies.take_mention(edit self, slot: Slot, term: Str) -> Mention {
@@ -264,12 +333,17 @@ fn Vocabularies.add_mention(edit self, slot: Slot, term: Str, take added: Mentio
   }
 }
 
-fn Vocabularies.move_origin(edit self, slot: Slot, origin: Moment) {
-  scale = @doublings(origin, @profiles[slot].origin).exp2()
+// Gets a story ready for the weights of an item with this timestamp.
+fn Vocabularies.extend_to(edit self, slot: Slot, at: Moment) {
+  doublings = @doublings(@profiles[slot].origin, at)
   edit profile = @profiles[slot]
+  profile.latest = max(profile.latest, at)
+  if doublings <= max_doublings { return }
+
+  scale = (-doublings).exp2()
   for term in profile.terms { @mentions[term][slot].weight *= scale }
   profile.squared_length *= scale * scale
-  profile.origin = origin
+  profile.origin = at
 }
 
 // The number of half-lives from one time to another, which is negative if `end` comes first.
