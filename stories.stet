@@ -37,6 +37,10 @@ pub data Options {
   development_novelty: Threshold = 0.25,
   // Two live stories merge as soon as their similarity is at least this.
   merge_similarity: Threshold = 0.5,
+  // An item that's dated more than this after the stream's clock is refused. Set it if you can't
+  // trust the timestamps: one that's far in the future would retire every story, and leave all
+  // later items late. To cross a real gap, call `advance`.
+  max_leap: Period? = none,
 }
   // Otherwise a first report could be merged at once into the story that it was too far from.
   where join_similarity <= merge_similarity, "merge_similarity can't be less than join_similarity"
@@ -63,12 +67,13 @@ pub data Arrival {
   retired: List<StoryId>,
 }
 
-pub type Refusal = no_terms
+pub type Refusal = no_terms | too_far_ahead(Duration)
 
 Refusal is Shown {
   fn text(self) -> Text {
     match self {
       :no_terms => "the item has no terms"
+      :too_far_ahead(leap) => "the item is {leap} ahead of the stream, which is more than max_leap"
     }
   }
 }
@@ -86,7 +91,7 @@ pub fn Stream.new(options: Options = Options {}) -> Stream {
 // Sorts one item into a story. Terms are compared exactly as they're spelled, and their order
 // doesn't matter. An item may be late, and its terms then start out partly faded.
 pub fn Stream.add(edit self, at: Moment, terms: [Text]) -> Arrival fails Refusal {
-  if terms.is_empty() { fail :no_terms }
+  if @refusal(at, terms) is some(reason) { fail reason }
 
   retired = @advance(at)
   bag = terms.sorted()
@@ -111,6 +116,12 @@ pub fn Stream.add(edit self, at: Moment, terms: [Text]) -> Arrival fails Refusal
   }
 
   Arrival { item, story, verdict, new_terms, novelty, nearest, merged, retired }
+}
+
+fn Stream.refusal(self, at: Moment, terms: [Text]) -> Refusal? {
+  if terms.is_empty() { return :no_terms }
+  leap = at - (try @now())
+  if leap > (try @options.max_leap) { :too_far_ahead(leap) } else { none }
 }
 
 // Merges a story that has just gained an item with each one that it has converged on, closest

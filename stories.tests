@@ -255,3 +255,19 @@ test "one item can merge several stories" {
   bridge = stream.hear("a b c")
   expect bridge.story == 0 and bridge.merged == [1, 2] and stream.live_stories() == [0]
 }
+
+test "with max_leap, a timestamp far in the future does no harm" {
+  var stream = Stream.new(Options { max_leap: 24h })
+  first = stream.hear("quake hits coast", 1000h)
+  expect stream.hear("typo", 1024h + 1us) fails :too_far_ahead(_)
+  expect stream.now() == start + 1000h and stream.is_live(first.story) and stream.item_count() == 1
+  expect stream.hear("quake hits coast", 1024h).verdict == :repeat
+
+  expect stream.advance(start + 5000h) == [first.story]
+  expect stream.hear("after the outage", 5000h).verdict == :first_report
+}
+
+expect "{Refusal.no_terms}" == "the item has no terms"
+
+expect "{Refusal.too_far_ahead(90s)}"
+  == "the item is 90s ahead of the stream, which is more than max_leap"
