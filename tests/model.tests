@@ -1,0 +1,161 @@
+// A plain version of the package. It keeps only the items, and works out each vocabulary afresh
+// whenever it needs one. It shares the package's public types, and none of its code.
+import stories { Arrival, ItemId, Options, Resemblance, StoryId, Verdict }
+
+pub type Weights = Map<Text, F64>
+
+pub data Item {
+  at: Moment,
+  arrived: Moment,
+  counts: Map<Text, Int>,
+  weights: Weights,
+  is_copy: Bool,
+  story: StoryId,
+}
+
+pub data Model {
+  options: Options,
+  now: Moment,
+  items: List<Item> = [],
+  // For each story, the one that it was merged into, if any.
+  successors: List<StoryId?> = [],
+  live: List<StoryId> = [],
+}
+
+fn dot(a: Weights, b: Weights) -> F64 {
+  var total = 0.0
+  for term, weight in a { total += weight * (b.get(term) else 0.0) }
+  total
+}
+
+fn cosine(a: Weights, b: Weights) -> F64 {
+  (dot(a, b) / (dot(a, a) * dot(b, b)).sqrt()).round_to(9)
+}
+
+pub fn Model.members(self, story: StoryId) -> List<ItemId> {
+  var members = List<ItemId>()
+  for n, item in @items {
+    if item.story == story { members.push(ItemId(n)) }
+  }
+
+  members
+}
+
+pub fn Model.resolve(self, story: StoryId) -> StoryId {
+  var current = story
+  while @successors[Int(current)] is some(next) { current = next }
+  current
+}
+
+pub fn Model.weights_at(self, story: StoryId, time: Moment) -> Weights {
+  var weights = Weights()
+  for item in @items {
+    if item.story != story { continue }
+    fade = 0.5.pow((time - item.at).float_seconds() / @options.half_life.float_seconds())
+    for term, weight in item.weights { weights.get_or_insert(term, 0.0) += weight * fade }
+  }
+
+  weights
+}
+
+// A cosine is the same at any time, so this picks one at which the weights haven't underflowed.
+fn Model.direction(self, story: StoryId) -> Weights {
+  times = @members(story).map(item => @items[Int(item)].at)
+  @weights_at(story, times.max() else panic("a live story has an item"))
+}
+
+pub fn Model.remembers(self, story: StoryId, term: Str, time: Moment) -> Bool {
+  @items.any(item => {
+    item.story == story and item.counts.has(term) and time < item.at + @options.forget_after
+  })
+}
+
+pub fn Model.advance(edit self, time: Moment) -> List<StoryId> {
+  @now = max(@now, time)
+  quiet = @live.filter(story => {
+    @members(story).all(item => @items[Int(item)].arrived + @options.retire_after <= @now)
+  })
+
+  @live.retain(story => not quiet.has(story))
+  quiet.sorted_by(story => @members(story).last() else panic("a live story has an item"))
+}
+
+fn Model.weigh(self, counts: Map<Text, Int>) -> Weights {
+  var weights = Weights()
+  for term, count in counts {
+    holders =
+      @live.count(story => @items.any(item => item.story == story and item.counts.has(term)))
+    rarity = (1.0 + F64(max(@live.size, 1)) / F64(max(holders, 1))).ln()
+    weights[term] = (1.0 + F64(count).ln()) * rarity
+  }
+
+  length = dot(weights, weights).sqrt()
+  Map.of(weights.keys(), term => (term, weights[term] / length))
+}
+
+fn Model.nearest(self, weights: Weights) -> Resemblance? {
+  var found = List<Resemblance>()
+  for n, item in @items {
+    if item.is_copy or not @live.has(item.story) or dot(weights, item.weights) == 0.0 { continue }
+    found.push(Resemblance { item: ItemId(n), similarity: cosine(weights, item.weights) })
+  }
+
+  found.min_by(each => (-each.similarity, each.item))
+}
+
+// Merges the closest pair of live stories if they're close enough, and returns the one that's gone.
+fn Model.merge_once(edit self) -> StoryId? {
+  directions = @live.map(story => @direction(story))
+  var pairs = List<(F64, StoryId, StoryId)>()
+  for j in 0..@live.size {
+    for i in 0..j {
+      pairs.push((cosine(directions[i], directions[j]), @live[i], @live[j]))
+    }
+  }
+
+  (similarity, older, newer) = try pairs.min_by(pair => (-pair.0, pair.1, pair.2))
+  if similarity < @options.merge_similarity { return none }
+  is_newer_larger = @members(newer).size > @members(older).size
+  (survivor, absorbed) = if is_newer_larger { (newer, older) } else { (older, newer) }
+  for edit item in @items {
+    if item.story == absorbed { item.story = survivor }
+  }
+
+  @successors[Int(absorbed)] = survivor
+  @live.retain(story => story != absorbed)
+  absorbed
+}
+
+pub fn Model.add(edit self, at: Moment, terms: [Text]) -> Arrival {
+  retired = @advance(at)
+  var counts = Map<Text, Int>()
+  for term in terms { counts.increment(term) }
+  weights = @weigh(counts)
+  original = @items.find_where(item => item.counts == counts and @live.has(item.story))
+  closest = @live
+    .filter(story => cosine(weights, @direction(story)) >= @options.join_similarity)
+    .min_by(story => (-cosine(weights, @direction(story)), story))
+
+  var story = StoryId(@successors.size), verdict = Verdict.first_report
+  var new_terms = counts.keys().sorted(), novelty = 1.0, nearest = @nearest(weights)
+  if original is some(n) {
+    (story, verdict, novelty) = (@items[n].story, Verdict.repeat, 0.0)
+    new_terms.clear()
+    nearest = Resemblance { item: ItemId(n), similarity: 1.0 }
+  } else if closest is some(joined) {
+    story = joined
+    new_terms.retain(term => not @remembers(joined, term, at))
+    added = weights.filter((term, _) => new_terms.has(term))
+    novelty = dot(added, added).round_to(9)
+    verdict = if novelty < @options.development_novelty { :repeat } else { :development }
+  } else {
+    @successors.push(none)
+    @live.push(story)
+  }
+
+  item = ItemId(@items.size)
+  @items.push(Item { at, arrived: @now, counts, weights, is_copy: original is not none, story })
+  var merged = List<StoryId>()
+  while @merge_once() is some(absorbed) { merged.push(absorbed) }
+  Arrival { item, story: @resolve(story), verdict, new_terms, novelty, nearest, merged, retired }
+}
