@@ -83,8 +83,19 @@ test "an item that's as close to two stories joins the older" {
 test "terms that many stories have don't tie items together" {
   var stream = Stream.new()
   for n in 0..20 { _ = stream.hear("the of a{n} b{n} c{n} d{n} e{n} f{n} g{n}") }
-  _ = stream.hear("the of quake")
-  expect stream.hear("the of budget").verdict == :first_report
+  _ = stream.hear("the of quake coast")
+  expect stream.hear("the of budget vote").verdict == :first_report
+}
+
+test "a subject that has split into many stories can still gather items" {
+  var stream = Stream.new()
+  for n in 0..100 {
+    _ = stream.hear("login fails after update a{n} b{n} c{n} d{n} e{n} f{n} g{n} h{n} i{n} j{n}")
+  }
+
+  expect stream.live_stories().size == 100
+  first = stream.hear("login fails after update today")
+  expect stream.hear("login fails after update again").story == first.story
 }
 
 test "a term's weight halves in each half-life" {

@@ -78,15 +78,22 @@ pub fn Vocabularies.new(half_life: Period, forget_after: Period) -> Vocabularies
 // Rounds a share to nine places, so that the order of a sum doesn't decide a tie or a threshold.
 fn rounded(share: F64) -> F64 { share.round_to(9) }
 
+// Falls from 1, for a term that a single story has, toward a half for one that they all have. It
+// mustn't fall further: when one subject floods the feed and splits in two, its own terms look
+// common, and discounting them in full would split it again and again.
+fn rarity(holder_count: Size, story_count: Size) -> F64 {
+  // A term that no story has is no rarer than that, or an item's new terms would push it away from
+  // the story that it develops.
+  if holder_count <= 1 { return 1.0 }
+  1.0 - 0.5 * F64(holder_count).ln() / F64(story_count).log1p()
+}
+
 // Weighs each term by how often the item has it, and by how few stories do.
 pub fn Vocabularies.weigh(self, bag: Bag) -> Vector {
-  story_count = F64(max(@slots.size, 1))
   var vector = Vector(), squared_length = 0.0
   for run in bag.chunks_by(term => term[..]) {
-    // A term that no story has is as rare as one that a single story has. If it were rarer, an
-    // item's new terms would push it away from the story that it develops.
-    holder_count = F64(@mentions.get(run[0])?.size else 1)
-    weight = (1.0 + F64(run.size).ln()) * (story_count / holder_count).log1p()
+    holder_count = @mentions.get(run[0])?.size else 0
+    weight = (1.0 + F64(run.size).ln()) * rarity(holder_count, @slots.size)
     vector.push(WeightedTerm { term: run[0], weight })
     squared_length += weight * weight
   }

@@ -85,7 +85,12 @@ fn Model.weigh(self, counts: Map<Text, Int>) -> Weights {
   for term, count in counts {
     holders =
       @live.count(story => @items.any(item => item.story == story and item.counts.has(term)))
-    rarity = (1.0 + F64(max(@live.size, 1)) / F64(max(holders, 1))).ln()
+    rarity = if holders == 0 {
+      1.0
+    } else {
+      1.0 - F64(holders).log2() / F64(@live.size + 1).log2() / 2.0
+    }
+
     weights[term] = (1.0 + F64(count).ln()) * rarity
   }
 
