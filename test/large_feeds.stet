@@ -1,0 +1,73 @@
+// Times the package on made-up feeds, and checks that it finds the subjects that they were made
+// from. An argument sets the number of items in each feed. It exits with 1 if too many are sorted
+// wrongly.
+import random
+import stories { Stream, StoryId }
+
+// How many subjects are in the news at once, how many items each gets, and the time between items.
+data Shape { name: Text, subjects: Int, items_each: Int, gap: Duration }
+
+const shapes: List<Shape> = [
+  Shape { name: "200 subjects at a time", subjects: 200, items_each: 50, gap: 20s },
+  Shape { name: "one subject that never ends", subjects: 1, items_each: Int.max_value(), gap: 20s },
+  Shape { name: "a new subject for each item", subjects: 1, items_each: 1, gap: 20s },
+]
+
+type Subject { number: Int, item_count: Int = 0 }
+
+// Half of an item's 30 terms are from its subject's vocabulary, which gains and loses a word every
+// four hours. The rest are from the language at large, where the nth commonest word is n times
+// rarer than the first.
+fn make_terms(edit rng: random.Rng, subject: Subject, elapsed: Duration) -> List<Text> {
+  drift = elapsed / 4h
+  List.filled_by(15, _ => "s{subject.number}w{drift + rng.below(20)}")
+    + List.filled_by(15, _ => "w{100_000.0.pow(rng.float()).floor()}")
+}
+
+// Returns the share of items that went where they should: a subject's first item to a new story,
+// and any other to the story of the one before it.
+fn run(shape: Shape, item_count: Int) -> F64 {
+  var rng = random.new(1), stream = Stream.new(), spent = 0s, right = 0
+  var subjects = List.filled_by(shape.subjects, n => Subject { number: n })
+  var next_number = shape.subjects, last_story = Map<Int, StoryId>()
+  for n in 0..item_count {
+    edit subject = subjects[rng.below(subjects.size)]
+    terms = make_terms(edit rng, subject, shape.gap * n)
+    began = Clock.monotonic()
+    arrival = stream.add(Moment.epoch() + shape.gap * n, terms)
+    spent += Clock.monotonic() - began
+
+    is_right = if last_story.put(subject.number, arrival.story) is some(before) {
+      stream.resolve(before) == arrival.story
+    } else {
+      arrival.verdict == :first_report
+    }
+
+    right += Int(is_right)
+    subject.item_count += 1
+    if subject.item_count == shape.items_each {
+      last_story.swap_remove(subject.number)
+      subject = Subject { number: next_number }
+      next_number += 1
+    }
+  }
+
+  share = F64(right) / F64(item_count)
+  Console.print(
+    "{shape.name}: {spent.micros() / item_count} us an item, {stream.live_stories().size} live stories, "
+      + "{(100.0 * share).to_fixed(2)}% sorted rightly"
+  )
+
+  share
+}
+
+fn main() -> u8 {
+  item_count = if Env.args().first() is some(arg) { arg.to_int() else 0 } else { 20_000 }
+  if item_count < 1 {
+    Log.line("give the number of items in each feed, such as 100000")
+    return 2
+  }
+
+  shares = shapes.map(shape => run(shape, item_count))
+  if shares.all(share => share >= 0.95) { 0 } else { 1 }
+}
