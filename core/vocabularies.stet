@@ -204,9 +204,11 @@ fn Vocabularies.nearest_in(self, story: StoryId, vector: Vector) -> Resemblance 
     for use in mention.uses { products[use.position] += entry.weight * use.weight }
   }
 
+  // Only the few that could round to the greatest are worth rounding.
+  least = (products.max() else panic("a story has an item")) - rounding_margin
   var best: Resemblance? = none
   for position, product in products {
-    if product == 0.0 { continue }
+    if product < least or product == 0.0 { continue }
     found = Resemblance { item: originals[position], similarity: rounded(product) }
     if best is some(so_far) and not is_nearer(found, so_far) { continue }
     best = found
