@@ -94,7 +94,7 @@ pub fn Stream.add(edit self, at: Moment, terms: [Text]) -> Arrival fails Refusal
   if @refusal(at, terms) is some(reason) { fail reason }
 
   retired = @advance(at)
-  bag = terms.sorted()
+  bag = Bag { terms: terms.sorted() }
   vector = @vocabularies.weigh(bag)
   neighbors = @vocabularies.neighbors(vector)
   original = @ledger.original_of(bag)

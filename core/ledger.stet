@@ -8,14 +8,14 @@ pub type ItemId = distinct Int where Int(it) >= 0
 pub type StoryId = distinct Int where Int(it) >= 0
 
 // An item's terms in sorted order, so that exact copies have equal bags.
-pub type Bag = List<Text>
+pub data Bag { terms: List<Text> }
 
 pub type Period = Duration where it > 0s
 
 pub type Status = live | merged | retired
 
 // `arrived` is the clock's time when the item was accepted, which for a late item is after its own.
-type Item { story: StoryId, arrived: Moment }
+type Item { story: StoryId, arrived: Moment, bag: ProofOnly<Bag> }
 
 type Story { status: Status, members: List<ItemId>, first: ItemId, latest: ItemId }
 
@@ -33,6 +33,55 @@ pub type Ledger {
   // How many items have been in stories that retired since the last sweep.
   unswept: Size = 0,
 }
+  // Each item is a member of its own story, once, and of no other.
+  claim every n, item in @items {
+    Int(item.story) < @stories.size and @stories[Int(item.story)].members.has(ItemId(n))
+  }
+  claim every n, story in @stories {
+    every member in story.members {
+      Int(member) < @items.size and Int(@items[Int(member)].story) == n
+    }
+  }
+  claim every story in @stories {
+    every j in 0..story.members.size {
+      every i in 0..j { story.members[i] != story.members[j] }
+    }
+  }
+  // A story keeps its first and latest items until it's merged, and then has none.
+  claim every n, story in @stories {
+    Int(story.first) < @items.size
+      and Int(story.latest) < @items.size
+      and if story.status == :merged {
+        story.members.is_empty()
+      } else {
+        Int(@items[Int(story.first)].story) == n and Int(@items[Int(story.latest)].story) == n
+      }
+  }
+  claim every n, item in @items {
+    @stories.get(Int(item.story)) is some(story) and n <= Int(story.latest)
+  }
+  // A story is retired exactly when its latest item is no longer recent.
+  claim every story in @stories {
+    story.status == :merged or (story.status == :retired) == (Int(story.latest) < @first_recent)
+  }
+  claim @first_recent <= @items.size
+  claim every n, item in @items {
+    @clock is some(now)
+      and item.arrived <= now
+      and (n < @first_recent) == (now - item.arrived >= @retire_after)
+  }
+  claim every j in 0..@items.size {
+    every i in 0..j { @items[i].arrived <= @items[j].arrived }
+  }
+  // Each item of a live story can be found by its bag, which leads to that story.
+  claim every bag, original in @originals {
+    Int(original) < @items.size and @items[Int(original)].bag == bag
+  }
+  claim every item in @items {
+    if @stories.get(Int(item.story)) is some(story) and story.status == :live {
+      @originals.get(item.bag) is some(original) and @items.get(Int(original))?.story == item.story
+    }
+  }
 
 pub fn Ledger.new(retire_after: Period) -> Ledger { Ledger { retire_after } }
 
@@ -102,7 +151,7 @@ pub fn Ledger.admit(edit self, bag: Bag, chosen: StoryId?) -> StoryId {
   if original is none { @originals[bag] = item }
   @stories[Int(story)].members.push(item)
   @stories[Int(story)].latest = item
-  @items.push(Item { story, arrived })
+  @items.push(Item { story, arrived, bag: proof_only(bag) })
   story
 }
 

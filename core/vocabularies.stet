@@ -91,7 +91,7 @@ fn rarity(holder_count: Size, story_count: Size) -> F64 {
 // Weighs each term by how often the item has it, and by how few stories do.
 pub fn Vocabularies.weigh(self, bag: Bag) -> Vector {
   var vector = Vector(), squared_length = 0.0
-  for run in bag.chunks_by(term => term[..]) {
+  for run in bag.terms.chunks_by(term => term[..]) {
     holder_count = @mentions.get(run[0])?.size else 0
     weight = (1.0 + F64(run.size).ln()) * rarity(holder_count, @slots.size)
     vector.push(WeightedTerm { term: run[0], weight })

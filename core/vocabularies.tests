@@ -1,7 +1,8 @@
 test "a removed story leaves no terms behind, and its slot is used again" {
   var index = Vocabularies.new(1h, 1h)
   for n in 0..100 {
-    index.learn(StoryId(n), ItemId(n), index.weigh(["shared", "term{n}"]), Moment.epoch())
+    vector = index.weigh(Bag { terms: ["shared", "term{n}"] })
+    index.learn(StoryId(n), ItemId(n), vector, Moment.epoch())
     if n > 0 { index.remove(StoryId(n - 1)) }
   }
 
