@@ -79,6 +79,25 @@ Refusal is Shown {
 }
 
 pub type Stream { options: Options, ledger: Ledger, vocabularies: Vocabularies }
+  claim @ledger.retire_after == @options.retire_after
+  // An identifier goes on leading to the items that it has led to, through any merges.
+  claim every method {
+    every story: StoryId, item: ItemId {
+      if (old self).holds(story, item) { @holds(story, item) }
+    }
+  }
+  // A retired story stays retired, under the same identifier and with the same items.
+  claim every method {
+    every story: StoryId {
+      if (old self).resolve(story) is some(retired) and not (old self).is_live(story) {
+        @resolve(story) == retired
+          and not @is_live(story)
+          and every item: ItemId { @holds(story, item) == (old self).holds(story, item) }
+      }
+    }
+  }
+  // An item's terms and arrival time, which the claims below rely on, never change.
+  claim every method { @ledger.continues((old self).ledger) }
 
 pub fn Stream.new(options: Options = Options {}) -> Stream {
   Stream {
@@ -91,9 +110,42 @@ pub fn Stream.new(options: Options = Options {}) -> Stream {
 // Sorts one item into a story. Terms are compared exactly as they're spelled, and their order
 // doesn't matter. An item may be late, and its terms then start out partly faded.
 pub fn Stream.add(edit self, at: Moment, terms: [Text]) -> Arrival fails Refusal {
+  claim fails
+    == (terms.is_empty()
+      or ((old self).now() is some(now) and @options.max_leap is some(limit) and at - now > limit))
+  claim if fails { identical(self, old self) }
+  claim if succeeds {
+    Int(result.item) == (old self).item_count()
+      and @item_count() == Int(result.item) + 1
+      and @story_of(result.item) == result.story
+      and @is_live(result.story)
+  }
+
+  claim if succeeds {
+    @now() == max((old self).now() else at, at)
+      and @ledger.arrival_time(result.item) == @now()
+      and @ledger.had_terms(result.item, terms)
+  }
+
+  claim if succeeds {
+    every story in result.merged { story != result.story and @resolve(story) == result.story }
+  }
+
+  // An exact copy of an item in a live story is a repeat, and goes to that story.
+  claim if succeeds {
+    every earlier: ItemId {
+      if (old self).ledger.had_terms(earlier, terms)
+          and @story_of(earlier) is some(story)
+          and @is_live(story) {
+        result.verdict == :repeat and result.story == story and result.new_terms.is_empty()
+      }
+    }
+  }
+
   if @refusal(at, terms) is some(reason) { fail reason }
 
   retired = @advance(at)
+  spec advanced = @ledger
   bag = Bag { terms: terms.sorted() }
   vector = @vocabularies.weigh(bag)
   neighbors = @vocabularies.neighbors(vector)
@@ -108,11 +160,35 @@ pub fn Stream.add(edit self, at: Moment, terms: [Text]) -> Arrival fails Refusal
   joined = @ledger.admit(bag, joins)
   @vocabularies.learn(joined, if original is none { item } else { none }, vector, at)
 
+  spec admitted = @ledger
+
   // A first report is less similar than `join_similarity` to every story, so it can't merge.
   (story, merged) = if verdict == :first_report {
     (joined, [])
   } else {
     @converge(joined, neighbors)
+  }
+
+  prove @ledger.continues(advanced)
+  prove @ledger.continues((old self).ledger)
+  prove every earlier: ItemId {
+    if (old self).ledger.had_terms(earlier, terms) { advanced.had_terms(earlier, terms) }
+  }
+
+  prove every earlier: ItemId {
+    if advanced.story_of(earlier) is some(was)
+        and @story_of(earlier) is some(home)
+        and @is_live(home) {
+      advanced.status(was) == :live
+    }
+  }
+
+  prove every earlier: ItemId {
+    if advanced.had_terms(earlier, terms)
+        and advanced.story_of(earlier) is some(was)
+        and advanced.status(was) == :live {
+      original is not none and was == joined and @story_of(earlier) == story
+    }
   }
 
   Arrival { item, story, verdict, new_terms, novelty, nearest, merged, retired }
@@ -128,10 +204,20 @@ fn Stream.refusal(self, at: Moment, terms: [Text]) -> Refusal? {
 // first, so that again no two live stories reach `merge_similarity`. Returns the survivor, and the
 // stories that were merged into it.
 fn Stream.converge(edit self, joined: StoryId, neighbors: [Neighbor]) -> (StoryId, List<StoryId>) {
+  require @ledger.status(joined) == :live
+  claim @now() == (old self).now() and @item_count() == (old self).item_count()
+  claim @resolve(joined) == result.0 and @is_live(result.0)
+  claim every story in result.1 { story != result.0 and @resolve(story) == result.0 }
+
   threshold = @options.merge_similarity
   var story = joined, merged = List<StoryId>()
   var candidates = Set.of(vocabularies.drawn_closer(neighbors, story, threshold))
   while @vocabularies.closest_among(candidates, story, threshold) is some(partner) {
+    invariant @ledger.continues((old self).ledger)
+    invariant @now() == (old self).now() and @item_count() == (old self).item_count()
+    invariant @resolve(joined) == story and @ledger.status(story) == :live
+    invariant every gone in merged { gone != story and @resolve(gone) == story }
+
     (survivor, absorbed) = @larger_first(story, partner)
     around = @vocabularies.neighbors(@vocabularies.vector_of(absorbed))
     candidates.extend(vocabularies.drawn_closer(around, survivor, threshold))
@@ -158,6 +244,12 @@ fn Stream.larger_first(self, a: StoryId, b: StoryId) -> (StoryId, StoryId) {
 // Lets time pass without an item, and returns the stories that retire, in the order that they fell
 // quiet. The stream's clock never goes back, so an earlier time does nothing.
 pub fn Stream.advance(edit self, time: Moment) -> List<StoryId> {
+  claim @now() == max((old self).now() else time, time) and @item_count() == (old self).item_count()
+  claim every story: StoryId {
+    result.has(story)
+      == (@resolve(story) == story and (old self).is_live(story) and not @is_live(story))
+  }
+
   retired = @ledger.advance(time)
   for story in retired { @vocabularies.remove(story) }
   retired
@@ -198,7 +290,12 @@ pub fn Stream.now(self) -> Moment? { @ledger.clock }
 pub fn Stream.item_count(self) -> Size { @ledger.item_count() }
 
 // Returns the story that an item is in now, or none if there's no such item.
-pub fn Stream.story_of(self, item: ItemId) -> StoryId? { @ledger.story_of(item) }
+pub fn Stream.story_of(self, item: ItemId) -> StoryId? {
+  claim (result is not none) == (Int(item) < @item_count())
+  claim if result is some(story) { @resolve(story) == story }
+
+  @ledger.story_of(item)
+}
 
 // Returns the story that this one has been merged into, through any number of merges, or else this
 // one. Returns none if there's no such story. The other methods follow merges in the same way.
@@ -206,6 +303,14 @@ pub fn Stream.resolve(self, story: StoryId) -> StoryId? { @ledger.resolve(story)
 
 // Returns false if the story has retired, or if there's no such story.
 pub fn Stream.is_live(self, story: StoryId) -> Bool {
+  // A story is live exactly while one of its items arrived less than `retire_after` ago.
+  claim result == any item: ItemId {
+    @holds(story, item)
+      and @ledger.arrival_time(item) is some(arrived)
+      and @now() is some(now)
+      and now - arrived < @options.retire_after
+  }
+
   @resolve(story) is some(current) and @ledger.status(current) == :live
 }
 
@@ -214,10 +319,18 @@ pub fn Stream.live_stories(self) -> List<StoryId> { @vocabularies.stories() }
 
 // Returns a story's items, in the order that they arrived.
 pub fn Stream.members(self, story: StoryId) -> List<ItemId> {
+  claim every item: ItemId { result.has(item) == @holds(story, item) }
+  claim every n in 1..result.size { result[n - 1] < result[n] }
+
   @ledger.members(@resolve(story) else return []).sorted()
 }
 
 // Returns the terms that a live story remembers, heaviest first, with their faded weights.
 pub fn Stream.vocabulary(self, story: StoryId) -> List<WeightedTerm> {
   @vocabularies.terms(@resolve(story) else return [], @now() else return [])
+}
+
+// Whether an item is in the story that an identifier leads to.
+pub spec fn Stream.holds(self, story: StoryId, item: ItemId) -> Bool {
+  @story_of(item) is some(home) and @resolve(story) == home
 }

@@ -104,6 +104,12 @@ pub fn Ledger.members(self, story: StoryId) -> [ItemId] {
 
 // Returns the first item of a live story that had exactly this bag.
 pub fn Ledger.original_of(self, bag: Bag) -> ItemId? {
+  claim every item in @items {
+    if item.bag == bag and @status(item.story) == :live {
+      result is some(original) and @story_of(original) == item.story
+    }
+  }
+
   item = try @originals.get(bag)
   if @status(try @story_of(item)) == :live { item } else { none }
 }
@@ -111,6 +117,12 @@ pub fn Ledger.original_of(self, bag: Bag) -> ItemId? {
 // Moves the clock forward to `time`, unless it's already later, and retires the stories that are
 // then quiet. Returns them in the order that they fell quiet.
 pub fn Ledger.advance(edit self, time: Moment) -> List<StoryId> {
+  claim @continues(old self) and identical(@items, old @items)
+  claim @clock == max(old @clock else time, time)
+  claim every story: StoryId {
+    result.has(story) == ((old self).status(story) == :live and @status(story) == :retired)
+  }
+
   now = max(@clock else time, time)
   @clock = now
   var retired = List<StoryId>()
@@ -138,6 +150,16 @@ fn Ledger.sweep(edit self) {
 // where its original is. Returns the story that got the item.
 pub fn Ledger.admit(edit self, bag: Bag, chosen: StoryId?) -> StoryId {
   require if chosen is some(story) { @status(story) == :live }
+  claim @continues(old self) and @clock == old @clock
+  claim @items.size == old @items.size + 1 and @status(result) == :live
+  claim @items.last() is some(added)
+    and added.story == result
+    and added.bag == bag
+    and added.arrived == @clock
+  claim if (old self).original_of(bag) is some(original) { @story_of(original) == result }
+  claim every story: StoryId {
+    if Int(story) < old @stories.size { @status(story) == (old self).status(story) }
+  }
 
   arrived = @clock else panic("the clock is set before an item is admitted")
   item = ItemId(@items.size)
@@ -158,6 +180,8 @@ pub fn Ledger.admit(edit self, bag: Bag, chosen: StoryId?) -> StoryId {
 // Moves all of one live story's items to another.
 pub fn Ledger.merge(edit self, absorbed: StoryId, survivor: StoryId) {
   require absorbed != survivor, @status(absorbed) == :live, @status(survivor) == :live
+  claim @continues(old self) and @clock == old @clock and @items.size == old @items.size
+  claim @resolve(absorbed) == survivor and @status(survivor) == :live
 
   moved = replace(edit @stories[Int(absorbed)].members, [])
   @stories[Int(absorbed)].status = :merged
@@ -166,3 +190,29 @@ pub fn Ledger.merge(edit self, absorbed: StoryId, survivor: StoryId) {
   @stories[Int(survivor)].members.extend(moved)
   @stories[Int(survivor)].latest = latest
 }
+
+// The claims here and in stories.stet are written in these terms.
+
+// Whether this is a fair later state of `before`, whatever has happened in between.
+pub spec fn Ledger.continues(self, before: Ledger) -> Bool {
+  @retire_after == before.retire_after
+    and @items.size >= before.items.size
+    and @stories.size >= before.stories.size
+    and (every n, story in before.stories { @stories[n].first == story.first })
+    and (every n, item in before.items {
+      @items[n].bag == item.bag
+        and @items[n].arrived == item.arrived
+        and @resolve(item.story) == @items[n].story
+    })
+    and every n, story in before.stories {
+      if story.status == :retired { identical(@stories[n], story) }
+    }
+}
+
+// Whether an item was accepted with exactly these terms, in any order.
+pub spec fn Ledger.had_terms(self, item: ItemId, terms: [Text]) -> Bool {
+  @items.get(Int(item)) is some(found) and found.bag.terms == terms.sorted()
+}
+
+// The clock's time when an item was accepted.
+pub spec fn Ledger.arrival_time(self, item: ItemId) -> Moment? { @items.get(Int(item))?.arrived }
