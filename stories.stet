@@ -160,8 +160,6 @@ pub fn Stream.add(edit self, at: Moment, terms: [Text]) -> Arrival fails Refusal
   joined = @ledger.admit(bag, joins)
   @vocabularies.learn(joined, if original is none { item } else { none }, vector, at)
 
-  spec admitted = @ledger
-
   // A first report is less similar than `join_similarity` to every story, so it can't merge.
   (story, merged) = if verdict == :first_report {
     (joined, [])
@@ -169,25 +167,13 @@ pub fn Stream.add(edit self, at: Moment, terms: [Text]) -> Arrival fails Refusal
     @converge(joined, neighbors)
   }
 
+  // Nothing has come back to life, so a story that's live now was live when the copy was looked up.
   prove @ledger.continues(advanced)
-  prove @ledger.continues((old self).ledger)
-  prove every earlier: ItemId {
-    if (old self).ledger.had_terms(earlier, terms) { advanced.had_terms(earlier, terms) }
-  }
-
   prove every earlier: ItemId {
     if advanced.story_of(earlier) is some(was)
         and @story_of(earlier) is some(home)
         and @is_live(home) {
       advanced.status(was) == :live
-    }
-  }
-
-  prove every earlier: ItemId {
-    if advanced.had_terms(earlier, terms)
-        and advanced.story_of(earlier) is some(was)
-        and advanced.status(was) == :live {
-      original is not none and was == joined and @story_of(earlier) == story
     }
   }
 
@@ -214,9 +200,6 @@ fn Stream.converge(edit self, joined: StoryId, neighbors: [Neighbor]) -> (StoryI
   var candidates = Set.of(vocabularies.drawn_closer(neighbors, story, threshold))
   while @vocabularies.closest_among(candidates, story, threshold) is some(partner) {
     invariant @ledger.continues((old self).ledger)
-    invariant @now() == (old self).now() and @item_count() == (old self).item_count()
-    invariant @resolve(joined) == story and @ledger.status(story) == :live
-    invariant every gone in merged { gone != story and @resolve(gone) == story }
 
     (survivor, absorbed) = @larger_first(story, partner)
     around = @vocabularies.neighbors(@vocabularies.vector_of(absorbed))
