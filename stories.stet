@@ -36,7 +36,7 @@ pub data Options {
   // An item that joins a story is a development if its novelty is at least this.
   development_novelty: Threshold = 0.25,
   // Two live stories merge as soon as their similarity is at least this.
-  merge_similarity: Threshold = 0.5,
+  merge_similarity: Threshold = 0.4,
   // An item that's dated more than this after the stream's clock is refused. Set it if you can't
   // trust the timestamps: one that's far in the future would retire every story, and leave all
   // later items late. To cross a real gap, call `advance`.

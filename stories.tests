@@ -68,7 +68,8 @@ test "an item that only combines what its story has said is a repeat" {
 }
 
 test "reaching a threshold exactly is enough" {
-  var stream = Stream.new(Options { join_similarity: 0.5, development_novelty: 0.5 })
+  var stream =
+    Stream.new(Options { join_similarity: 0.5, merge_similarity: 0.5, development_novelty: 0.5 })
   _ = stream.hear("a b c d")
   expect stream.hear("a b x y").verdict == :development
 }
@@ -226,7 +227,7 @@ test "the earliest and latest possible times are handled" {
 
 test "stories merge when they converge, and the larger survives" {
   // The last three items bring the stories' similarity to 0.26, 0.37 and 0.46.
-  var stream = Stream.new(Options { merge_similarity: 0.4 })
+  var stream = Stream.new()
   smoke = stream.hear("smoke over harbor district")
   fire = stream.hear("warehouse fire crews called")
   expect stream.hear("warehouse fire crews harbor").merged.is_empty()
