@@ -13,3 +13,15 @@
 4. A retired story never gains a member, loses one or comes back.
 5. A story retires when it has been quiet for the set time, and never sooner.
 6. A refused item changes nothing.
+
+## Other rules
+- The stream's clock is the latest time given to `add` or `advance`, and never goes back. `max_leap` doesn't apply until there is one.
+- A late item's terms fade, and are judged forgotten or not, by its own timestamp. It keeps its story live from the clock's time when it arrived.
+- Stories retire before an item is compared, so a copy that arrives just as its original's story retires isn't a copy of a live item.
+- A first report's new terms are all its terms, and its novelty is 1. New terms are in sorted order, and are measured before any merge that the item causes.
+- An exact copy's nearest item is its original, at similarity 1. A copy adds its weight to the story, but is never anyone's nearest item.
+- The nearest item may be in another story than the one joined, and its age doesn't count. There's none if no item of a live story shares a term.
+- An item's weights are fixed when it arrives: `1 + ln(count)`, times `1 - ln(stories with the term) / (2 ln(1 + live stories))`, scaled to length 1. A term that no story has counts as one that a single story has.
+- A forgotten term still counts toward similarity, by what's left of its weight.
+- Similarity and novelty are rounded to nine places. A tie goes to the older story or the earlier item.
+- In a merge the story with more items keeps its identifier, or the older if they have as many. The closest pair merges first, and one item can cause several merges.

@@ -1,3 +1,71 @@
 # stories
+A Stet package that sorts a feed of news items or support tickets into running stories. Give it each item as a timestamp and a bag of terms. It says whether that's a first report, a development or a repeat, which terms are new, and which earlier item it most resembles. Older terms fade, stories that converge are merged, and quiet ones retire.
 
-A Stet package that sorts arriving items into developing stories, and marks each as a first report, a new development or a repeat.
+Add it to your project with `stet add PATH/TO/THIS/FOLDER news/stories`, and then:
+
+```stet
+import news/stories { Options, Stream }
+
+fn main() {
+  // With max_leap, an item that's misdated far in the future can't retire every story.
+  var stream = Stream.new(Options { max_leap: 72h })
+  start = Moment.from_seconds(1_800_000_000)
+  _ = stream.add(start, ["quake", "hits", "coast"])
+
+  arrival = stream.add(start + 1h, ["quake", "coast", "tsunami", "warning"])
+  Console.print("{arrival.verdict.name} in story {arrival.story}: {arrival.new_terms.join(", ")}")
+  if arrival.nearest is some(nearest) { Console.print("most like item {nearest.item}") }
+}
+```
+```text
+development in story 0: tsunami, warning
+most like item 0
+```
+
+Terms are compared exactly, so fold their case and drop words such as "the" first. demo/main.stet does that for a few days of headlines. Run it with `stet run demo/main.stet`.
+
+## Calls
+| Call | What it does |
+|-|-|
+| `add(at, terms)` | Sorts an item, and returns an `Arrival`. It fails with `:no_terms` or `:too_far_ahead`. |
+| `advance(time)` | Lets time pass with no item, and returns the stories that retire. |
+| `story_of(item)` | The story that an item is in now. |
+| `resolve(story)` | The story that this one was merged into, or else itself. The next three follow merges too. |
+| `is_live(story)` | Whether it can still gain items. |
+| `members(story)` | Its items, in the order that they arrived. |
+| `vocabulary(story)` | The terms that a live story remembers, heaviest first. The first few make a label. |
+| `live_stories()`, `item_count()`, `now()` | The live stories, the number of items, and the latest time given. |
+
+An `Arrival` has the `item` and its `story`, the `verdict`, the `new_terms` and their share of the item (`novelty`), the `nearest` earlier item, and the stories that were `merged` or `retired`. Items are numbered from 0, so `Int(item)` indexes your own list of them.
+
+## How it decides
+A term weighs more the more often the item has it, and up to half less the more live stories have it. A story's vocabulary is the sum of its items' weights, each faded by its age. Similarity is the cosine of two sets of weights, from 0 to 1.
+
+| Option | Default | Meaning |
+|-|-|-|
+| `join_similarity` | 0.3 | An item joins the most similar live story that reaches this. Otherwise it's a `:first_report`. |
+| `development_novelty` | 0.25 | An item that joins is a `:development` if its novelty reaches this. Otherwise it's a `:repeat`. |
+| `merge_similarity` | 0.4 | Two live stories merge when they reach this. It can't be less than `join_similarity`. |
+| `half_life` | 12h | How long an item's weight in its story takes to halve. |
+| `forget_after` | 72h | A term is new again when the story hasn't had it for this long. |
+| `retire_after` | 48h | A story retires when nothing has arrived for it for this long. |
+| `max_leap` | none | An item that's dated more than this after `now()` is refused. `advance` crosses a real gap. |
+
+It counts terms and doesn't read them, so an item that changes one decisive word is a repeat. That word is still in `new_terms`. The defaults were only tried on made-up feeds, so tune them on yours.
+
+## What's proved
+These hold for every feed and all options, of calls that return:
+- Every accepted item is in exactly one story, and `members` lists it once.
+- A story's identifier leads to all the items that it ever led to, through any number of merges.
+- An exact copy of an item in a live story is a repeat with no new terms, and goes to that story.
+- A retired story stays retired, with the same items.
+- A story is live exactly while one of its items arrived less than `retire_after` ago.
+- An item is refused only if it has no terms or breaks `max_leap`, and then nothing changes.
+
+## What's only tested
+All that depends on weights: which story any other item joins, its verdict, new terms and nearest item, which stories merge, and `vocabulary`. So are `live_stories`, an Arrival's `retired`, and that no call panics. The tests compare all of these with a plain version (tests/model.tests) on generated feeds. That an item or a merge is only ever sent to a live story is checked on every call.
+
+## Time and memory
+test/large_feeds.stet times three feeds of 30-term items. With 100,000 items, an item took about 40 µs among 400 live stories, 230 µs among 8,600, and 250 µs when a single story held them all. The cost grows with the number of live stories and items that share its terms.
+
+A live story keeps its items' terms, at about 2 KB for such an item. Once it retires, only a few dozen bytes are kept for each item and about 100 for the story, so that identifiers keep working. A stream lives in memory, and the same calls in the same order rebuild it.
