@@ -283,3 +283,21 @@ expect "{Refusal.no_terms}" == "the item has no terms"
 
 expect "{Refusal.too_far_ahead(90s)}"
   == "the item is 90s ahead of the stream, which is more than max_leap"
+
+test "a merge can bring in a story that shares nothing with the item" {
+  // Each pair starts at 0.5. The late item lifts the first pair to 0.54, and their sum is then as
+  // close to the third story.
+  var stream = Stream.new(Options { half_life: 1h, join_similarity: 0.52, merge_similarity: 0.52 })
+  for text in ["s u", "s v", "u v"] { _ = stream.hear(text, 3h) }
+  expect stream.hear("s", 0s).merged == [1, 2]
+}
+
+test "a story can absorb one that's millions of half-lives newer" {
+  var stream = Stream.new(Options { half_life: 1ms, join_similarity: 0.15, merge_similarity: 0.15 })
+  older = stream.hear("a b").story
+  for _ in 0..2 { _ = stream.hear("a b") }
+  newer = stream.hear("c d", 1h).story
+  _ = stream.hear("c d", 0s)
+  expect stream.hear("a b c d", 0s).merged == [newer]
+  expect stream.weights(older) == [("c", 0.707106781), ("d", 0.707106781), ("a", 0.0), ("b", 0.0)]
+}
