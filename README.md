@@ -68,4 +68,4 @@ All that depends on weights: which story any other item joins, its verdict, new 
 ## Time and memory
 test/large_feeds.stet times three feeds of 30-term items. With 100,000 items, an item took about 40 µs among 400 live stories, 230 µs among 8,600, and 250 µs when a single story held them all. The cost grows with the number of live stories and items that share its terms.
 
-A live story keeps its items' terms, at about 2 KB for such an item. Once it retires, only a few dozen bytes are kept for each item and about 100 for the story, so that identifiers keep working. A stream lives in memory, and the same calls in the same order rebuild it.
+A live story keeps its items' terms, at about 2 KB for such an item. Once it retires, up to about 100 bytes an item are kept, so that identifiers keep working. A stream lives in memory, and the same calls in the same order rebuild it.
