@@ -74,6 +74,47 @@ test "reaching a threshold exactly is enough" {
   expect stream.hear("a b x y").verdict == :development
 }
 
+test "development_novelty decides between a development and a repeat" {
+  (development_novelty, text, verdict) = each(
+    (0.2, "a b c d x", Verdict.development),
+    (0.21, "a b c d x", Verdict.repeat),
+    (0.6, "a b x y z", Verdict.development),
+    (0.61, "a b x y z", Verdict.repeat),
+  )
+
+  var stream = Stream.new(Options { development_novelty })
+  _ = stream.hear("a b c d e")
+  expect stream.hear(text).verdict == verdict
+}
+
+test "the defaults are those in the README" {
+  expect Options {} == Options {
+    join_similarity: 0.3,
+    development_novelty: 0.25,
+    merge_similarity: 0.4,
+    half_life: 12h,
+    forget_after: 72h,
+    retire_after: 48h,
+    max_leap: none,
+  }
+}
+
+test "by default, weights halve in 12h, terms last 72h, and a quiet story lasts 48h" {
+  var stream = Stream.new()
+  story = stream.hear("a b c d").story
+  _ = stream.advance(start + 12h)
+  expect stream.weights(story) == [("a", 0.25), ("b", 0.25), ("c", 0.25), ("d", 0.25)]
+
+  _ = stream.hear("a b c", 36h)
+  _ = stream.advance(start + 72h - 1us)
+  expect stream.vocabulary(story).map(entry => entry.term) == ["a", "b", "c", "d"]
+  _ = stream.advance(start + 72h)
+  expect stream.vocabulary(story).map(entry => entry.term) == ["a", "b", "c"]
+
+  expect stream.advance(start + 36h + 48h - 1us).is_empty()
+  expect stream.advance(start + 36h + 48h) == [story]
+}
+
 test "an item that's as close to two stories joins the older" {
   var stream = Stream.new()
   older = stream.hear("x y")
@@ -105,6 +146,14 @@ test "a term's weight halves in each half-life" {
   _ = stream.hear("c d e f", 2h)
   expect stream.weights(story)
     == [("c", 0.625), ("d", 0.625), ("e", 0.5), ("f", 0.5), ("a", 0.125), ("b", 0.125)]
+}
+
+test "terms of equal weight are listed in sorted order, whichever came first" {
+  var stream = Stream.new()
+  story = stream.hear("m n y z").story
+  _ = stream.hear("m n a b")
+  expect stream.weights(story)
+    == [("m", 1.0), ("n", 1.0), ("a", 0.5), ("b", 0.5), ("y", 0.5), ("z", 0.5)]
 }
 
 test "a story that has moved on no longer draws items about its beginning" {
@@ -277,6 +326,14 @@ test "with max_leap, a timestamp far in the future does no harm" {
 
   expect stream.advance(start + 5000h) == [first.story]
   expect stream.hear("after the outage", 5000h).verdict == :first_report
+}
+
+test "a refusal says how far ahead of the stream the item was" {
+  leap = each(24h + 1us, 30h, 100_000h)
+  var stream = Stream.new(Options { max_leap: 24h })
+  _ = stream.hear("quake hits coast", 5h)
+  expect stream.hear("typo", 5h + leap) fails Refusal.too_far_ahead(leap)
+  expect stream.hear("", 5h + leap) fails :no_terms
 }
 
 expect "{Refusal.no_terms}" == "the item has no terms"
