@@ -6,25 +6,27 @@ import ./model { Model }
 type Pair { stream: Stream, model: Model }
 
 fn Pair.new(options: Options) -> Pair {
-  var stream = Stream.new(options)
-  _ = stream.advance(Moment.epoch())
-  Pair { stream, model: Model { options, now: Moment.epoch() } }
+  Pair { stream: Stream.new(options), model: Model { options } }
 }
 
+// The time that offsets count from. A stream has no clock until it's first given a time.
+fn Pair.time(self) -> Moment { @model.now else Moment.epoch() }
+
+// Returns none if the item is refused.
 fn Pair.add(edit self, offset: Duration, terms: [Text]) -> Arrival? {
-  at = @model.now + offset
-  if terms.is_empty() {
-    expect @stream.add(at, terms) fails :no_terms
+  at = @time() + offset
+  arrival = @stream.add(at, terms) catch reason {
+    expect @model.refusal(at, terms) == reason
     return none
   }
 
-  arrival = @stream.add(at, terms)
+  expect @model.refusal(at, terms) is none
   expect arrival == @model.add(at, terms)
   arrival
 }
 
 fn Pair.wait(edit self, offset: Duration) {
-  time = @model.now + offset
+  time = @time() + offset
   expect @stream.advance(time) == @model.advance(time)
 }
 
@@ -39,18 +41,19 @@ fn Pair.compare_state(self) {
     expect @stream.resolve(story) == current and @stream.is_live(story) == is_live
     expect @stream.members(story) == @model.members(current)
 
-    expected = @model.weights_at(current, @model.now)
-      .filter((term, _) => is_live and @model.remembers(current, term, @model.now))
+    expected = @model.weights_at(current, @time())
+      .filter((term, _) => is_live and @model.remembers(current, term, @time()))
     vocabulary = @stream.vocabulary(story)
     expect vocabulary.map(entry => entry.term).sorted() == expected.keys().sorted()
     expect vocabulary.all(entry => entry.weight.is_near(expected[entry.term], 1e-9))
-    expect vocabulary.map(entry => -entry.weight).is_sorted()
+    expect vocabulary == vocabulary.sorted_by(entry => (-entry.weight, entry.term[..]))
   }
 }
 
 // With so few terms, items often overlap, tie or are copies.
 type Word = ant | bee | cat | dog | eel | fox
 type Hours = Int where -6 <= it <= 6
+type LeapHours = Int where 1 <= it <= 6
 type Step = add(Hours, List<Word>) | wait(Hours)
 type Tenths = Int where 1 <= it <= 10
 
@@ -58,16 +61,22 @@ test "short feeds agree with the plain version" (
   steps: List<Step>,
   a: Tenths,
   b: Tenths,
+  novelty: Tenths,
   fades_fast: Bool,
+  max_leap: LeapHours?,
 ) {
+  (forget_after, retire_after) = each((4h, 7h), (7h, 4h))
   var pair = Pair.new(Options {
     half_life: if fades_fast { 1m } else { 2h },
-    forget_after: 4h,
-    retire_after: 7h,
+    forget_after,
+    retire_after,
+    max_leap: max_leap.map(hours => hours * 1h),
+    development_novelty: F64(novelty) / 10.0,
     join_similarity: F64(min(a, b)) / 10.0,
     merge_similarity: F64(max(a, b)) / 10.0,
   })
 
+  pair.compare_state()
   for step in steps {
     match step {
       :add(hours, words) => _ = pair.add(hours * 1h, words.map(word => Text(word.name)))
@@ -79,23 +88,21 @@ test "short feeds agree with the plain version" (
 }
 
 // Generated lists are short, so these feeds are drawn from seeds. Each item takes its terms from a
-// few neighbors on a ring, which makes stories drift into each other.
-test "long feeds agree with the plain version" {
-  var rng = random.new(each(u64(1), 2, 3))
-  var pair = Pair.new(Options {
-    half_life: each(20s, 3h),
-    forget_after: 3h,
-    retire_after: 5h,
-    join_similarity: 0.3,
-    merge_similarity: each(0.3, 0.45),
-  })
-
-  var arrivals = List<Arrival>()
+// few neighbors on a ring, which makes stories drift into each other. Items are mostly up to 30
+// ticks apart, and a fifth of them are late.
+fn compare_long_feed(seed: u64, options: Options, tick: Duration) {
+  var rng = random.new(seed), pair = Pair.new(options)
+  var arrivals = List<Arrival>(), refusals = 0
   for n in 0..200 {
     center = rng.below(30)
     terms = List.filled_by(1 + rng.below(4), _ => "t{(center + rng.below(4)) % 30}")
-    minutes = if rng.below(5) == 0 { -rng.below(400) } else { rng.below(30) }
-    arrivals.push(pair.add(minutes * 1m, terms) else panic("the item has a term"))
+    ticks = if rng.below(5) == 0 { -rng.below(400) } else { rng.below(30) }
+    if pair.add(ticks * tick, terms) is some(arrival) {
+      arrivals.push(arrival)
+    } else {
+      refusals += 1
+    }
+
     if n % 20 == 19 { pair.compare_state() }
   }
 
@@ -103,4 +110,29 @@ test "long feeds agree with the plain version" {
   for verdict in stories.Verdict.all { expect arrivals.any(arrival => arrival.verdict == verdict) }
   expect arrivals.any(arrival => not arrival.merged.is_empty())
   expect arrivals.any(arrival => not arrival.retired.is_empty())
+  expect (refusals > 0) == (options.max_leap is not none)
+}
+
+test "long feeds agree with the plain version" {
+  seed = each(u64(1), 2, 3)
+  options = Options {
+    half_life: each(20s, 3h),
+    forget_after: 3h,
+    retire_after: 5h,
+    join_similarity: 0.3,
+    merge_similarity: each(0.3, 0.45),
+  }
+
+  compare_long_feed(seed, options, 1m)
+}
+
+test "long feeds agree with the plain version under the defaults, and near them" {
+  seed = each(u64(4), 5)
+  options = each(
+    Options {},
+    Options { development_novelty: 0.1, max_leap: 4h },
+    Options { development_novelty: 0.6, max_leap: 4h },
+  )
+
+  compare_long_feed(seed, options, 10m)
 }

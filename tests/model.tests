@@ -1,6 +1,6 @@
 // A plain version of the package. It keeps only the items, and works out each vocabulary afresh
 // whenever it needs one. It shares the package's public types, and none of its code.
-import stories { Arrival, ItemId, Options, Resemblance, StoryId, Verdict }
+import stories { Arrival, ItemId, Options, Refusal, Resemblance, StoryId, Verdict }
 
 pub type Weights = Map<Text, F64>
 
@@ -15,7 +15,7 @@ pub data Item {
 
 pub data Model {
   options: Options,
-  now: Moment,
+  now: Moment? = none,
   items: List<Item> = [],
   // For each story, the one that it was merged into, if any.
   successors: List<StoryId?> = [],
@@ -71,9 +71,10 @@ pub fn Model.remembers(self, story: StoryId, term: Str, time: Moment) -> Bool {
 }
 
 pub fn Model.advance(edit self, time: Moment) -> List<StoryId> {
-  @now = max(@now, time)
+  now = if @now is some(before) and before > time { before } else { time }
+  @now = now
   quiet = @live.filter(story => {
-    @members(story).all(item => @items[Int(item)].arrived + @options.retire_after <= @now)
+    @members(story).all(item => @items[Int(item)].arrived + @options.retire_after <= now)
   })
 
   @live.retain(story => not quiet.has(story))
@@ -131,8 +132,20 @@ fn Model.merge_once(edit self) -> StoryId? {
   absorbed
 }
 
+pub fn Model.refusal(self, at: Moment, terms: [Text]) -> Refusal? {
+  if terms.is_empty() {
+    :no_terms
+  } else if @now is some(now) and @options.max_leap is some(limit) and now + limit < at {
+    :too_far_ahead(at - now)
+  } else {
+    none
+  }
+}
+
+// Adds an item that has no refusal.
 pub fn Model.add(edit self, at: Moment, terms: [Text]) -> Arrival {
   retired = @advance(at)
+  arrived = @now else panic("advance sets the clock")
   var counts = Map<Text, Int>()
   for term in terms { counts.increment(term) }
   weights = @weigh(counts)
@@ -159,7 +172,7 @@ pub fn Model.add(edit self, at: Moment, terms: [Text]) -> Arrival {
   }
 
   item = ItemId(@items.size)
-  @items.push(Item { at, arrived: @now, counts, weights, is_copy: original is not none, story })
+  @items.push(Item { at, arrived, counts, weights, is_copy: original is not none, story })
   var merged = List<StoryId>()
   while @merge_once() is some(absorbed) { merged.push(absorbed) }
   Arrival { item, story: @resolve(story), verdict, new_terms, novelty, nearest, merged, retired }
