@@ -4,6 +4,7 @@
 - **Which earlier items can an arrival resemble?** Only those in live stories. A retired story's terms are dropped, so that a long feed's text doesn't stay in memory.
 - **What is an exact copy?** The same terms, each as many times, in any order and with any timestamp.
 - **Which items are accepted?** Feeds arrive out of order, so a late item is accepted. An item with no terms is refused.
+- **What about an item that's dated in the future?** The spec sets no limit, and the package has no clock of its own to judge by. So it's accepted and moves the stream's clock, unless the caller has set `max_leap` and the stream has a clock already.
 - **Does a repeat keep a story alive?** Yes. A story is quiet only when nothing at all arrives for it.
 
 ## Rules that must always hold
@@ -15,7 +16,8 @@
 6. A refused item changes nothing.
 
 ## Other rules
-- The stream's clock is the latest time given to `add` or `advance`, and never goes back. `max_leap` doesn't apply until there is one.
+- An item that has no terms is refused for that, even if it also breaks `max_leap`. `:too_far_ahead` carries the time from the clock to the item.
+- Terms of equal weight in a `vocabulary` are in sorted order.
 - A late item's terms fade, and are judged forgotten or not, by its own timestamp. It keeps its story live from the clock's time when it arrived.
 - Stories retire before an item is compared, so a copy that arrives just as its original's story retires isn't a copy of a live item.
 - A first report's new terms are all its terms, and its novelty is 1. New terms are in sorted order, and are measured before any merge that the item causes.

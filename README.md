@@ -7,12 +7,15 @@ Add it to your project with `stet add PATH/TO/THIS/FOLDER news/stories`, and the
 import news/stories { Options, Stream }
 
 fn main() {
-  // With max_leap, an item that's misdated far in the future can't retire every story.
-  var stream = Stream.new(Options { max_leap: 72h })
+  // Set the stream's clock from one that you trust before each item. An item that's dated more than
+  // max_leap after it is refused.
+  var stream = Stream.new(Options { max_leap: 1h })
   start = Moment.from_seconds(1_800_000_000)
+  _ = stream.advance(start)
   _ = stream.add(start, ["quake", "hits", "coast"])
 
-  arrival = stream.add(start + 1h, ["quake", "coast", "tsunami", "warning"])
+  _ = stream.advance(start + 2h)
+  arrival = stream.add(start + 2h, ["quake", "coast", "tsunami", "warning"])
   Console.print("{arrival.verdict.name} in story {arrival.story}: {arrival.new_terms.join(", ")}")
   if arrival.nearest is some(nearest) { Console.print("most like item {nearest.item}") }
 }
@@ -49,9 +52,16 @@ A term weighs more the more often the item has it, and up to half less the more 
 | `half_life` | 12h | How long an item's weight in its story takes to halve. |
 | `forget_after` | 72h | A term is new again when the story hasn't had it for this long. |
 | `retire_after` | 48h | A story retires when nothing has arrived for it for this long. |
-| `max_leap` | none | An item that's dated more than this after `now()` is refused. `advance` crosses a real gap. |
+| `max_leap` | none | An item that's dated more than this after `now()` is refused. See below. |
 
 It counts terms and doesn't read them, so an item that changes one decisive word is a repeat. That word is still in `new_terms`. The defaults were only tried on made-up feeds, so tune them on yours.
+
+## Misdated items
+The stream's clock is the latest time that it has been given, and never goes back. So an item that's dated in the future retires stories early, and then none retires until the real time catches up. `max_leap` only limits how far one item can move a clock that's already set:
+- An item within the limit is accepted, and can retire a story up to `max_leap` early. So keep it well below `retire_after`. With a `max_leap` of 72h and the default 48h, an item that's 60h ahead retires every story.
+- It doesn't cover a first item, or the time that you give to `advance`. Call `advance` before the first item, as the example does. Otherwise one that's dated years ahead is accepted, and no story retires for years.
+- Leaps add up. Each is measured from the clock, which the one before has moved.
+- After a real gap that's longer than `max_leap`, every item is refused until you call `advance`.
 
 ## What's proved
 These hold for every feed and all options, of calls that return:

@@ -37,9 +37,10 @@ pub data Options {
   development_novelty: Threshold = 0.25,
   // Two live stories merge as soon as their similarity is at least this.
   merge_similarity: Threshold = 0.4,
-  // An item that's dated more than this after the stream's clock is refused. Set it if you can't
-  // trust the timestamps: one that's far in the future would retire every story, and leave all
-  // later items late. To cross a real gap, call `advance`.
+  // An item that's dated more than this after the stream's clock is refused, so that one misdated
+  // item can move the clock no further. Keep it well below `retire_after`, or such an item can
+  // still retire every story. It doesn't apply until the stream has a clock, so call `advance` with
+  // a time that you trust before the first item, and again to cross a real gap.
   max_leap: Period? = none,
 }
   // Otherwise a first report could be merged at once into the story that it was too far from.

@@ -317,7 +317,7 @@ test "one item can merge several stories" {
   expect bridge.story == 0 and bridge.merged == [1, 2] and stream.live_stories() == [0]
 }
 
-test "with max_leap, a timestamp far in the future does no harm" {
+test "an item that's more than max_leap ahead is refused, and advance crosses a real gap" {
   var stream = Stream.new(Options { max_leap: 24h })
   first = stream.hear("quake hits coast", 1000h)
   expect stream.hear("typo", 1024h + 1us) fails :too_far_ahead(_)
@@ -326,6 +326,49 @@ test "with max_leap, a timestamp far in the future does no harm" {
 
   expect stream.advance(start + 5000h) == [first.story]
   expect stream.hear("after the outage", 5000h).verdict == :first_report
+}
+
+test "an item within max_leap retires only the stories that were that close to retiring" {
+  var stream = Stream.new(Options { max_leap: 1h })
+  quake = stream.hear("quake hits coast").story
+  vote = stream.hear("council passes budget", 1us).story
+  _ = stream.advance(start + 47h)
+  expect stream.hear("typo", 48h).retired == [quake] and stream.is_live(vote)
+}
+
+test "a max_leap that reaches retire_after lets one item retire every story" {
+  var stream = Stream.new(Options { max_leap: 72h })
+  quake = stream.hear("quake hits coast").story
+  vote = stream.hear("council passes budget").story
+  expect stream.hear("typo", 60h).retired == [quake, vote]
+}
+
+test "leaps add up, since each is measured from the one before" {
+  var stream = Stream.new(Options { max_leap: 24h })
+  quake = stream.hear("quake hits coast").story
+  expect stream.hear("typo", 24h).retired.is_empty()
+  expect stream.hear("another slip", 48h).retired == [quake]
+}
+
+test "max_leap doesn't cover the first item, and a misdated one stops stories retiring" {
+  var stream = Stream.new(Options { max_leap: 1h })
+  _ = stream.hear("typo", 100_000h)
+  quake = stream.hear("quake hits coast").story
+  expect stream.advance(start + 1000h).is_empty() and stream.is_live(quake)
+}
+
+test "with the clock set first, as in the README, max_leap covers the first item too" {
+  var stream = Stream.new(Options { max_leap: 1h })
+  _ = stream.advance(start)
+  expect stream.hear("typo", 100_000h) fails Refusal.too_far_ahead(100_000h)
+  quake = stream.hear("quake hits coast")
+  expect stream.hear("typo", 60h) fails Refusal.too_far_ahead(60h)
+
+  _ = stream.advance(start + 2h)
+  warning = stream.hear("quake coast tsunami warning", 2h)
+  expect warning.verdict == :development and warning.story == 0
+  expect warning.new_terms == ["tsunami", "warning"] and warning.nearest?.item == quake.item
+  expect stream.advance(start + 50h) == [quake.story]
 }
 
 test "a refusal says how far ahead of the stream the item was" {
