@@ -132,6 +132,16 @@ pub fn Stream.add(edit self, at: Moment, terms: [Text]) -> Arrival fails Refusal
     every story in result.merged { story != result.story and @resolve(story) == result.story }
   }
 
+  // A first report begins a story, and is alone in it. Any other item joins one that was live.
+  claim if succeeds {
+    if result.verdict == :first_report {
+      (old self).resolve(result.story) is none
+        and every item: ItemId { @holds(result.story, item) == (item == result.item) }
+    } else {
+      (old self).resolve(result.story) == result.story and (old self).is_live(result.story)
+    }
+  }
+
   // An exact copy of an item in a live story is a repeat, and goes to that story.
   claim if succeeds {
     every earlier: ItemId {
@@ -195,12 +205,16 @@ fn Stream.converge(edit self, joined: StoryId, neighbors: [Neighbor]) -> (StoryI
   claim @now() == (old self).now() and @item_count() == (old self).item_count()
   claim @resolve(joined) == result.0 and @is_live(result.0)
   claim every story in result.1 { story != result.0 and @resolve(story) == result.0 }
+  claim (old self).ledger.status(result.0) == :live
 
   threshold = @options.merge_similarity
   var story = joined, merged = List<StoryId>()
   var candidates = Set.of(vocabularies.drawn_closer(neighbors, story, threshold))
   while @vocabularies.closest_among(candidates, story, threshold) is some(partner) {
     invariant @ledger.continues((old self).ledger)
+    invariant every other: StoryId {
+      if @ledger.status(other) == :live { (old self).ledger.status(other) == :live }
+    }
 
     (survivor, absorbed) = @larger_first(story, partner)
     around = @vocabularies.neighbors(@vocabularies.vector_of(absorbed))

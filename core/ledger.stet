@@ -156,7 +156,15 @@ pub fn Ledger.admit(edit self, bag: Bag, chosen: StoryId?) -> StoryId {
     and added.story == result
     and added.bag == bag
     and added.arrived == @clock
-  claim if (old self).original_of(bag) is some(original) { @story_of(original) == result }
+  claim result
+    == if (old self).original_of(bag) is some(original) {
+      (old self).story_of(original)
+    } else {
+      chosen else StoryId(old @stories.size)
+    }
+
+  claim @stories.size == max(old @stories.size, Int(result) + 1)
+  claim every n, item in old @items { @items[n].story == item.story }
   claim every story: StoryId {
     if Int(story) < old @stories.size { @status(story) == (old self).status(story) }
   }
@@ -182,6 +190,9 @@ pub fn Ledger.merge(edit self, absorbed: StoryId, survivor: StoryId) {
   require absorbed != survivor, @status(absorbed) == :live, @status(survivor) == :live
   claim @continues(old self) and @clock == old @clock and @items.size == old @items.size
   claim @resolve(absorbed) == survivor and @status(survivor) == :live
+  claim every story: StoryId {
+    @status(story) == if story == absorbed { :merged } else { (old self).status(story) }
+  }
 
   moved = replace(edit @stories[Int(absorbed)].members, [])
   @stories[Int(absorbed)].status = :merged
