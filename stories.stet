@@ -128,8 +128,14 @@ pub fn Stream.add(edit self, at: Moment, terms: [Text]) -> Arrival fails Refusal
       and @ledger.had_terms(result.item, terms)
   }
 
+  // `merged` lists each story that was merged, once. They were live, and all went into the item's.
   claim if succeeds {
     every story in result.merged { story != result.story and @resolve(story) == result.story }
+  }
+
+  claim if succeeds { @lists_merges(old self, result.merged) }
+  claim if succeeds {
+    every story in result.merged { (old self).is_live(story) }
   }
 
   // A first report begins a story, and is alone in it. Any other item joins one that was live.
@@ -206,15 +212,14 @@ fn Stream.converge(edit self, joined: StoryId, neighbors: [Neighbor]) -> (StoryI
   claim @resolve(joined) == result.0 and @is_live(result.0)
   claim every story in result.1 { story != result.0 and @resolve(story) == result.0 }
   claim (old self).ledger.status(result.0) == :live
+  claim @ledger.has_merged((old self).ledger, result.1)
 
   threshold = @options.merge_similarity
   var story = joined, merged = List<StoryId>()
   var candidates = Set.of(vocabularies.drawn_closer(neighbors, story, threshold))
   while @vocabularies.closest_among(candidates, story, threshold) is some(partner) {
     invariant @ledger.continues((old self).ledger)
-    invariant every other: StoryId {
-      if @ledger.status(other) == :live { (old self).ledger.status(other) == :live }
-    }
+    invariant @ledger.has_merged((old self).ledger, merged)
 
     (survivor, absorbed) = @larger_first(story, partner)
     around = @vocabularies.neighbors(@vocabularies.vector_of(absorbed))
@@ -247,6 +252,9 @@ pub fn Stream.advance(edit self, time: Moment) -> List<StoryId> {
     result.has(story)
       == (@resolve(story) == story and (old self).is_live(story) and not @is_live(story))
   }
+
+  // Time alone merges nothing.
+  claim every story: StoryId { @resolve(story) == (old self).resolve(story) }
 
   retired = @ledger.advance(time)
   for story in retired { @vocabularies.remove(story) }
@@ -331,4 +339,11 @@ pub fn Stream.vocabulary(self, story: StoryId) -> List<WeightedTerm> {
 // Whether an item is in the story that an identifier leads to.
 pub spec fn Stream.holds(self, story: StoryId, item: ItemId) -> Bool {
   @story_of(item) is some(home) and @resolve(story) == home
+}
+
+// Whether these are the stories that have been merged into others since `before`, each listed once.
+pub spec fn Stream.lists_merges(self, before: Stream, merged: [StoryId]) -> Bool {
+  ledger.is_distinct(merged) and every story: StoryId {
+    merged.has(story) == (before.resolve(story) == story and @resolve(story) != story)
+  }
 }

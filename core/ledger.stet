@@ -220,6 +220,21 @@ pub spec fn Ledger.continues(self, before: Ledger) -> Bool {
     }
 }
 
+// Whether these stories were live `before` and are now merged, and no other's status has changed.
+pub spec fn Ledger.has_merged(self, before: Ledger, merged: [StoryId]) -> Bool {
+  is_distinct(merged)
+    and (every story in merged { before.status(story) == :live })
+    and every story: StoryId {
+      @status(story) == if merged.has(story) { :merged } else { before.status(story) }
+    }
+}
+
+pub spec fn is_distinct(stories: [StoryId]) -> Bool {
+  every j in 0..stories.size {
+    every i in 0..j { stories[i] != stories[j] }
+  }
+}
+
 // Whether an item was accepted with exactly these terms, in any order.
 pub spec fn Ledger.had_terms(self, item: ItemId, terms: [Text]) -> Bool {
   @items.get(Int(item)) is some(found) and found.bag.terms == terms.sorted()
