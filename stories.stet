@@ -115,6 +115,11 @@ pub fn Stream.add(edit self, at: Moment, terms: [Text]) -> Arrival fails Refusal
     == (terms.is_empty()
       or ((old self).now() is some(now) and @options.max_leap is some(limit) and at - now > limit))
   claim if fails { identical(self, old self) }
+  claim if terms.is_empty() { fails Refusal.no_terms }
+  claim if fails and not terms.is_empty() and (old self).now() is some(now) {
+    fails Refusal.too_far_ahead(at - now)
+  }
+
   claim if succeeds {
     Int(result.item) == (old self).item_count()
       and @item_count() == Int(result.item) + 1
@@ -136,6 +141,18 @@ pub fn Stream.add(edit self, at: Moment, terms: [Text]) -> Arrival fails Refusal
   claim if succeeds { @lists_merges(old self, result.merged) }
   claim if succeeds {
     every story in result.merged { (old self).is_live(story) }
+  }
+
+  claim if succeeds { @lists_retirements(old self, result.retired) }
+
+  // However it's dated, an item can't retire a story more than `max_leap` early.
+  claim if succeeds and (old self).now() is some(now) and @options.max_leap is some(limit) {
+    every item: ItemId {
+      if (old self).ledger.arrival_time(item) is some(arrived)
+          and now + limit - arrived < @options.retire_after {
+        @story_of(item) is some(story) and @is_live(story)
+      }
+    }
   }
 
   // A first report begins a story, and is alone in it. Any other item joins one that was live.
@@ -248,10 +265,7 @@ fn Stream.larger_first(self, a: StoryId, b: StoryId) -> (StoryId, StoryId) {
 // quiet. The stream's clock never goes back, so an earlier time does nothing.
 pub fn Stream.advance(edit self, time: Moment) -> List<StoryId> {
   claim @now() == max((old self).now() else time, time) and @item_count() == (old self).item_count()
-  claim every story: StoryId {
-    result.has(story)
-      == (@resolve(story) == story and (old self).is_live(story) and not @is_live(story))
-  }
+  claim @lists_retirements(old self, result)
 
   // Time alone merges nothing.
   claim every story: StoryId { @resolve(story) == (old self).resolve(story) }
@@ -345,5 +359,13 @@ pub spec fn Stream.holds(self, story: StoryId, item: ItemId) -> Bool {
 pub spec fn Stream.lists_merges(self, before: Stream, merged: [StoryId]) -> Bool {
   ledger.is_distinct(merged) and every story: StoryId {
     merged.has(story) == (before.resolve(story) == story and @resolve(story) != story)
+  }
+}
+
+// Whether these are the stories that have retired since `before`, each listed once.
+pub spec fn Stream.lists_retirements(self, before: Stream, retired: [StoryId]) -> Bool {
+  ledger.is_distinct(retired) and every story: StoryId {
+    retired.has(story)
+      == (@resolve(story) == story and before.is_live(story) and not @is_live(story))
   }
 }

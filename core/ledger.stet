@@ -119,6 +119,7 @@ pub fn Ledger.original_of(self, bag: Bag) -> ItemId? {
 pub fn Ledger.advance(edit self, time: Moment) -> List<StoryId> {
   claim @continues(old self) and identical(@items, old @items)
   claim @clock == max(old @clock else time, time)
+  claim is_distinct(result)
   claim every story: StoryId {
     result.has(story) == ((old self).status(story) == :live and @status(story) == :retired)
   }
