@@ -281,16 +281,16 @@ pub fn Vocabularies.learn(
 // Moves one story's vocabulary into another's, in time that depends on the absorbed one's size.
 pub fn Vocabularies.merge(edit self, absorbed: StoryId, survivor: StoryId) {
   slot = @slots[survivor]
-  (absorbed_slot, profile) = @vacate(absorbed)
+  (profile, mentions) = @vacate(absorbed)
   @extend_to(slot, profile.latest)
   scale = @doublings(@profiles[slot].origin, profile.origin).exp2()
   offset = @profiles[slot].originals.size
   @profiles[slot].originals.extend(profile.originals)
-  for term in profile.terms {
-    var mention = @take_mention(absorbed_slot, term)
+  for n, taken in take mentions {
+    var mention = taken
     mention.weight *= scale
     for edit use in mention.uses { use.position += offset }
-    @add_mention(slot, term, mention)
+    @add_mention(slot, profile.terms[n], mention)
   }
 }
 
@@ -298,10 +298,7 @@ pub fn Vocabularies.merge(edit self, absorbed: StoryId, survivor: StoryId) {
 pub fn Vocabularies.stories(self) -> List<StoryId> { @slots.keys().sorted() }
 
 // Drops a story's vocabulary.
-pub fn Vocabularies.remove(edit self, story: StoryId) {
-  (slot, profile) = @vacate(story)
-  for term in profile.terms { _ = @take_mention(slot, term) }
-}
+pub fn Vocabularies.remove(edit self, story: StoryId) { _ = @vacate(story) }
 
 fn Vocabularies.begin(edit self, story: StoryId, at: Moment) -> Slot {
   profile = Profile { story, origin: at, latest: at }
@@ -311,19 +308,20 @@ fn Vocabularies.begin(edit self, story: StoryId, at: Moment) -> Slot {
   slot
 }
 
-// Frees a story's slot. The caller has to take its mentions before the slot is used again.
-fn Vocabularies.vacate(edit self, story: StoryId) -> (Slot, Profile) {
+// Takes a story out. Returns its profile, and its mention of each of the profile's terms.
+fn Vocabularies.vacate(edit self, story: StoryId) -> (Profile, List<Mention>) {
   slot = @slots.swap_remove(story) else panic("a live story has a vocabulary")
   @vacant.push(slot)
   blank = Profile { story, origin: Moment.epoch(), latest: Moment.epoch() }
-  (slot, replace(edit @profiles[slot], blank))
-}
+  profile = replace(edit @profiles[slot], blank)
+  var taken = List<Mention>()
+  for term in profile.terms {
+    edit holders = @mentions[term]
+    taken.push(holders.swap_remove(slot) else panic("each of a story's terms has a mention"))
+    if holders.is_empty() { @mentions.swap_remove(term) }
+  }
 
-fn Vocabularies.take_mention(edit self, slot: Slot, term: Str) -> Mention {
-  edit holders = @mentions[term]
-  mention = holders.swap_remove(slot) else panic("each of a story's terms has a mention")
-  if holders.is_empty() { @mentions.swap_remove(term) }
-  mention
+  (profile, taken)
 }
 
 fn Vocabularies.add_mention(edit self, slot: Slot, term: Str, take added: Mention) {
