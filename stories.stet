@@ -81,6 +81,8 @@ Refusal is Shown {
 
 pub type Stream { options: Options, ledger: Ledger, vocabularies: Vocabularies }
   claim @ledger.retire_after == @options.retire_after
+  // The stories that an item is compared with are exactly the live ones.
+  claim every story: StoryId { @vocabularies.has(story) == (@ledger.status(story) == :live) }
   // An identifier goes on leading to the items that it has led to, through any merges.
   claim every method {
     every story: StoryId, item: ItemId {
@@ -111,6 +113,7 @@ pub fn Stream.new(options: Options = Options {}) -> Stream {
 // Sorts one item into a story. Terms are compared exactly as they're spelled, and their order
 // doesn't matter. An item may be late, and its terms then start out partly faded.
 pub fn Stream.add(edit self, at: Moment, terms: [Text]) -> Arrival fails Refusal {
+  claim terminates
   claim fails
     == (terms.is_empty()
       or ((old self).now() is some(now) and @options.max_leap is some(limit) and at - now > limit))
@@ -224,7 +227,8 @@ fn Stream.refusal(self, at: Moment, terms: [Text]) -> Refusal? {
 // first, so that again no two live stories reach `merge_similarity`. Returns the survivor, and the
 // stories that were merged into it.
 fn Stream.converge(edit self, joined: StoryId, neighbors: [Neighbor]) -> (StoryId, List<StoryId>) {
-  require @ledger.status(joined) == :live
+  proved require @ledger.status(joined) == :live
+  proved require every neighbor in neighbors { @vocabularies.has(neighbor.story) }
   claim @now() == (old self).now() and @item_count() == (old self).item_count()
   claim @resolve(joined) == result.0 and @is_live(result.0)
   claim every story in result.1 { story != result.0 and @resolve(story) == result.0 }
@@ -237,6 +241,9 @@ fn Stream.converge(edit self, joined: StoryId, neighbors: [Neighbor]) -> (StoryI
   while @vocabularies.closest_among(candidates, story, threshold) is some(partner) {
     invariant @ledger.continues((old self).ledger)
     invariant @ledger.has_merged((old self).ledger, merged)
+    invariant every other: StoryId { @vocabularies.has(other) == (@ledger.status(other) == :live) }
+    invariant every other in candidates { other != story and @vocabularies.has(other) }
+    decreases @vocabularies.story_count()
 
     (survivor, absorbed) = @larger_first(story, partner)
     around = @vocabularies.neighbors(@vocabularies.vector_of(absorbed))
@@ -264,6 +271,7 @@ fn Stream.larger_first(self, a: StoryId, b: StoryId) -> (StoryId, StoryId) {
 // Lets time pass without an item, and returns the stories that retire, in the order that they fell
 // quiet. The stream's clock never goes back, so an earlier time does nothing.
 pub fn Stream.advance(edit self, time: Moment) -> List<StoryId> {
+  claim terminates
   claim @now() == max((old self).now() else time, time) and @item_count() == (old self).item_count()
   claim @lists_retirements(old self, result)
 
@@ -271,7 +279,14 @@ pub fn Stream.advance(edit self, time: Moment) -> List<StoryId> {
   claim every story: StoryId { @resolve(story) == (old self).resolve(story) }
 
   retired = @ledger.advance(time)
-  for story in retired { @vocabularies.remove(story) }
+  for n, story in retired {
+    invariant every other: StoryId {
+      @vocabularies.has(other) == ((old @vocabularies).has(other) and not retired[..n].has(other))
+    }
+
+    @vocabularies.remove(story)
+  }
+
   retired
 }
 
@@ -335,7 +350,15 @@ pub fn Stream.is_live(self, story: StoryId) -> Bool {
 }
 
 // Returns the live stories, oldest first.
-pub fn Stream.live_stories(self) -> List<StoryId> { @vocabularies.stories() }
+pub fn Stream.live_stories(self) -> List<StoryId> {
+  claim every story: StoryId {
+    result.has(story) == (@resolve(story) == story and @is_live(story))
+  }
+
+  claim every n in 1..result.size { result[n - 1] < result[n] }
+
+  @vocabularies.stories()
+}
 
 // Returns a story's items, in the order that they arrived.
 pub fn Stream.members(self, story: StoryId) -> List<ItemId> {

@@ -150,7 +150,7 @@ fn Ledger.sweep(edit self) {
 // Records the next item in the given story, or in a new one if that's none. A copy always goes
 // where its original is. Returns the story that got the item.
 pub fn Ledger.admit(edit self, bag: Bag, chosen: StoryId?) -> StoryId {
-  require if chosen is some(story) { @status(story) == :live }
+  proved require if chosen is some(story) { @status(story) == :live }
   claim @continues(old self) and @clock == old @clock
   claim @items.size == old @items.size + 1 and @status(result) == :live
   claim @items.last() is some(added)
@@ -188,7 +188,7 @@ pub fn Ledger.admit(edit self, bag: Bag, chosen: StoryId?) -> StoryId {
 
 // Moves all of one live story's items to another.
 pub fn Ledger.merge(edit self, absorbed: StoryId, survivor: StoryId) {
-  require absorbed != survivor, @status(absorbed) == :live, @status(survivor) == :live
+  proved require absorbed != survivor, @status(absorbed) == :live, @status(survivor) == :live
   claim @continues(old self) and @clock == old @clock and @items.size == old @items.size
   claim @resolve(absorbed) == survivor and @status(survivor) == :live
   claim every story: StoryId {
@@ -230,9 +230,9 @@ pub spec fn Ledger.has_merged(self, before: Ledger, merged: [StoryId]) -> Bool {
     }
 }
 
-pub spec fn is_distinct(stories: [StoryId]) -> Bool {
-  every j in 0..stories.size {
-    every i in 0..j { stories[i] != stories[j] }
+pub spec fn is_distinct<T: Exact + Equal>(values: [T]) -> Bool {
+  every j in 0..values.size {
+    every i in 0..j { values[i] != values[j] }
   }
 }
 

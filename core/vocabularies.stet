@@ -5,7 +5,7 @@
 // alone, and a newer item is scaled up instead: it doubles for each half-life since the story's
 // origin. The origin moves forward before that could overflow.
 
-import ./ledger { Bag, ItemId, Period, StoryId }
+import ./ledger { Bag, ItemId, Period, StoryId, is_distinct }
 
 // A weight that has doubled this often can still be squared, with hundreds of doublings to spare.
 const max_doublings = 200.0
@@ -70,8 +70,24 @@ pub type Vocabularies {
   slots: Map<StoryId, Slot> = Map(),
   vacant: List<Slot> = [],
 }
+  // Each story has a slot of its own, and a vacant slot is no story's.
+  claim every story, slot in @slots { slot < @profiles.size and @profiles[slot].story == story }
+  claim every slot in @vacant {
+    slot < @profiles.size and @slots.get(@profiles[slot].story) != slot
+  }
+  claim is_distinct(@vacant)
+  // A term only leads to stories that are still here, and that list it.
+  claim every term, holders in @mentions {
+    every slot, _ in holders {
+      slot < @profiles.size
+        and @slots.get(@profiles[slot].story) == slot
+        and @profiles[slot].terms.has(term)
+    }
+  }
 
 pub fn Vocabularies.new(half_life: Period, forget_after: Period) -> Vocabularies {
+  claim every story: StoryId { not result.has(story) }
+
   Vocabularies { half_life, forget_after }
 }
 
@@ -105,10 +121,16 @@ pub fn Vocabularies.weigh(self, bag: Bag) -> Vector {
 
 // Returns the stories that share a term with the item, in no particular order.
 pub fn Vocabularies.neighbors(self, vector: Vector) -> List<Neighbor> {
+  claim every neighbor in result { @has(neighbor.story) }
+
   var sums = List.filled(@profiles.size, (0.0, 0.0))
   for entry in vector {
+    invariant every n, sum in sums { sum.1 == 0.0 or @is_taken(n) }
+
     holders = @mentions.get(entry.term) else continue
     for slot, mention in holders {
+      invariant every n, sum in sums { sum.1 == 0.0 or @is_taken(n) }
+
       edit sum = sums[slot]
       sum.0 += entry.weight * mention.weight
       sum.1 += entry.weight * mention.peak
@@ -142,6 +164,8 @@ pub fn Vocabularies.closest_among(
   story: StoryId,
   threshold: F64,
 ) -> StoryId? {
+  claim if result is some(best) { candidates.has(best) }
+
   scored = candidates.map(other => (other, @similarity(story, other)))
   (best, similarity) = try scored.min_by(((other, score)) => (-score, other))
   if similarity >= threshold { best } else { none }
@@ -166,6 +190,10 @@ fn Vocabularies.similarity(self, a: StoryId, b: StoryId) -> F64 {
 // For such a story T, adding x raises S·T/|T| by |x| cos(x, T), and raises |S| by at least
 // |x| cos(x, S). So their cosine can only reach m if cos(x, T) > m cos(x, S).
 pub fn drawn_closer(neighbors: [Neighbor], story: StoryId, threshold: F64) -> List<StoryId> {
+  claim every other in result {
+    other != story and neighbors.any(neighbor => neighbor.story == other)
+  }
+
   own = neighbors.first_where(neighbor => neighbor.story == story)?.similarity else 0.0
   least = threshold * own - rounding_margin
   neighbors.filter_map(neighbor => {
@@ -175,6 +203,8 @@ pub fn drawn_closer(neighbors: [Neighbor], story: StoryId, threshold: F64) -> Li
 
 // Returns the most similar story that reaches the threshold. A tie goes to the older one.
 pub fn closest(neighbors: [Neighbor], threshold: F64) -> Neighbor? {
+  claim if result is some(neighbor) { neighbors.any(each => each.story == neighbor.story) }
+
   neighbors
     .filter(neighbor => neighbor.similarity >= threshold)
     .min_by(neighbor => (-neighbor.similarity, neighbor.story))
@@ -262,6 +292,8 @@ pub fn Vocabularies.learn(
   vector: Vector,
   at: Moment,
 ) {
+  claim every other: StoryId { @has(other) == (other == story or (old self).has(other)) }
+
   slot = @slots.get(story) else { @begin(story, at) }
   @extend_to(slot, at)
   scale = @doublings(@profiles[slot].origin, at).exp2()
@@ -280,6 +312,10 @@ pub fn Vocabularies.learn(
 
 // Moves one story's vocabulary into another's, in time that depends on the absorbed one's size.
 pub fn Vocabularies.merge(edit self, absorbed: StoryId, survivor: StoryId) {
+  proved require absorbed != survivor, @has(absorbed), @has(survivor)
+  claim every other: StoryId { @has(other) == (other != absorbed and (old self).has(other)) }
+  claim @story_count() == (old self).story_count() - 1
+
   slot = @slots[survivor]
   (profile, mentions) = @vacate(absorbed)
   @extend_to(slot, profile.latest)
@@ -295,12 +331,27 @@ pub fn Vocabularies.merge(edit self, absorbed: StoryId, survivor: StoryId) {
 }
 
 // The stories that have a vocabulary, oldest first.
-pub fn Vocabularies.stories(self) -> List<StoryId> { @slots.keys().sorted() }
+pub fn Vocabularies.stories(self) -> List<StoryId> {
+  claim every story: StoryId { result.has(story) == @has(story) }
+  claim every n in 1..result.size { result[n - 1] < result[n] }
+
+  @slots.keys().sorted()
+}
 
 // Drops a story's vocabulary.
-pub fn Vocabularies.remove(edit self, story: StoryId) { _ = @vacate(story) }
+pub fn Vocabularies.remove(edit self, story: StoryId) {
+  proved require @has(story)
+  claim every other: StoryId { @has(other) == (other != story and (old self).has(other)) }
+
+  _ = @vacate(story)
+}
 
 fn Vocabularies.begin(edit self, story: StoryId, at: Moment) -> Slot {
+  proved require not @has(story)
+  claim every other: StoryId {
+    @slots.get(other) == if other == story { result } else { (old @slots).get(other) }
+  }
+
   profile = Profile { story, origin: at, latest: at }
   slot = @vacant.pop() else @profiles.size
   if slot == @profiles.size { @profiles.push(profile) } else { @profiles[slot] = profile }
@@ -310,12 +361,27 @@ fn Vocabularies.begin(edit self, story: StoryId, at: Moment) -> Slot {
 
 // Takes a story out. Returns its profile, and its mention of each of the profile's terms.
 fn Vocabularies.vacate(edit self, story: StoryId) -> (Profile, List<Mention>) {
+  proved require @has(story)
+  claim every other: StoryId {
+    @slots.get(other) == if other == story { none } else { (old @slots).get(other) }
+  }
+
+  claim @slots.size == old @slots.size - 1
+
   slot = @slots.swap_remove(story) else panic("a live story has a vocabulary")
   @vacant.push(slot)
   blank = Profile { story, origin: Moment.epoch(), latest: Moment.epoch() }
   profile = replace(edit @profiles[slot], blank)
   var taken = List<Mention>()
-  for term in profile.terms {
+  for n, term in profile.terms {
+    invariant every key, holders in @mentions {
+      every other, _ in holders {
+        (old @mentions).get(key) is some(before)
+          and before.has(other)
+          and (other != slot or not profile.terms[..n].has(key))
+      }
+    }
+
     edit holders = @mentions[term]
     taken.push(holders.swap_remove(slot) else panic("each of a story's terms has a mention"))
     if holders.is_empty() { @mentions.swap_remove(term) }
@@ -325,6 +391,9 @@ fn Vocabularies.vacate(edit self, story: StoryId) -> (Profile, List<Mention>) {
 }
 
 fn Vocabularies.add_mention(edit self, slot: Slot, term: Str, take added: Mention) {
+  proved require @is_taken(slot)
+  claim identical(@slots, old @slots)
+
   edit profile = @profiles[slot]
   edit holders = @mentions.get_or_insert(term, Map())
   if edit holders.get(slot) is some(mention) {
@@ -342,6 +411,9 @@ fn Vocabularies.add_mention(edit self, slot: Slot, term: Str, take added: Mentio
 
 // Gets a story ready for the weights of an item with this timestamp.
 fn Vocabularies.extend_to(edit self, slot: Slot, at: Moment) {
+  proved require @is_taken(slot)
+  claim identical(@slots, old @slots)
+
   doublings = @doublings(@profiles[slot].origin, at)
   edit profile = @profiles[slot]
   profile.latest = max(profile.latest, at)
@@ -364,4 +436,15 @@ fn Vocabularies.is_remembered(self, mention: Mention, at: Moment) -> Bool {
 
 fn Vocabularies.mention(self, term: Str, slot: Slot) -> read Mention? {
   (try @mentions.get(term)).get(slot)
+}
+
+// The claims here and in stories.stet are written in these terms.
+
+// Whether a story has a vocabulary.
+pub spec fn Vocabularies.has(self, story: StoryId) -> Bool { @slots.has(story) }
+
+pub spec fn Vocabularies.story_count(self) -> Int { @slots.size }
+
+spec fn Vocabularies.is_taken(self, slot: Int) -> Bool {
+  @profiles.get(slot) is some(profile) and @slots.get(profile.story) is some(own) and own == slot
 }
