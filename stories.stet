@@ -83,6 +83,9 @@ pub type Stream { options: Options, ledger: Ledger, vocabularies: Vocabularies }
   claim @ledger.retire_after == @options.retire_after
   // The stories that an item is compared with are exactly the live ones.
   claim every story: StoryId { @vocabularies.has(story) == (@ledger.status(story) == :live) }
+  claim every story: StoryId {
+    every item in @vocabularies.originals(story) { @ledger.story_of(item) == story }
+  }
   // An identifier goes on leading to the items that it has led to, through any merges.
   claim every method {
     every story: StoryId, item: ItemId {
@@ -168,13 +171,22 @@ pub fn Stream.add(edit self, at: Moment, terms: [Text]) -> Arrival fails Refusal
     }
   }
 
+  // The nearest item is an earlier one, in a live story.
+  claim if succeeds and result.nearest is some(nearest) {
+    nearest.item < result.item and @story_of(nearest.item) is some(story) and @is_live(story)
+  }
+
   // An exact copy of an item in a live story is a repeat, and goes to that story.
   claim if succeeds {
     every earlier: ItemId {
       if (old self).ledger.had_terms(earlier, terms)
           and @story_of(earlier) is some(story)
           and @is_live(story) {
-        result.verdict == :repeat and result.story == story and result.new_terms.is_empty()
+        result.verdict == :repeat
+          and result.story == story
+          and result.new_terms.is_empty()
+          and result.nearest is some(original)
+          and @ledger.had_terms(original.item, terms)
       }
     }
   }
@@ -242,6 +254,10 @@ fn Stream.converge(edit self, joined: StoryId, neighbors: [Neighbor]) -> (StoryI
     invariant @ledger.continues((old self).ledger)
     invariant @ledger.has_merged((old self).ledger, merged)
     invariant every other: StoryId { @vocabularies.has(other) == (@ledger.status(other) == :live) }
+    invariant every other: StoryId {
+      every item in @vocabularies.originals(other) { @ledger.story_of(item) == other }
+    }
+
     invariant every other in candidates { other != story and @vocabularies.has(other) }
     decreases @vocabularies.story_count()
 
@@ -284,6 +300,10 @@ pub fn Stream.advance(edit self, time: Moment) -> List<StoryId> {
       @vocabularies.has(other) == ((old @vocabularies).has(other) and not retired[..n].has(other))
     }
 
+    invariant every other: StoryId {
+      every item in @vocabularies.originals(other) { @ledger.story_of(item) == other }
+    }
+
     @vocabularies.remove(story)
   }
 
@@ -307,6 +327,13 @@ fn judge_copy(original: ItemId) -> Judgment {
 }
 
 fn Stream.judge(self, at: Moment, vector: Vector, neighbors: [Neighbor]) -> Judgment {
+  proved require every neighbor in neighbors { @vocabularies.has(neighbor.story) }
+  claim (result.joins is none) == (result.verdict == :first_report)
+  claim if result.joins is some(story) { @ledger.status(story) == :live }
+  claim if result.nearest is some(nearest) {
+    @ledger.story_of(nearest.item) is some(story) and @ledger.status(story) == :live
+  }
+
   nearest = @vocabularies.nearest_item(vector, neighbors)
   closest = vocabularies.closest(neighbors, @options.join_similarity) else {
     new_terms = vector.map(entry => entry.term)

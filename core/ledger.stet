@@ -110,6 +110,10 @@ pub fn Ledger.original_of(self, bag: Bag) -> ItemId? {
     }
   }
 
+  claim if result is some(original) {
+    @items.get(Int(original)) is some(found) and found.bag == bag and @status(found.story) == :live
+  }
+
   item = try @originals.get(bag)
   if @status(try @story_of(item)) == :live { item } else { none }
 }
@@ -191,6 +195,10 @@ pub fn Ledger.merge(edit self, absorbed: StoryId, survivor: StoryId) {
   proved require absorbed != survivor, @status(absorbed) == :live, @status(survivor) == :live
   claim @continues(old self) and @clock == old @clock and @items.size == old @items.size
   claim @resolve(absorbed) == survivor and @status(survivor) == :live
+  claim every n, item in old @items {
+    @items[n].story == if item.story == absorbed { survivor } else { item.story }
+  }
+
   claim every story: StoryId {
     @status(story) == if story == absorbed { :merged } else { (old self).status(story) }
   }

@@ -213,6 +213,11 @@ pub fn closest(neighbors: [Neighbor], threshold: F64) -> Neighbor? {
 // Returns the item that's most similar to this one, among those that share a term with it. A tie
 // goes to the earlier one.
 pub fn Vocabularies.nearest_item(self, vector: Vector, neighbors: [Neighbor]) -> Resemblance? {
+  proved require every neighbor in neighbors { @has(neighbor.story) }
+  claim if result is some(nearest) {
+    any neighbor in neighbors { @originals(neighbor.story).has(nearest.item) }
+  }
+
   // Searching the likeliest story first lets most of the others be skipped.
   likeliest = try neighbors.max_by(neighbor => neighbor.item_bound)
   var best = @nearest_in(likeliest.story, vector)
@@ -226,6 +231,9 @@ pub fn Vocabularies.nearest_item(self, vector: Vector, neighbors: [Neighbor]) ->
 }
 
 fn Vocabularies.nearest_in(self, story: StoryId, vector: Vector) -> Resemblance {
+  proved require @has(story)
+  claim @originals(story).has(result.item)
+
   slot = @slots[story]
   originals = @profiles[slot].originals
   var products = List.filled(originals.size, 0.0)
@@ -293,6 +301,11 @@ pub fn Vocabularies.learn(
   at: Moment,
 ) {
   claim every other: StoryId { @has(other) == (other == story or (old self).has(other)) }
+  claim every other: StoryId {
+    @originals(other)
+      == (old self).originals(other)
+        + if other == story and original is some(item) { [item] } else { [] }
+  }
 
   slot = @slots.get(story) else { @begin(story, at) }
   @extend_to(slot, at)
@@ -315,6 +328,10 @@ pub fn Vocabularies.merge(edit self, absorbed: StoryId, survivor: StoryId) {
   proved require absorbed != survivor, @has(absorbed), @has(survivor)
   claim every other: StoryId { @has(other) == (other != absorbed and (old self).has(other)) }
   claim @story_count() == (old self).story_count() - 1
+  claim @originals(survivor) == (old self).originals(survivor) + (old self).originals(absorbed)
+  claim every other: StoryId {
+    other == absorbed or other == survivor or @originals(other) == (old self).originals(other)
+  }
 
   slot = @slots[survivor]
   (profile, mentions) = @vacate(absorbed)
@@ -342,12 +359,16 @@ pub fn Vocabularies.stories(self) -> List<StoryId> {
 pub fn Vocabularies.remove(edit self, story: StoryId) {
   proved require @has(story)
   claim every other: StoryId { @has(other) == (other != story and (old self).has(other)) }
+  claim every other: StoryId {
+    other == story or @originals(other) == (old self).originals(other)
+  }
 
   _ = @vacate(story)
 }
 
 fn Vocabularies.begin(edit self, story: StoryId, at: Moment) -> Slot {
   proved require not @has(story)
+  claim every other: StoryId { @originals(other) == (old self).originals(other) }
   claim every other: StoryId {
     @slots.get(other) == if other == story { result } else { (old @slots).get(other) }
   }
@@ -367,6 +388,10 @@ fn Vocabularies.vacate(edit self, story: StoryId) -> (Profile, List<Mention>) {
   }
 
   claim @slots.size == old @slots.size - 1
+  claim result.0.originals == (old self).originals(story)
+  claim every other: StoryId {
+    other == story or @originals(other) == (old self).originals(other)
+  }
 
   slot = @slots.swap_remove(story) else panic("a live story has a vocabulary")
   @vacant.push(slot)
@@ -393,6 +418,7 @@ fn Vocabularies.vacate(edit self, story: StoryId) -> (Profile, List<Mention>) {
 fn Vocabularies.add_mention(edit self, slot: Slot, term: Str, take added: Mention) {
   proved require @is_taken(slot)
   claim identical(@slots, old @slots)
+  claim every other: StoryId { @originals(other) == (old self).originals(other) }
 
   edit profile = @profiles[slot]
   edit holders = @mentions.get_or_insert(term, Map())
@@ -413,6 +439,7 @@ fn Vocabularies.add_mention(edit self, slot: Slot, term: Str, take added: Mentio
 fn Vocabularies.extend_to(edit self, slot: Slot, at: Moment) {
   proved require @is_taken(slot)
   claim identical(@slots, old @slots)
+  claim every other: StoryId { @originals(other) == (old self).originals(other) }
 
   doublings = @doublings(@profiles[slot].origin, at)
   edit profile = @profiles[slot]
@@ -442,6 +469,11 @@ fn Vocabularies.mention(self, term: Str, slot: Slot) -> read Mention? {
 
 // Whether a story has a vocabulary.
 pub spec fn Vocabularies.has(self, story: StoryId) -> Bool { @slots.has(story) }
+
+// The items of a story that `nearest_item` can find.
+pub spec fn Vocabularies.originals(self, story: StoryId) -> [ItemId] {
+  if @slots.get(story) is some(slot) { @profiles[slot].originals } else { [] }
+}
 
 pub spec fn Vocabularies.story_count(self) -> Int { @slots.size }
 
