@@ -171,6 +171,21 @@ pub fn Stream.add(edit self, at: Moment, terms: [Text]) -> Arrival fails Refusal
     }
   }
 
+  // New terms are the item's own, each once and in sorted order. All of a first report's are new.
+  claim if succeeds {
+    every term in result.new_terms { terms.has(term) }
+  }
+
+  claim if succeeds { ledger.is_ascending(result.new_terms) }
+  claim if succeeds and result.verdict == :first_report {
+    result.novelty == 1.0 and every term in terms { result.new_terms.has(term) }
+  }
+
+  // An item that joins a story is a development exactly when its novelty is high enough.
+  claim if succeeds and result.verdict != :first_report {
+    (result.verdict == :development) == (result.novelty >= @options.development_novelty)
+  }
+
   // The nearest item is an earlier one, in a live story.
   claim if succeeds and result.nearest is some(nearest) {
     nearest.item < result.item and @story_of(nearest.item) is some(story) and @is_live(story)
@@ -329,6 +344,17 @@ fn judge_copy(original: ItemId) -> Judgment {
 fn Stream.judge(self, at: Moment, vector: Vector, neighbors: [Neighbor]) -> Judgment {
   proved require every neighbor in neighbors { @vocabularies.has(neighbor.story) }
   claim (result.joins is none) == (result.verdict == :first_report)
+  claim every term in result.new_terms { vocabularies.terms_of(vector).has(term) }
+  claim if ledger.is_ascending(vocabularies.terms_of(vector)) {
+    ledger.is_ascending(result.new_terms)
+  }
+
+  claim if result.verdict == :first_report {
+    result.novelty == 1.0 and result.new_terms == vocabularies.terms_of(vector)
+  } else {
+    (result.verdict == :development) == (result.novelty >= @options.development_novelty)
+  }
+
   claim if result.joins is some(story) { @ledger.status(story) == :live }
   claim if result.nearest is some(nearest) {
     @ledger.story_of(nearest.item) is some(story) and @ledger.status(story) == :live

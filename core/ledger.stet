@@ -238,6 +238,12 @@ pub spec fn Ledger.has_merged(self, before: Ledger, merged: [StoryId]) -> Bool {
     }
 }
 
+pub spec fn is_ascending(terms: [Text]) -> Bool {
+  every j in 0..terms.size {
+    every i in 0..j { terms[i] < terms[j] }
+  }
+}
+
 pub spec fn is_distinct<T: Exact + Equal>(values: [T]) -> Bool {
   every j in 0..values.size {
     every i in 0..j { values[i] != values[j] }

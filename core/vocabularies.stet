@@ -5,7 +5,7 @@
 // alone, and a newer item is scaled up instead: it doubles for each half-life since the story's
 // origin. The origin moves forward before that could overflow.
 
-import ./ledger { Bag, ItemId, Period, StoryId, is_distinct }
+import ./ledger { Bag, ItemId, Period, StoryId, is_ascending, is_distinct }
 
 // A weight that has doubled this often can still be squared, with hundreds of doublings to spare.
 const max_doublings = 200.0
@@ -106,8 +106,18 @@ fn rarity(holder_count: Size, story_count: Size) -> F64 {
 
 // Weighs each term by how often the item has it, and by how few stories do.
 pub fn Vocabularies.weigh(self, bag: Bag) -> Vector {
+  claim every term: Text { terms_of(result).has(term) == bag.terms.has(term) }
+  claim if bag.terms.is_sorted() { is_ascending(terms_of(result)) }
+
   var vector = Vector(), squared_length = 0.0
-  for run in bag.terms.chunks_by(term => term[..]) {
+  runs = bag.terms.chunks_by(term => term.bytes)
+  spec heads = run_heads(bag.terms)
+  prove heads.size == runs.size
+  prove every n, run in runs { heads[n] == run[0] }
+  for n, run in runs {
+    invariant vector.size == n
+    invariant every i, entry in vector { heads.get(i) == entry.term }
+
     holder_count = @mentions.get(run[0])?.size else 0
     weight = (1.0 + F64(run.size).ln()) * rarity(holder_count, @slots.size)
     vector.push(WeightedTerm { term: run[0], weight })
@@ -115,7 +125,15 @@ pub fn Vocabularies.weigh(self, bag: Bag) -> Vector {
   }
 
   length = squared_length.sqrt()
-  for edit entry in vector { entry.weight /= length }
+  for edit entry in vector {
+    invariant vector.size == heads.size
+    invariant every i, entry in vector { heads.get(i) == entry.term }
+
+    entry.weight /= length
+  }
+
+  prove terms_of(vector) == heads
+  proof heads_are_the_terms(bag.terms)
   vector
 }
 
@@ -264,6 +282,10 @@ fn is_nearer(a: Resemblance, b: Resemblance) -> Bool {
 pub data Addition { new_terms: List<Text>, novelty: F64 }
 
 pub fn Vocabularies.addition(self, story: StoryId, vector: Vector, at: Moment) -> Addition {
+  proved require @has(story)
+  claim every term in result.new_terms { terms_of(vector).has(term) }
+  claim if is_ascending(terms_of(vector)) { is_ascending(result.new_terms) }
+
   slot = @slots[story]
   var new_terms = List<Text>(), novelty = 0.0
   for entry in vector {
@@ -479,4 +501,29 @@ pub spec fn Vocabularies.story_count(self) -> Int { @slots.size }
 
 spec fn Vocabularies.is_taken(self, slot: Int) -> Bool {
   @profiles.get(slot) is some(profile) and @slots.get(profile.story) is some(own) and own == slot
+}
+
+pub spec fn terms_of(vector: [WeightedTerm]) -> [Text] { vector.map(entry => entry.term) }
+
+// The first term of each run of equal ones.
+spec fn run_heads(terms: [Text]) -> [Text] {
+  terms.chunks_by(term => term.bytes).map(run => run[0])
+}
+
+proof fn heads_are_the_terms(terms: [Text]) {
+  decreases terms.size
+  claim every term: Text { run_heads(terms).has(term) == terms.has(term) }
+  claim every head in run_heads(terms) { terms.has(head) }
+  claim if terms.is_sorted() { is_ascending(run_heads(terms)) }
+
+  if terms.is_empty() { return }
+  end = terms.chunks_by(term => term.bytes)[0].size
+  heads_are_the_terms(terms[end..])
+  prove run_heads(terms) == [terms[0]] + run_heads(terms[end..])
+  prove every n in 0..end { terms[n] == terms[0] }
+  prove end == terms.size or terms[end] != terms[0]
+  prove if terms.is_sorted() { terms[end..].is_sorted() }
+  prove if terms.is_sorted() {
+    every term in terms[end..] { terms[0] < term }
+  }
 }
