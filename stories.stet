@@ -3,6 +3,8 @@
 
 pub module
 
+must only panic explicitly
+
 import ./core/ledger { Bag, Ledger }
 import ./core/vocabularies { Addition, Neighbor, Vector, Vocabularies }
 
@@ -117,6 +119,10 @@ pub fn Stream.new(options: Options = Options {}) -> Stream {
 // doesn't matter. An item may be late, and its terms then start out partly faded.
 pub fn Stream.add(edit self, at: Moment, terms: [Text]) -> Arrival fails Refusal {
   claim terminates
+
+  // `nearest_in` assumes that a story which shares a term has an item that does. That's only
+  // tested.
+  claim never panics except [Vocabularies.nearest_in]
   claim fails
     == (terms.is_empty()
       or ((old self).now() is some(now) and @options.max_leap is some(limit) and at - now > limit))
@@ -303,6 +309,7 @@ fn Stream.larger_first(self, a: StoryId, b: StoryId) -> (StoryId, StoryId) {
 // quiet. The stream's clock never goes back, so an earlier time does nothing.
 pub fn Stream.advance(edit self, time: Moment) -> List<StoryId> {
   claim terminates
+  claim never panics
   claim @now() == max((old self).now() else time, time) and @item_count() == (old self).item_count()
   claim @lists_retirements(old self, result)
 
@@ -404,6 +411,7 @@ pub fn Stream.is_live(self, story: StoryId) -> Bool {
 
 // Returns the live stories, oldest first.
 pub fn Stream.live_stories(self) -> List<StoryId> {
+  claim never panics
   claim every story: StoryId {
     result.has(story) == (@resolve(story) == story and @is_live(story))
   }
@@ -415,6 +423,7 @@ pub fn Stream.live_stories(self) -> List<StoryId> {
 
 // Returns a story's items, in the order that they arrived.
 pub fn Stream.members(self, story: StoryId) -> List<ItemId> {
+  claim never panics
   claim every item: ItemId { result.has(item) == @holds(story, item) }
   claim every n in 1..result.size { result[n - 1] < result[n] }
 
@@ -423,6 +432,8 @@ pub fn Stream.members(self, story: StoryId) -> List<ItemId> {
 
 // Returns the terms that a live story remembers, heaviest first, with their faded weights.
 pub fn Stream.vocabulary(self, story: StoryId) -> List<WeightedTerm> {
+  claim never panics
+
   @vocabularies.terms(@resolve(story) else return [], @now() else return [])
 }
 

@@ -65,6 +65,9 @@ pub type Ledger {
     story.status == :merged or (story.status == :retired) == (Int(story.latest) < @first_recent)
   }
   claim @first_recent <= @items.size
+  // The items that are waiting to be swept are in retired stories, so their count can't overflow.
+  claim @stories.sum(story => story.members.size) == @items.size
+  claim @unswept <= @stories.sum(story => retired_size(story))
   claim every n, item in @items {
     @clock is some(now)
       and item.arrived <= now
@@ -132,6 +135,9 @@ pub fn Ledger.advance(edit self, time: Moment) -> List<StoryId> {
   @clock = now
   var retired = List<StoryId>()
   while @items.get(@first_recent) is some(item) and now - item.arrived >= @retire_after {
+    invariant @stories.sum(story => story.members.size) == @items.size
+    invariant @unswept <= @stories.sum(story => retired_size(story))
+
     edit story = @stories[Int(item.story)]
     if Int(story.latest) == @first_recent {
       story.status = :retired
@@ -257,3 +263,7 @@ pub spec fn Ledger.had_terms(self, item: ItemId, terms: [Text]) -> Bool {
 
 // The clock's time when an item was accepted.
 pub spec fn Ledger.arrival_time(self, item: ItemId) -> Moment? { @items.get(Int(item))?.arrived }
+
+spec fn retired_size(story: Story) -> Int {
+  if story.status == :retired { story.members.size } else { 0 }
+}

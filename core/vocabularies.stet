@@ -84,6 +84,17 @@ pub type Vocabularies {
         and @profiles[slot].terms.has(term)
     }
   }
+  // Each term that a story lists is listed once, and leads back to it.
+  claim every profile in @profiles { is_distinct(profile.terms) }
+  claim every slot, profile in @profiles {
+    every term in profile.terms { @mentions.get(term) is some(holders) and holders.has(slot) }
+  }
+  // Each use of a term is by one of the story's items.
+  claim every _, holders in @mentions {
+    every slot, mention in holders {
+      @profiles.get(slot) is some(profile) and is_used_within(mention, profile.originals.size)
+    }
+  }
 
 pub fn Vocabularies.new(half_life: Period, forget_after: Period) -> Vocabularies {
   claim every story: StoryId { not result.has(story) }
@@ -168,6 +179,8 @@ pub fn Vocabularies.neighbors(self, vector: Vector) -> List<Neighbor> {
 
 // Returns a story's whole vocabulary, as if it were an item.
 pub fn Vocabularies.vector_of(self, story: StoryId) -> Vector {
+  proved require @has(story)
+
   slot = @slots[story]
   profile = @profiles[slot]
   length = profile.squared_length.sqrt()
@@ -182,6 +195,7 @@ pub fn Vocabularies.closest_among(
   story: StoryId,
   threshold: F64,
 ) -> StoryId? {
+  proved require @has(story), every other in candidates { @has(other) }
   claim if result is some(best) { candidates.has(best) }
 
   scored = candidates.map(other => (other, @similarity(story, other)))
@@ -191,6 +205,8 @@ pub fn Vocabularies.closest_among(
 
 // Returns the cosine of two stories' weights.
 fn Vocabularies.similarity(self, a: StoryId, b: StoryId) -> F64 {
+  proved require @has(a), @has(b)
+
   var small = @slots[a], large = @slots[b]
   if @profiles[small].terms.size > @profiles[large].terms.size { swap(edit small, edit large) }
   var product = 0.0
@@ -411,6 +427,8 @@ fn Vocabularies.vacate(edit self, story: StoryId) -> (Profile, List<Mention>) {
 
   claim @slots.size == old @slots.size - 1
   claim result.0.originals == (old self).originals(story)
+  claim result.1.size == result.0.terms.size
+  claim every mention in result.1 { is_used_within(mention, result.0.originals.size) }
   claim every other: StoryId {
     other == story or @originals(other) == (old self).originals(other)
   }
@@ -422,12 +440,22 @@ fn Vocabularies.vacate(edit self, story: StoryId) -> (Profile, List<Mention>) {
   var taken = List<Mention>()
   for n, term in profile.terms {
     invariant every key, holders in @mentions {
-      every other, _ in holders {
+      every other, mention in holders {
         (old @mentions).get(key) is some(before)
-          and before.has(other)
+          and identical(before.get(other), some(mention))
           and (other != slot or not profile.terms[..n].has(key))
       }
     }
+
+    invariant every key, before in old @mentions {
+      every other, _ in before {
+        (other == slot and profile.terms[..n].has(key))
+          or (@mentions.get(key) is some(holders) and holders.has(other))
+      }
+    }
+
+    invariant taken.size == n
+    invariant every mention in taken { is_used_within(mention, profile.originals.size) }
 
     edit holders = @mentions[term]
     taken.push(holders.swap_remove(slot) else panic("each of a story's terms has a mention"))
@@ -439,6 +467,7 @@ fn Vocabularies.vacate(edit self, story: StoryId) -> (Profile, List<Mention>) {
 
 fn Vocabularies.add_mention(edit self, slot: Slot, term: Str, take added: Mention) {
   proved require @is_taken(slot)
+  proved require is_used_within(added, @profiles[slot].originals.size)
   claim identical(@slots, old @slots)
   claim every other: StoryId { @originals(other) == (old self).originals(other) }
 
@@ -501,6 +530,10 @@ pub spec fn Vocabularies.story_count(self) -> Int { @slots.size }
 
 spec fn Vocabularies.is_taken(self, slot: Int) -> Bool {
   @profiles.get(slot) is some(profile) and @slots.get(profile.story) is some(own) and own == slot
+}
+
+spec fn is_used_within(mention: Mention, item_count: Int) -> Bool {
+  every use in mention.uses { use.position < item_count }
 }
 
 pub spec fn terms_of(vector: [WeightedTerm]) -> [Text] { vector.map(entry => entry.term) }
