@@ -1,3 +1,6 @@
+import sim
+import tasks
+
 const start = Moment.epoch()
 
 fn Stream.hear(edit self, text: Str, after: Duration = 0s) -> Arrival {
@@ -99,6 +102,21 @@ test "the defaults are those in the README" {
   }
 }
 
+test "a threshold is above 0 and at most 1, and a period is more than zero" {
+  expect Threshold.of(0.0) is none and Threshold.of(1.000001) is none
+  expect Threshold.of(0.0 / 0.0) is none
+  expect Threshold.of(0.000001) is not none and Threshold.of(1.0) is not none
+  expect Period.of(0s) is none and Period.of(1us) is not none
+}
+
+fn joining_at(join_similarity: Threshold) -> Options { Options { join_similarity } }
+
+test "join_similarity can't be more than merge_similarity" {
+  expect joining_at(0.4).merge_similarity == 0.4
+  sim.allow_panics(1)
+  expect tasks.isolated(() => joining_at(0.41)) fails tasks.StopReport { .. }
+}
+
 test "by default, weights halve in 12h, terms last 72h, and a quiet story lasts 48h" {
   var stream = Stream.new()
   story = stream.hear("a b c d").story
@@ -141,9 +159,10 @@ test "a subject that has split into many stories can still gather items" {
 }
 
 test "a term's weight halves in each half-life" {
-  var stream = Stream.new(Options { half_life: 1h })
+  half_life = each(1us, 1h)
+  var stream = Stream.new(Options { half_life })
   story = stream.hear("a b c d").story
-  _ = stream.hear("c d e f", 2h)
+  _ = stream.hear("c d e f", 2 * half_life)
   expect stream.weights(story)
     == [("c", 0.625), ("d", 0.625), ("e", 0.5), ("f", 0.5), ("a", 0.125), ("b", 0.125)]
 }
