@@ -247,6 +247,13 @@ pub fn Stream.add(edit self, at: Moment, terms: [Text]) -> Arrival fails Refusal
     }
   }
 
+  // Nor has anything retired since, so the nearest item's story is still live.
+  prove every earlier: ItemId {
+    if advanced.story_of(earlier) is some(was) and advanced.status(was) == :live {
+      @story_of(earlier) is some(home) and @ledger.status(home) == :live
+    }
+  }
+
   Arrival { item, story, verdict, new_terms, novelty, nearest, merged, retired }
 }
 

@@ -135,9 +135,6 @@ pub fn Ledger.advance(edit self, time: Moment) -> List<StoryId> {
   @clock = now
   var retired = List<StoryId>()
   while @items.get(@first_recent) is some(item) and now - item.arrived >= @retire_after {
-    invariant @stories.sum(story => story.members.size) == @items.size
-    invariant @unswept <= @stories.sum(story => retired_size(story))
-
     edit story = @stories[Int(item.story)]
     if Int(story.latest) == @first_recent {
       story.status = :retired

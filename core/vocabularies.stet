@@ -124,10 +124,8 @@ pub fn Vocabularies.weigh(self, bag: Bag) -> Vector {
   runs = bag.terms.chunks_by(term => term.bytes)
   spec heads = run_heads(bag.terms)
   prove heads.size == runs.size
-  prove every n, run in runs { heads[n] == run[0] }
   for n, run in runs {
     invariant vector.size == n
-    invariant every i, entry in vector { heads.get(i) == entry.term }
 
     holder_count = @mentions.get(run[0])?.size else 0
     weight = (1.0 + F64(run.size).ln()) * rarity(holder_count, @slots.size)
@@ -136,12 +134,7 @@ pub fn Vocabularies.weigh(self, bag: Bag) -> Vector {
   }
 
   length = squared_length.sqrt()
-  for edit entry in vector {
-    invariant vector.size == heads.size
-    invariant every i, entry in vector { heads.get(i) == entry.term }
-
-    entry.weight /= length
-  }
+  for edit entry in vector { entry.weight /= length }
 
   prove terms_of(vector) == heads
   proof heads_are_the_terms(bag.terms)
@@ -154,8 +147,6 @@ pub fn Vocabularies.neighbors(self, vector: Vector) -> List<Neighbor> {
 
   var sums = List.filled(@profiles.size, (0.0, 0.0))
   for entry in vector {
-    invariant every n, sum in sums { sum.1 == 0.0 or @is_taken(n) }
-
     holders = @mentions.get(entry.term) else continue
     for slot, mention in holders {
       invariant every n, sum in sums { sum.1 == 0.0 or @is_taken(n) }
@@ -543,6 +534,8 @@ spec fn run_heads(terms: [Text]) -> [Text] {
   terms.chunks_by(term => term.bytes).map(run => run[0])
 }
 
+// So a vector has each of its bag's terms, and has them once each and in order if the bag is
+// sorted.
 proof fn heads_are_the_terms(terms: [Text]) {
   decreases terms.size
   claim every term: Text { run_heads(terms).has(term) == terms.has(term) }
@@ -555,7 +548,6 @@ proof fn heads_are_the_terms(terms: [Text]) {
   prove run_heads(terms) == [terms[0]] + run_heads(terms[end..])
   prove every n in 0..end { terms[n] == terms[0] }
   prove end == terms.size or terms[end] != terms[0]
-  prove if terms.is_sorted() { terms[end..].is_sorted() }
   prove if terms.is_sorted() {
     every term in terms[end..] { terms[0] < term }
   }
