@@ -104,10 +104,14 @@ pub type Stream { options: Options, ledger: Ledger, vocabularies: Vocabularies }
       }
     }
   }
-  // An item's terms and arrival time, which the claims below rely on, never change.
+  // The options, and an item's terms and arrival time, which the claims below rely on, never
+  // change.
+  claim every method { identical(@options, (old self).options) }
   claim every method { @ledger.continues((old self).ledger) }
 
 pub fn Stream.new(options: Options = Options {}) -> Stream {
+  claim identical(result.options, options) and result.item_count() == 0 and result.now() is none
+
   Stream {
     options,
     ledger: Ledger.new(options.retire_after),
