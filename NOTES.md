@@ -14,6 +14,10 @@
 4. A retired story never gains a member, loses one or comes back.
 5. A story retires when it has been quiet for the set time, and never sooner.
 6. A refused item changes nothing.
+7. A first report begins a story of its own, and any other item goes to a story that was live.
+8. No story is merged or retired without the call saying so.
+9. An item's nearest item is an earlier one in a live story, and its new terms are its own.
+10. Once the stream has a clock, one item can't retire a story more than `max_leap` early.
 
 ## Other rules
 - An item that has no terms is refused for that, even if it also breaks `max_leap`. `:too_far_ahead` carries the time from the clock to the item.

@@ -64,16 +64,44 @@ The stream's clock is the latest time that it has been given, and never goes bac
 - After a real gap that's longer than `max_leap`, every item is refused until you call `advance`.
 
 ## What's proved
-These hold for every feed and all options, of calls that return:
+These hold for every feed and all options.
+
+**Items and stories**
 - Every accepted item is in exactly one story, and `members` lists it once.
+- A first report begins a new story, and is alone in it. Any other item goes to a story that was already live.
+- An item that joins a story is a development exactly when its `novelty` reaches `development_novelty`.
+- An exact copy of an item in a live story is a repeat with no new terms, and goes to that story. Its `nearest` has the same terms.
+- `new_terms` are terms of the item, each once and in sorted order. A first report's are all of its terms.
+- `nearest`, if there is one, is an earlier item of a live story.
+
+**Merges**
 - A story's identifier leads to all the items that it ever led to, through any number of merges.
-- An exact copy of an item in a live story is a repeat with no new terms, and goes to that story.
+- `merged` lists exactly the stories that the item caused to merge, each once. They were live, and now lead to the item's story. `advance` merges nothing.
+
+**Retirement**
+- A story is live exactly while one of its items arrived less than `retire_after` ago, by the stream's clock. `live_stories` lists exactly those, oldest first.
 - A retired story stays retired, with the same items.
-- A story is live exactly while one of its items arrived less than `retire_after` ago.
-- An item is refused only if it has no terms or breaks `max_leap`, and then nothing changes.
+- `retired`, and what `advance` returns, list exactly the stories that retired in that call, each once.
+
+**Refusals**
+- An item is refused exactly if it has no terms or breaks `max_leap`. The failure says which, and nothing changes.
+- With `max_leap` set, and once the stream has a clock, an item only retires stories that were within `max_leap` of retiring.
+
+**Calls**
+- `add` and `advance` always end, and no index or sum in the package goes out of range.
+- `advance`, `members`, `vocabulary` and `live_stories` never panic. `add` can only panic in the search for the nearest item, which checks on each call that a story that shares a term has an item that does. The rules above are about calls that return.
 
 ## What's only tested
-All that depends on weights: which story any other item joins, its verdict, new terms and nearest item, which stories merge, and `vocabulary`. So are `live_stories`, an Arrival's `retired`, and that no call panics. The tests compare all of these with a plain version (tests/model.tests) on generated feeds. That an item or a merge is only ever sent to a live story is checked on every call.
+The proofs say nothing of what the weights are, so all that depends on them is only tested:
+- whether an item that isn't a copy joins a story, and which one
+- which of its terms are new to that story, and its `novelty`
+- whether it has a `nearest` item, that none is nearer, and their similarity
+- which stories merge, and which of them keeps its identifier
+- `vocabulary`
+
+So are the defaults, the order of `merged` and `retired`, that a copy's `nearest` is the first with those terms, that the search for the nearest item never panics, and that retired stories' terms are freed. Most of these are compared with a plain version (tests/model.tests) on generated feeds, with every option varied.
+
+Options are checked when they're made. It's a panic to give a threshold that isn't above 0 and at most 1, a period that isn't more than zero, or a `merge_similarity` that's less than `join_similarity`.
 
 ## Time and memory
 test/large_feeds.stet times three feeds of 30-term items. With 100,000 items, an item took about 40 µs among 400 live stories, 230 µs among 8,600, and 250 µs when a single story held them all. The cost grows with the number of live stories and items that share its terms.
