@@ -6,6 +6,7 @@
 // origin. The origin moves forward before that could overflow.
 
 import ./ledger { Bag, ItemId, Period, StoryId, is_ascending, is_distinct }
+import ./overlaps { Overlaps, Slot }
 
 // A weight that has doubled this often can still be squared, with hundreds of doublings to spare.
 const max_doublings = 200.0
@@ -32,9 +33,6 @@ pub data Resemblance {
   // The cosine of the two items' weights, from 0 to 1.
   similarity: F64,
 }
-
-// A story's position in `profiles`, which another story may take once it's gone.
-type Slot = Size
 
 // What one story knows of one term.
 type Mention {
@@ -66,9 +64,11 @@ pub type Vocabularies {
   half_life: Period,
   forget_after: Period,
   mentions: Map<Text, Map<Slot, Mention>> = Map(),
+  // Indexed by slot.
   profiles: List<Profile> = [],
   slots: Map<StoryId, Slot> = Map(),
   vacant: List<Slot> = [],
+  overlaps: Overlaps = Overlaps.new(),
 }
   // Each story has a slot of its own, and a vacant slot is no story's.
   claim every story, slot in @slots { slot < @profiles.size and @profiles[slot].story == story }
@@ -181,12 +181,12 @@ pub fn Vocabularies.vector_of(self, story: StoryId) -> Vector {
 // Returns the candidate that's most similar to a story, if it reaches the threshold. A tie goes to
 // the older one.
 pub fn Vocabularies.closest_among(
-  self,
+  edit self,
   candidates: Set<StoryId>,
   story: StoryId,
   threshold: F64,
 ) -> StoryId? {
-  proved require @has(story), every other in candidates { @has(other) }
+  proved require @has(story), every other in candidates { other != story and @has(other) }
   claim if result is some(best) { candidates.has(best) }
 
   scored = candidates.map(other => (other, @similarity(story, other)))
@@ -195,18 +195,28 @@ pub fn Vocabularies.closest_among(
 }
 
 // Returns the cosine of two stories' weights.
-fn Vocabularies.similarity(self, a: StoryId, b: StoryId) -> F64 {
-  proved require @has(a), @has(b)
+fn Vocabularies.similarity(edit self, a: StoryId, b: StoryId) -> F64 {
+  proved require a != b, @has(a), @has(b)
 
   var small = @slots[a], large = @slots[b]
   if @profiles[small].terms.size > @profiles[large].terms.size { swap(edit small, edit large) }
+  lengths = (@profiles[small].squared_length * @profiles[large].squared_length).sqrt()
+  if @overlaps.get(small, large) is some(kept) { return rounded(kept / lengths) }
+
+  terms = @profiles[small].terms
   var product = 0.0
-  for term in @profiles[small].terms {
+  for term in terms {
     holders = @mentions[term]
     if holders.get(large) is some(mention) { product += mention.weight * holders[small].weight }
   }
 
-  rounded(product / (@profiles[small].squared_length * @profiles[large].squared_length).sqrt())
+  // Each kept product costs memory, and time whenever either story gains a term. So no story gets
+  // more partners than it has terms, and one that has many only takes on large ones.
+  if terms.size > max(@overlaps.partner_count(small), @overlaps.partner_count(large)) {
+    @overlaps.keep(small, large, product)
+  }
+
+  rounded(product / lengths)
 }
 
 // Given the neighbors of a vector x that's added to a story S, returns the other stories whose
@@ -426,6 +436,7 @@ fn Vocabularies.vacate(edit self, story: StoryId) -> (Profile, List<Mention>) {
 
   slot = @slots.swap_remove(story) else panic("a live story has a vocabulary")
   @vacant.push(slot)
+  @overlaps.remove(slot)
   blank = Profile { story, origin: Moment.epoch(), latest: Moment.epoch() }
   profile = replace(edit @profiles[slot], blank)
   var taken = List<Mention>()
@@ -464,6 +475,7 @@ fn Vocabularies.add_mention(edit self, slot: Slot, term: Str, take added: Mentio
 
   edit profile = @profiles[slot]
   edit holders = @mentions.get_or_insert(term, Map())
+  @overlaps.add(slot, added.weight, other => holders.get(other)?.weight else 0.0)
   if edit holders.get(slot) is some(mention) {
     profile.squared_length += added.weight * (2.0 * mention.weight + added.weight)
     mention.weight += added.weight
@@ -491,6 +503,7 @@ fn Vocabularies.extend_to(edit self, slot: Slot, at: Moment) {
   scale = (-doublings).exp2()
   for term in profile.terms { @mentions[term][slot].weight *= scale }
   profile.squared_length *= scale * scale
+  @overlaps.scale(slot, scale)
   profile.origin = at
 }
 

@@ -39,3 +39,52 @@ test "weights don't overflow when a story is merged into older and older ones" {
   expect index.neighbors(vector).map(neighbor => neighbor.similarity) == [1.0]
   expect index.terms(0, Moment.epoch() + 9 * gap) == [WeightedTerm { term: "quake", weight: 1.0 }]
 }
+
+type Word = ant | bee | cat | dog
+type Story = Int where 0 <= it < 4
+
+// With a half-life of 1m, the longer gaps move a story's origin, and the shorter ones still count.
+table Gap | length: Duration {
+  zero    | 0s
+  short   | 1m
+  late    | -2m
+  long    | 199m
+}
+
+type Step = learn(Story, Gap, Word, List<Word>) | merge(Story, Story) | remove(Story)
+
+test "a product that's kept stays equal to one that's worked out afresh" (steps: List<Step>) {
+  var index = Vocabularies.new(1m, 1h), at = Moment.epoch()
+  for n, step in steps {
+    live = index.stories().map(story => Int(story))
+    match step {
+      :learn(story, gap, first, rest) => {
+        at += gap.length
+        terms = ([first] + rest).map(word => Text(word.name)).sorted()
+        index.learn(StoryId(story), ItemId(n), index.weigh(Bag { terms }), at)
+      }
+      :merge(a, b) => if a != b and live.has(a) and live.has(b) {
+        index.merge(StoryId(a), StoryId(b))
+      }
+      :remove(story) => if live.has(story) { index.remove(StoryId(story)) }
+    }
+
+    for a in index.stories() {
+      for b in index.stories().filter(other => other != a) {
+        var fresh = Vocabularies { ..index, overlaps: Overlaps.new() }
+        expect (index.similarity(a, b) - fresh.similarity(a, b)).abs() < 2e-9
+      }
+    }
+  }
+}
+
+test "a story doesn't keep more products than it has terms" {
+  var index = Vocabularies.new(1h, 1h)
+  for n in 0..20 {
+    vector = index.weigh(Bag { terms: ["own{n}", "shared", "too"] })
+    index.learn(StoryId(n), ItemId(n), vector, Moment.epoch())
+    for other in 0..n { _ = index.similarity(StoryId(other), StoryId(n)) }
+  }
+
+  expect index.slots.all((_, slot) => index.overlaps.partner_count(slot) == 3)
+}
