@@ -52,5 +52,14 @@ pub fn Overlaps.remove(edit self, slot: Slot) {
   claim every other: Slot { @get(slot, other) is none and @get(other, slot) is none }
 
   row = @rows.swap_remove(slot) else return
-  for partner, _ in row { @rows[partner].swap_remove(slot) }
+  for partner, _ in row {
+    invariant every key: Slot { @rows.has(key) == (key != slot and (old @rows).has(key)) }
+    invariant every key, theirs in @rows {
+      every other: Slot {
+        theirs.has(other) == ((old @rows)[key].has(other) and (other != slot or _rest.has(key)))
+      }
+    }
+
+    @rows[partner].swap_remove(slot)
+  }
 }
