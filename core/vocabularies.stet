@@ -7,6 +7,7 @@
 
 import ./ledger { Bag, ItemId, Period, StoryId, is_ascending, is_distinct }
 import ./overlaps { Overlaps, Slot }
+import ./tally { Tally }
 
 // A weight that has doubled this often can still be squared, with hundreds of doublings to spare.
 const max_doublings = 200.0
@@ -145,24 +146,23 @@ pub fn Vocabularies.weigh(self, bag: Bag) -> Vector {
 pub fn Vocabularies.neighbors(self, vector: Vector) -> List<Neighbor> {
   claim every neighbor in result { @has(neighbor.story) }
 
-  var sums = List.filled(@profiles.size, (0.0, 0.0))
+  var products = Tally.new(@profiles.size), bounds = Tally.new(@profiles.size)
   for entry in vector {
     holders = @mentions.get(entry.term) else continue
     for slot, mention in holders {
-      invariant every n, sum in sums { sum.1 == 0.0 or @is_taken(n) }
+      invariant every other: Slot { bounds.get(other) == 0.0 or @is_taken(other) }
 
-      edit sum = sums[slot]
-      sum.0 += entry.weight * mention.weight
-      sum.1 += entry.weight * mention.peak
+      products.add(slot, entry.weight * mention.weight)
+      bounds.add(slot, entry.weight * mention.peak)
     }
   }
 
   var neighbors = List<Neighbor>()
-  for slot, (product, bound) in sums {
-    if bound == 0.0 { continue }
+  for slot in bounds.keys_above(0.0) {
     profile = @profiles[slot]
-    similarity = rounded(product / profile.squared_length.sqrt())
-    neighbors.push(Neighbor { story: profile.story, similarity, item_bound: rounded(bound) })
+    similarity = rounded(products.get(slot) / profile.squared_length.sqrt())
+    item_bound = rounded(bounds.get(slot))
+    neighbors.push(Neighbor { story: profile.story, similarity, item_bound })
   }
 
   neighbors
@@ -271,18 +271,17 @@ fn Vocabularies.nearest_in(self, story: StoryId, vector: Vector) -> Resemblance 
 
   slot = @slots[story]
   originals = @profiles[slot].originals
-  var products = List.filled(originals.size, 0.0)
+  var products = Tally.new(originals.size)
   for entry in vector {
     mention = @mention(entry.term, slot) else continue
-    for use in mention.uses { products[use.position] += entry.weight * use.weight }
+    for use in mention.uses { products.add(use.position, entry.weight * use.weight) }
   }
 
   // Only the few that could round to the greatest are worth rounding.
-  least = (products.max() else panic("a story has an item")) - rounding_margin
+  least = products.max() - rounding_margin
   var best: Resemblance? = none
-  for position, product in products {
-    if product < least or product == 0.0 { continue }
-    found = Resemblance { item: originals[position], similarity: rounded(product) }
+  for position in products.keys_above(if least > 0.0 { least } else { 0.0 }) {
+    found = Resemblance { item: originals[position], similarity: rounded(products.get(position)) }
     if best is some(so_far) and not is_nearer(found, so_far) { continue }
     best = found
   }
