@@ -1,12 +1,10 @@
 type Key = Int where 0 <= it < 8
 type Amount = Int where 0 <= it <= 4
 
-test "a tally agrees with a list, before and after it becomes one" (
+test "a tally agrees with a list, however many additions it was told to expect" (
   additions: List<(Key, Amount)>,
 ) {
-  // It becomes a list at the first key, at the third, or never.
-  key_count = each(8, 2 * map_cost, 8 * map_cost)
-  var tally = Tally.new(key_count), sums = [0.0; 8]
+  var tally = Tally.new(1000, each(0.0, 1000.0)), sums = [0.0; 8]
   for (key, amount) in additions {
     tally.add(key, F64(amount))
     sums[key] += F64(amount)

@@ -146,7 +146,8 @@ pub fn Vocabularies.weigh(self, bag: Bag) -> Vector {
 pub fn Vocabularies.neighbors(self, vector: Vector) -> List<Neighbor> {
   claim every neighbor in result { @has(neighbor.story) }
 
-  var products = Tally.new(@profiles.size), bounds = Tally.new(@profiles.size)
+  mention_count = vector.sum(entry => F64(@mentions.get(entry.term)?.size else 0))
+  var products = Tally.new(@profiles.size, mention_count), bounds = copy products
   for entry in vector {
     holders = @mentions.get(entry.term) else continue
     for slot, mention in holders {
@@ -271,7 +272,8 @@ fn Vocabularies.nearest_in(self, story: StoryId, vector: Vector) -> Resemblance 
 
   slot = @slots[story]
   originals = @profiles[slot].originals
-  var products = Tally.new(originals.size)
+  use_count = vector.sum(entry => F64(@mention(entry.term, slot)?.uses.size else 0))
+  var products = Tally.new(originals.size, use_count)
   for entry in vector {
     mention = @mention(entry.term, slot) else continue
     for use in mention.uses { products.add(use.position, entry.weight * use.weight) }
