@@ -12,12 +12,22 @@ table Ballast     | gap: Duration | title: Str {
   earlier_copies  | 1m            | "earlier copies in the same stories"
 }
 
+type Event = report | copied_report | aside | stray | merge
+
 const start = Moment.epoch()
 const subject_count = 3
 const words_each = 12
 
-// Returns a stream that has the ballast and a story for each subject, and those stories.
-fn prepare(ballast: Ballast, amount: Int) -> (Stream, List<StoryId>) {
+// `homes` has each subject's story.
+type Trial {
+  stream: Stream,
+  homes: List<StoryId>,
+  at: Moment = start,
+  merges: Int = 0,
+  times: Map<Event, List<Duration>> = Map(),
+}
+
+fn Trial.new(ballast: Ballast, amount: Int) -> Trial {
   var stream = Stream.new()
   _ = stream.advance(if ballast == :retired_stories { start - 100h } else { start })
   for n in 0..amount {
@@ -36,7 +46,7 @@ fn prepare(ballast: Ballast, amount: Int) -> (Stream, List<StoryId>) {
     stream.add(start, former_terms(subject) + words).story
   })
 
-  (stream, homes)
+  Trial { stream, homes }
 }
 
 fn former_terms(subject: Int) -> List<Text> { ["s{subject}a", "s{subject}b"] }
@@ -45,53 +55,61 @@ fn draw_words(edit rng: random.Rng, subject: Int, count: Int) -> List<Text> {
   List.filled_by(count, _ => "s{subject}w{rng.below(words_each)}")
 }
 
-// Draws an item on a subject, a copied one, one with an aside, a stray, or a run that ends in a
-// merge.
-fn draw_items(edit rng: random.Rng) -> List<List<Text>> {
+fn draw_items(edit rng: random.Rng, event: Event) -> List<List<Text>> {
   subject = rng.below(subject_count)
   words = draw_words(edit rng, subject, 5)
   own = List.filled_by(3, _ => "x{rng.below(1_000_000_000)}")
-  match rng.below(5) {
-    0 => [words]
-    1 => [words, words]
-    2 => [words + draw_words(edit rng, rng.below(subject_count), 3)]
-    3 => [own]
+  match event {
+    :report => [words]
+    :copied_report => [words, words]
+    :aside => [words + draw_words(edit rng, (subject + 1) % subject_count, 3)]
+    :stray => [own]
     // These begin a story, and draw it toward the subject until they merge.
-    else => [own] + List.filled_by(4, _ => own + draw_words(edit rng, subject, 6))
+    :merge => [own] + List.filled_by(4, _ => own + draw_words(edit rng, subject, 6))
   }
 }
 
-// Returns the time of the quickest batch, which is the one that other work disturbed least.
-fn time_items(ballast: Ballast, amount: Int) -> Duration {
-  var (stream, homes) = prepare(ballast, amount)
-  var rng = random.new(1), at = start, times = List<Duration>(), merges = 0
-  for _ in 0..10 {
-    items = List.filled_by(100, _ => draw_items(edit rng)).flat_map(group => group)
-    began = Clock.monotonic()
-    for terms in items {
-      at += ballast.gap
-      merges += stream.add(at, terms).merged.size
+fn Trial.add(edit self, event: Event, items: [List<Text>], gap: Duration) {
+  began = Clock.monotonic()
+  for terms in items {
+    @at += gap
+    @merges += @stream.add(@at, terms).merged.size
+  }
+
+  @times.get_or_insert(event, []).push(Clock.monotonic() - began)
+}
+
+fn Trial.median_time(self, event: Event) -> Duration {
+  times = @times[event].sorted()
+  times[times.size / 2]
+}
+
+// Whether the items caused merges, and each subject still has a live story of its own.
+fn Trial.went_as_planned(self) -> Bool {
+  live = @homes.filter(home => @stream.is_live(home)).filter_map(home => @stream.resolve(home))
+  @merges > 0 and Set.of(live).size == subject_count
+}
+
+// The two streams take turns, and their median times are compared, so that other work on the
+// machine doesn't decide the answer.
+fn is_steady(ballast: Ballast) -> Bool {
+  var few = Trial.new(ballast, 60), many = Trial.new(ballast, 60_000), rng = random.new(1)
+  for _ in 0..21 {
+    for event in Event.all {
+      items = draw_items(edit rng, event)
+      few.add(event, items, ballast.gap)
+      many.add(event, items, ballast.gap)
     }
-
-    times.push((Clock.monotonic() - began) * 100 / items.size)
   }
 
-  live_homes = homes.filter(home => stream.is_live(home)).filter_map(home => stream.resolve(home))
-  if merges == 0 or Set.of(live_homes).size != subject_count {
-    panic("the items cause merges, and each subject keeps its own story")
-  }
-
-  times.min() else panic("there are batches")
+  times = Event.all.map(event => (few.median_time(event), many.median_time(event)))
+  Console.print("beside 60 and 60,000 {ballast.title}: {times}")
+  few.went_as_planned()
+    and many.went_as_planned()
+    // The clock only counts microseconds.
+    and times.all(((short, long)) => long <= 4 * (short + 1us))
 }
 
 fn main() -> u8 {
-  var is_steady = true
-  for ballast in Ballast.all {
-    few = time_items(ballast, 60)
-    many = time_items(ballast, 60_000)
-    Console.print("{ballast.title}: 100 items take {few} beside 60, and {many} beside 60,000")
-    if many > 4 * few { is_steady = false }
-  }
-
-  if is_steady { 0 } else { 1 }
+  if Ballast.all.count(ballast => not is_steady(ballast)) == 0 { 0 } else { 1 }
 }
