@@ -420,3 +420,10 @@ test "a story can absorb one that's millions of half-lives newer" {
   expect stream.hear("a b c d", 0s).merged == [newer]
   expect stream.weights(older) == [("c", 0.707106781), ("d", 0.707106781), ("a", 0.0), ("b", 0.0)]
 }
+
+test "a story that has long been quiet still lists its heaviest term first" {
+  var stream = Stream.new(Options { half_life: 1m })
+  story = stream.hear("zebra zebra zebra escapes at").story
+  _ = stream.advance(start + 18h)
+  expect stream.vocabulary(story).map(entry => entry.term) == ["zebra", "at", "escapes"]
+}
