@@ -427,3 +427,27 @@ test "a story that has long been quiet still lists its heaviest term first" {
   _ = stream.advance(start + 18h)
   expect stream.vocabulary(story).map(entry => entry.term) == ["zebra", "at", "escapes"]
 }
+
+type Word = ant | bee | cat | dog | eel | fox
+type QuietMinutes = Int where 0 <= it < 48 * 60
+
+test "time alone never lifts a lighter term above a heavier one" (
+  items: List<(Word, List<Word>)>,
+  quiet: QuietMinutes,
+) {
+  half_life = each(1us, 1s, 1m, 12h)
+  var stream = Stream.new(Options { half_life })
+  for n, (first, rest) in items {
+    at = start + (n % 3) * min(half_life, 1s)
+    _ = stream.add(at, ([first] + rest).map(word => Text(word.name)))
+  }
+
+  before = copy stream
+  _ = stream.advance(start + quiet * 1m)
+  for story in stream.live_stories() {
+    weights = Map.of(before.vocabulary(story), entry => (entry.term, entry.weight))
+    listed = stream.vocabulary(story).map(entry => weights[entry.term])
+    expect listed.size == weights.size
+    for n in 1..listed.size { expect listed[n - 1] > listed[n] * (1.0 - 1e-9) }
+  }
+}
