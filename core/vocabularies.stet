@@ -12,6 +12,10 @@ import ./tally { Tally }
 // A weight that has doubled this often can still be squared, with hundreds of doublings to spare.
 const max_doublings = 200.0
 
+// A quiet story's weights are reported as if they had halved no more often than this. They're as
+// good as 0 by then, but at 1,075 they'd all be exactly 0, and no longer say which is heaviest.
+const max_halvings = 800.0
+
 // More than all the error that `rounded` can put into a comparison.
 const rounding_margin = 1e-8
 
@@ -319,7 +323,7 @@ pub fn Vocabularies.addition(self, story: StoryId, vector: Vector, at: Moment) -
 pub fn Vocabularies.terms(self, story: StoryId, now: Moment) -> List<WeightedTerm> {
   slot = @slots.get(story) else return []
   profile = @profiles[slot]
-  scale = @doublings(now, profile.origin).exp2()
+  scale = max(@doublings(now, profile.origin), -max_halvings).exp2()
   var terms = List<WeightedTerm>()
   for term in profile.terms {
     mention = @mentions[term][slot]
