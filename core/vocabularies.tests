@@ -88,3 +88,11 @@ test "a story doesn't keep more products than it has terms" {
 
   expect index.slots.all((_, slot) => index.overlaps.partner_count(slot) == 3)
 }
+
+test "a story that only rounding keeps from being drawn closer is still a candidate for a merge" {
+  neighbors = [(0, 0.6), (1, 0.3), (2, 0.299999999), (3, 0.2999999)].map(((story, similarity)) => {
+    Neighbor { story: StoryId(story), similarity, item_bound: 1.0 }
+  })
+
+  expect drawn_closer(neighbors, 0, 0.5) == [1, 2]
+}
