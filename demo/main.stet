@@ -32,7 +32,6 @@ fn terms_of(headline: Str) -> List<Text> {
 
 fn print_arrival(arrival: Arrival) {
   (hour, headline) = feed[Int(arrival.item)]
-  for story in arrival.retired { Console.print("     (story {story} has retired)") }
   label = arrival.verdict.name.replace("_", " ").pad_end(12)
   Console.print("{"{hour}h".pad_start(3)}  story {arrival.story}  {label}  {headline}")
 
@@ -56,9 +55,13 @@ fn print_summary(stream: Stream, story: StoryId) {
 }
 
 fn main() {
-  var stream = Stream.new(Options { max_leap: 72h })
+  var stream = Stream.new(Options { max_leap: 1h })
   for (hour, headline) in feed {
-    print_arrival(stream.add(Moment.epoch() + hour * 1h, terms_of(headline)))
+    // A real feed would take this from a clock that it trusts, so that max_leap can refuse a
+    // misdated item.
+    now = Moment.epoch() + hour * 1h
+    for story in stream.advance(now) { Console.print("     (story {story} has retired)") }
+    print_arrival(stream.add(now, terms_of(headline)))
   }
 
   Console.print("\nStill live:")
