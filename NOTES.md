@@ -4,7 +4,9 @@
 - **Which earlier items can an arrival resemble?** Only those in live stories. A retired story's terms are dropped, so that a long feed's text doesn't stay in memory.
 - **What is an exact copy?** The same terms, each as many times, in any order and with any timestamp.
 - **Which items are accepted?** Feeds arrive out of order, so a late item is accepted. An item with no terms is refused.
-- **What about an item that's dated in the future?** The spec sets no limit, and the package has no clock of its own to judge by. So it's accepted and moves the stream's clock, unless the caller has set `max_leap` and the stream has a clock already.
+- **What about an item that's dated in the future?** The spec sets no limit, and the package has no clock of its own to judge by. So it's accepted and moves the stream's clock, unless the caller has set `max_leap` and the stream has a clock already. So by default one item that's years ahead retires every story for good, and after it none retires and `vocabulary` is empty. The alternatives are a default `max_leap`, which would refuse every item after a real gap, or a clock that only `advance` moves.
+- **Should a story that never goes quiet drop its old items?** It doesn't, so its memory, and the time to find `nearest` in it, grow without limit. The alternative is to drop an item's terms after `forget_after`, but then a copy of it would no longer be a repeat, which the spec requires.
+- **Should a near copy follow its original?** Only an exact copy does. Any other item is compared with each story's faded vocabulary, so it can be a first report with a `nearest` at 0.97. The alternative is to join the nearest item's story above some similarity.
 - **Does a repeat keep a story alive?** Yes. A story is quiet only when nothing at all arrives for it.
 
 ## Rules that must always hold
@@ -21,7 +23,7 @@
 
 ## Other rules
 - An item that has no terms is refused for that, even if it also breaks `max_leap`. `:too_far_ahead` carries the time from the clock to the item.
-- Terms of equal weight in a `vocabulary` are in sorted order.
+- Terms of equal weight in a `vocabulary` are in sorted order. A quiet story's weights stop falling after about 800 half-lives, so that they keep their order.
 - A late item's terms fade, and are judged forgotten or not, by its own timestamp. It keeps its story live from the clock's time when it arrived.
 - Stories retire before an item is compared, so a copy that arrives just as its original's story retires isn't a copy of a live item.
 - A first report's new terms are all its terms, and its novelty is 1. New terms are in sorted order, and are measured before any merge that the item causes.

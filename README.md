@@ -54,10 +54,10 @@ A term weighs more the more often the item has it, and up to half less the more 
 | `retire_after` | 48h | A story retires when nothing has arrived for it for this long. |
 | `max_leap` | none | An item that's dated more than this after `now()` is refused. See below. |
 
-It counts terms and doesn't read them, so an item that changes one decisive word is a repeat. That word is still in `new_terms`. The defaults were only tried on made-up feeds, so tune them on yours.
+It counts terms and doesn't read them, so an item that changes one decisive word is a repeat. That word is still in `new_terms`. And only an exact copy is sure to be a repeat: one that differs by a word is a first report if its story has moved on, though `nearest` shows how close it is. The defaults were only tried on made-up feeds, so tune them on yours.
 
 ## Misdated items
-The stream's clock is the latest time that it has been given, and never goes back. So an item that's dated in the future retires stories early, and then none retires until the real time catches up. `max_leap` only limits how far one item can move a clock that's already set:
+The stream's clock is the latest time that it has been given, and never goes back. So an item that's dated in the future retires stories early, and then none retires, or frees its memory, until the real time catches up. If it's more than `forget_after` ahead, other stories' `vocabulary` is empty too. `max_leap` only limits how far one item can move a clock that's already set:
 - An item within the limit is accepted, and can retire a story up to `max_leap` early. So keep it well below `retire_after`. With a `max_leap` of 72h and the default 48h, an item that's 60h ahead retires every story.
 - It doesn't cover a first item, or the time that you give to `advance`. Call `advance` before the first item, as the example does. Otherwise one that's dated years ahead is accepted, and no story retires for years.
 - Leaps add up. Each is measured from the clock, which the one before has moved.
@@ -88,7 +88,7 @@ These hold for every feed and all options.
 - With `max_leap` set, and once the stream has a clock, an item only retires stories that were within `max_leap` of retiring.
 
 **Calls**
-- `add` and `advance` always end, and no index or sum in the package goes out of range.
+- `add` and `advance` always end, and no index or count in the package goes out of range.
 - `advance`, `members`, `vocabulary` and `live_stories` never panic. `add` can only panic in the search for the nearest item, which checks on each call that a story that shares a term has an item that does. The rules above are about calls that return.
 
 ## What's only tested
@@ -99,11 +99,13 @@ The proofs say nothing of what the weights are, so all that depends on them is o
 - which stories merge, and which of them keeps its identifier
 - `vocabulary`
 
-So are the defaults, the order of `merged` and `retired`, that a copy's `nearest` is the first with those terms, that the search for the nearest item never panics, and that retired stories' terms are freed. Most of these are compared with a plain version (tests/model.tests) on generated feeds, with every option varied.
+So are the defaults, the order of `merged` and `retired`, that a copy's `nearest` is the first with those terms, that the search for the nearest item never panics, that weights stay finite, that retired stories' terms are freed, and the times below. Most of these are compared with a plain version (tests/model.tests) on generated feeds, with every option varied.
 
 Options are checked when they're made. It's a panic to give a threshold that isn't above 0 and at most 1, a period that isn't more than zero, or a `merge_similarity` that's less than `join_similarity`.
 
 ## Time and memory
-test/large_feeds.stet times three feeds of 30-term items. With 100,000 items, an item took about 40 µs among 400 live stories, 230 µs among 8,600, and 250 µs when a single story held them all. The cost grows with the number of live stories and items that share its terms.
+test/large_feeds.stet times five feeds of 30-term items. With 100,000 items, an item took about 60 µs among 400 live stories, 180 µs among 8,600, 220 µs when a single story held them all, and 190 µs among five stories whose items often mention each other.
 
-A live story keeps its items' terms, at about 2 KB for such an item. Once it retires, up to about 100 bytes an item are kept, so that identifiers keep working. A stream lives in memory, and the same calls in the same order rebuild it.
+An item's time grows with the number of live stories, and of their items, that share a term with it. test/item_time.stet checks that it doesn't grow with the rest. But a story that never goes quiet keeps all of its items, and each is a candidate for `nearest`. So if its items keep using the same words, each takes longer than the last: 60,000 such items took 23 s in all.
+
+A live story keeps its items' terms. That's about 2 KB for a 30-term item, or 10 KB if no earlier item had any of its terms. Once it retires, up to about 100 bytes an item are kept, so that identifiers keep working. A stream lives in memory, and the same calls in the same order rebuild it.

@@ -374,6 +374,9 @@ test "max_leap doesn't cover the first item, and a misdated one stops stories re
   _ = stream.hear("typo", 100_000h)
   quake = stream.hear("quake hits coast").story
   expect stream.advance(start + 1000h).is_empty() and stream.is_live(quake)
+
+  // By that clock, its terms were forgotten long ago.
+  expect stream.vocabulary(quake).is_empty()
 }
 
 test "with the clock set first, as in the README, max_leap covers the first item too" {
