@@ -454,3 +454,29 @@ test "time alone never lifts a lighter term above a heavier one" (
     for n in 1..listed.size { expect listed[n - 1] > listed[n] * (1.0 - 1e-9) }
   }
 }
+
+const rerun = "explosion heard near harbor street school wire"
+
+// One story, which moves on until it has little in common with its first item.
+fn harbor_feed(options: Options = Options {}) -> Stream {
+  var stream = Stream.new(options)
+  for (after, text) in [
+    (0h, "explosion heard near harbor street school"),
+    (2h, "harbor street explosion gas leak blamed"),
+    (12h, "gas leak blamed northgas pipe harbor"),
+    (24h, "northgas pipe gas inquiry opens regulator"),
+    (36h, "northgas inquiry regulator chief resigns pipe"),
+  ] {
+    expect stream.hear(text, after).story == 0
+  }
+
+  stream
+}
+
+test "a re-run with a word added is a repeat, though its story has moved on" {
+  var stream = harbor_feed()
+  again = stream.hear(rerun, 40h)
+  expect again.nearest == Resemblance { item: 0, similarity: 0.9258201 }
+  expect again.verdict == :repeat and again.story == 0
+  expect again.new_terms == ["wire"] and again.novelty == 0.142857143
+}
