@@ -35,6 +35,9 @@ pub data Options {
   retire_after: Period = 48h,
   // An item joins the most similar live story if their similarity is at least this.
   join_similarity: Threshold = 0.3,
+  // An item that's at least this similar to its nearest item is a near copy, and joins that item's
+  // story, however similar the stories are. With none, only an exact copy follows its original.
+  near_copy_similarity: Threshold? = 0.9,
   // An item that joins a story is a development if its novelty is at least this.
   development_novelty: Threshold = 0.25,
   // Two live stories merge as soon as their similarity is at least this.
@@ -199,6 +202,14 @@ pub fn Stream.add(edit self, at: Moment, terms: [Text]) -> Arrival fails Refusal
   // The nearest item is an earlier one, in a live story.
   claim if succeeds and result.nearest is some(nearest) {
     nearest.item < result.item and @story_of(nearest.item) is some(story) and @is_live(story)
+  }
+
+  // A near copy is never a first report, and ends up with its nearest item.
+  claim if succeeds
+      and result.nearest is some(nearest)
+      and @options.near_copy_similarity is some(least)
+      and nearest.similarity >= least {
+    result.verdict != :first_report and @story_of(nearest.item) == result.story
   }
 
   // An exact copy of an item in a live story is a repeat, and goes to that story.

@@ -1,3 +1,4 @@
+import random
 import sim
 import tasks
 
@@ -93,6 +94,7 @@ test "development_novelty decides between a development and a repeat" {
 test "the defaults are those in the README" {
   expect Options {} == Options {
     join_similarity: 0.3,
+    near_copy_similarity: 0.9,
     development_novelty: 0.25,
     merge_similarity: 0.4,
     half_life: 12h,
@@ -479,4 +481,24 @@ test "a re-run with a word added is a repeat, though its story has moved on" {
   expect again.nearest == Resemblance { item: 0, similarity: 0.9258201 }
   expect again.verdict == :repeat and again.story == 0
   expect again.new_terms == ["wire"] and again.novelty == 0.142857143
+}
+
+test "no piece of a live story becomes news again by gaining a tag" (seed: u64) {
+  var rng = random.new(seed), stream = Stream.new(), at = start
+  var pieces = List<(ItemId, List<Text>)>(), progress = [0; 3]
+  for n in 0..60 {
+    // Each piece drops a few of its subject's words, and brings in as many new ones.
+    subject = rng.below(progress.size)
+    progress[subject] += 1 + rng.below(4)
+    terms = List.filled_by(12, i => "s{subject}w{progress[subject] + i}")
+    at += rng.below(6) * 1h
+    pieces.push((stream.add(at, terms).item, terms))
+
+    (original, words) = pieces[rng.below(pieces.size)]
+    if n % 4 == 3 and stream.story_of(original) is some(story) and stream.is_live(story) {
+      again = stream.add(at, words + ["tag{n}"])
+      expect again.verdict == :repeat and again.new_terms == ["tag{n}"]
+      expect again.story == stream.story_of(original)
+    }
+  }
 }
