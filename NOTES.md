@@ -6,7 +6,6 @@
 - **Which items are accepted?** Feeds arrive out of order, so a late item is accepted. An item with no terms is refused.
 - **What about an item that's dated in the future?** The spec sets no limit, and the package has no clock of its own to judge by. So it's accepted and moves the stream's clock, unless the caller has set `max_leap` and the stream has a clock already. So by default one item that's years ahead retires every story for good, and after it none retires and `vocabulary` is empty. The alternatives are a default `max_leap`, which would refuse every item after a real gap, or a clock that only `advance` moves.
 - **Should a story that never goes quiet drop its old items?** It doesn't, so its memory, and the time to find `nearest` in it, grow without limit. The alternative is to drop an item's terms after `forget_after`, but then a copy of it would no longer be a repeat, which the spec requires.
-- **Should a near copy follow its original?** Only an exact copy does. Any other item is compared with each story's faded vocabulary, so it can be a first report with a `nearest` at 0.97. The alternative is to join the nearest item's story above some similarity.
 - **Does a repeat keep a story alive?** Yes. A story is quiet only when nothing at all arrives for it.
 
 ## Rules that must always hold
@@ -20,6 +19,7 @@
 8. No story is merged or retired without the call saying so.
 9. An item's nearest item is an earlier one in a live story, and its new terms are its own.
 10. Once the stream has a clock, one item can't retire a story more than `max_leap` early.
+11. An item that's at least `near_copy_similarity` like its nearest item is never a first report, and ends up in the same story as that item.
 
 ## Other rules
 - An item that has no terms is refused for that, even if it also breaks `max_leap`. `:too_far_ahead` carries the time from the clock to the item.
@@ -28,7 +28,8 @@
 - Stories retire before an item is compared, so a copy that arrives just as its original's story retires isn't a copy of a live item.
 - A first report's new terms are all its terms, and its novelty is 1. New terms are in sorted order, and are measured before any merge that the item causes.
 - An exact copy's nearest item is its original, at similarity 1. A copy adds its weight to the story, but is never anyone's nearest item.
-- The nearest item may be in another story than the one joined, and its age doesn't count. There's none if no item of a live story shares a term.
+- A near copy is otherwise an ordinary item. It adds its weight to the story, keeps it live, can cause merges, and can be a later item's nearest.
+- Unless the item is a copy or a near copy, its nearest item may be in another story than the one joined. The nearest item's age doesn't count. There's none if no item of a live story shares a term.
 - An item's weights are fixed when it arrives: `1 + ln(count)`, times `1 - ln(stories with the term) / (2 ln(1 + live stories))`, scaled to length 1. A term that no story has counts as one that a single story has.
 - A forgotten term still counts toward similarity, by what's left of its weight.
 - Similarity and novelty are rounded to nine places. A tie goes to the older story or the earlier item.

@@ -46,7 +46,8 @@ A term weighs more the more often the item has it, and up to half less the more 
 
 | Option | Default | Meaning |
 |-|-|-|
-| `join_similarity` | 0.3 | An item joins the most similar live story that reaches this. Otherwise it's a `:first_report`. |
+| `join_similarity` | 0.3 | An item that's no copy or near copy joins the most similar live story that reaches this. Otherwise it's a `:first_report`. |
+| `near_copy_similarity` | 0.9 | An item whose `nearest` reaches this is a near copy, and joins that item's story. It may be above or below the other thresholds, or none to turn this off. |
 | `development_novelty` | 0.25 | An item that joins is a `:development` if its novelty reaches this. Otherwise it's a `:repeat`. |
 | `merge_similarity` | 0.4 | Two live stories merge when they reach this. It can't be less than `join_similarity`. |
 | `half_life` | 12h | How long an item's weight in its story takes to halve. |
@@ -54,7 +55,9 @@ A term weighs more the more often the item has it, and up to half less the more 
 | `retire_after` | 48h | A story retires when nothing has arrived for it for this long. |
 | `max_leap` | none | An item that's dated more than this after `now()` is refused. See below. |
 
-It counts terms and doesn't read them, so an item that changes one decisive word is a repeat. That word is still in `new_terms`. And only an exact copy is sure to be a repeat: one that differs by a word is a first report if its story has moved on, though `nearest` shows how close it is. The defaults were only tried on made-up feeds, so tune them on yours.
+A near copy, such as a piece that's sent again with a byline, follows its nearest item even if that story has moved on or another is more similar. Its new terms are those that its nearest item lacks and the story doesn't remember, and their share makes it a development or a repeat as usual. One word counts for more in a short item: four words with a fifth added are at 0.89, so by default that's no near copy, and can be a first report. A longer item can fall short too, if other stories have taken up its words.
+
+It counts terms and doesn't read them, so an item that changes one decisive word is a repeat. That word is still in `new_terms`. The defaults were only tried on made-up feeds, so tune them on yours.
 
 ## Misdated items
 The stream's clock is the latest time that it has been given, and never goes back. So an item that's dated in the future retires stories early, and then none retires, or frees its memory, until the real time catches up. If it's more than `forget_after` ahead, other stories' `vocabulary` is empty too. `max_leap` only limits how far one item can move a clock that's already set:
@@ -71,6 +74,7 @@ These hold for every feed and all options.
 - A first report begins a new story, and is alone in it. Any other item goes to a story that was already live.
 - An item that joins a story is a development exactly when its `novelty` reaches `development_novelty`.
 - An exact copy of an item in a live story is a repeat with no new terms, and goes to that story. Its `nearest` has the same terms.
+- An item whose `nearest` has a similarity of at least `near_copy_similarity` is never a first report, and ends up in that item's story. Finding the nearest item, and their similarity, are only tested.
 - `new_terms` are terms of the item, each once and in sorted order. A first report's are all of its terms.
 - `nearest`, if there is one, is an earlier item of a live story.
 
@@ -93,8 +97,8 @@ These hold for every feed and all options.
 
 ## What's only tested
 The proofs say nothing of what the weights are, so all that depends on them is only tested:
-- whether an item that isn't a copy joins a story, and which one
-- which of its terms are new to that story, and its `novelty`
+- whether an item that isn't a copy or a near copy joins a story, and which one
+- which terms of an item that joins a story are new, and its `novelty`, unless it's an exact copy
 - whether it has a `nearest` item, that none is nearer, and their similarity
 - which stories merge, and which of them keeps its identifier
 - `vocabulary`

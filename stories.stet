@@ -33,7 +33,8 @@ pub data Options {
   forget_after: Period = 72h,
   // A story retires when nothing has arrived for it for this long.
   retire_after: Period = 48h,
-  // An item joins the most similar live story if their similarity is at least this.
+  // An item that's no copy or near copy joins the most similar live story if their similarity is at
+  // least this.
   join_similarity: Threshold = 0.3,
   // An item that's at least this similar to its nearest item is a near copy, and joins that item's
   // story, however similar the stories are. With none, only an exact copy follows its original.
@@ -60,7 +61,7 @@ pub data Arrival {
   story: StoryId,
   verdict: Verdict,
   // The item's terms that its story lacked or had forgotten, in sorted order. An exact copy has
-  // none.
+  // none, and a near copy has none that its nearest item has.
   new_terms: List<Text>,
   // The share of the item's weight that's in its new terms, from 0 to 1.
   novelty: F64,
@@ -389,15 +390,28 @@ fn Stream.judge(self, at: Moment, vector: Vector, neighbors: [Neighbor]) -> Judg
     @ledger.story_of(nearest.item) is some(story) and @ledger.status(story) == :live
   }
 
-  nearest = @vocabularies.nearest_item(vector, neighbors)
-  closest = vocabularies.closest(neighbors, @options.join_similarity) else {
+  claim if result.nearest is some(nearest) and @options.is_near_copy(nearest) {
+    result.joins == @ledger.story_of(nearest.item)
+  }
+
+  found = @vocabularies.nearest_item(vector, neighbors)
+  nearest = found?.resemblance
+
+  // A near copy follows its nearest item, since that item's story may have moved on.
+  followed = if nearest is some(earlier) and @options.is_near_copy(earlier) { found } else { none }
+  joins = followed?.story else vocabularies.closest(neighbors, @options.join_similarity)?.story
+  story = joins else {
     new_terms = vector.map(entry => entry.term)
     return Judgment { verdict: :first_report, new_terms, novelty: 1.0, nearest }
   }
 
-  Addition { new_terms, novelty } = @vocabularies.addition(closest.story, vector, at)
+  Addition { new_terms, novelty } = @vocabularies.addition(story, followed?.position, vector, at)
   verdict: Verdict = if novelty >= @options.development_novelty { :development } else { :repeat }
-  Judgment { joins: closest.story, verdict, new_terms, novelty, nearest }
+  Judgment { joins, verdict, new_terms, novelty, nearest }
+}
+
+fn Options.is_near_copy(self, nearest: Resemblance) -> Bool {
+  @near_copy_similarity is some(least) and nearest.similarity >= least
 }
 
 // The latest time that the stream has been given, if any.

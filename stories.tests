@@ -483,6 +483,88 @@ test "a re-run with a word added is a repeat, though its story has moved on" {
   expect again.new_terms == ["wire"] and again.novelty == 0.142857143
 }
 
+test "without near_copy_similarity, such a re-run is a first report" {
+  var stream = harbor_feed(Options { near_copy_similarity: none })
+  again = stream.hear(rerun, 40h)
+  expect again.verdict == :first_report and again.story == 1
+}
+
+test "a near copy that adds enough is a development" {
+  var stream = harbor_feed(Options { development_novelty: 0.1 })
+  again = stream.hear(rerun, 40h)
+  expect again.verdict == :development and again.story == 0
+}
+
+test "a near copy follows its original, though another story is more similar" {
+  var stream = harbor_feed()
+  expect stream.hear("school wire theft", 38h).story == 1
+  again = stream.hear(rerun, 40h)
+  expect again.verdict == :repeat and again.story == 0 and again.merged.is_empty()
+  expect again.new_terms == ["wire"] and again.novelty == 0.154593236
+  expect again.nearest == Resemblance { item: 0, similarity: 0.912461549 }
+}
+
+test "a near copy's original's terms aren't new, though the story has forgotten them" {
+  var stream = harbor_feed()
+  _ = stream.hear("northgas chief resigns shares fall", 60h)
+  _ = stream.advance(start + 80h)
+  forgotten: List<Text> = ["explosion", "heard", "near", "street", "school"]
+  expect not stream.vocabulary(0).any(entry => forgotten.has(entry.term))
+  again = stream.hear(rerun, 80h)
+  expect again.verdict == :repeat and again.story == 0 and again.new_terms == ["wire"]
+}
+
+test "a forgotten term that only another item had is new in a near copy" {
+  var stream = harbor_feed()
+  _ = stream.hear("northgas chief resigns shares fall", 60h)
+  again = stream.hear("explosion heard near harbor street school leak", 90h)
+  expect again.story == 0 and again.new_terms == ["leak"]
+}
+
+test "a term that the story remembers isn't new in a near copy" {
+  var stream = harbor_feed()
+  again = stream.hear("explosion heard near harbor street school gas", 40h)
+  expect again.verdict == :repeat and again.story == 0
+  expect again.new_terms.is_empty() and again.novelty == 0.0
+}
+
+test "a re-run is a first report once its original's story has retired" {
+  var stream = harbor_feed()
+  again = stream.hear(rerun, 84h)
+  expect again.retired == [0] and again.nearest is none
+  expect again.verdict == :first_report and again.story == 1
+}
+
+test "reaching near_copy_similarity exactly is enough" {
+  strict = Options { join_similarity: 1.0, merge_similarity: 1.0 }
+  (options, verdict, story) = each(
+    (strict, Verdict.repeat, StoryId(0)),
+    (Options { ..strict, near_copy_similarity: 0.901 }, Verdict.first_report, StoryId(1)),
+  )
+
+  var stream = Stream.new(options)
+  _ = stream.hear("a b c d e f g h i j")
+  second = stream.hear("a b c d e f g h i k", 1h)
+  expect second.nearest == Resemblance { item: 0, similarity: 0.9 }
+  expect second.verdict == verdict and second.story == story
+  if verdict == :repeat { expect second.new_terms == ["k"] }
+}
+
+test "a near copy adds its weight, keeps its story live, and can be a later item's nearest" {
+  var stream = harbor_feed()
+  again = stream.hear(rerun, 40h)
+  expect stream.weights(0).has(("wire", 0.377964473))
+  expect stream.advance(start + 87h).is_empty()
+  expect stream.hear("school wire", 87h).nearest?.item == again.item
+}
+
+test "a near copy can cause a merge" {
+  var stream = harbor_feed(Options { half_life: 1h })
+  expect stream.hear("school", 38h).story == 1
+  again = stream.hear("explosion heard near harbor street school school", 40h)
+  expect again.verdict == :repeat and again.story == 0 and again.merged == [1]
+}
+
 test "no piece of a live story becomes news again by gaining a tag" (seed: u64) {
   var rng = random.new(seed), stream = Stream.new(), at = start
   var pieces = List<(ItemId, List<Text>)>(), progress = [0; 3]

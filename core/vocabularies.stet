@@ -39,6 +39,10 @@ pub data Resemblance {
   similarity: F64,
 }
 
+// An earlier item that a search found, and where it's kept. The position is in the story's
+// `originals`, and only holds until the next merge.
+pub data Match { resemblance: Resemblance, story: StoryId, position: Size }
+
 // What one story knows of one term.
 type Mention {
   weight: F64,
@@ -252,27 +256,28 @@ pub fn closest(neighbors: [Neighbor], threshold: F64) -> Neighbor? {
 
 // Returns the item that's most similar to this one, among those that share a term with it. A tie
 // goes to the earlier one.
-pub fn Vocabularies.nearest_item(self, vector: Vector, neighbors: [Neighbor]) -> Resemblance? {
+pub fn Vocabularies.nearest_item(self, vector: Vector, neighbors: [Neighbor]) -> Match? {
   proved require every neighbor in neighbors { @has(neighbor.story) }
   claim if result is some(nearest) {
-    any neighbor in neighbors { @originals(neighbor.story).has(nearest.item) }
+    @has(nearest.story) and @originals(nearest.story).has(nearest.resemblance.item)
   }
 
   // Searching the likeliest story first lets most of the others be skipped.
   likeliest = try neighbors.max_by(neighbor => neighbor.item_bound)
   var best = @nearest_in(likeliest.story, vector)
   for neighbor in neighbors {
-    if neighbor.item_bound < best.similarity or neighbor.story == likeliest.story { continue }
+    if neighbor.story == likeliest.story { continue }
+    if neighbor.item_bound < best.resemblance.similarity { continue }
     found = @nearest_in(neighbor.story, vector)
-    if is_nearer(found, best) { best = found }
+    if is_nearer(found.resemblance, best.resemblance) { best = found }
   }
 
   best
 }
 
-fn Vocabularies.nearest_in(self, story: StoryId, vector: Vector) -> Resemblance {
+fn Vocabularies.nearest_in(self, story: StoryId, vector: Vector) -> Match {
   proved require @has(story)
-  claim @originals(story).has(result.item)
+  claim result.story == story and @originals(story).has(result.resemblance.item)
 
   slot = @slots[story]
   originals = @profiles[slot].originals
@@ -285,11 +290,11 @@ fn Vocabularies.nearest_in(self, story: StoryId, vector: Vector) -> Resemblance 
 
   // Only the few that could round to the greatest are worth rounding.
   least = products.max() - rounding_margin
-  var best: Resemblance? = none
+  var best: Match? = none
   for position in products.keys_above(if least > 0.0 { least } else { 0.0 }) {
     found = Resemblance { item: originals[position], similarity: rounded(products.get(position)) }
-    if best is some(so_far) and not is_nearer(found, so_far) { continue }
-    best = found
+    if best is some(so_far) and not is_nearer(found, so_far.resemblance) { continue }
+    best = Match { resemblance: found, story, position }
   }
 
   best else panic("a neighbor has an item that shares a term")
@@ -303,7 +308,15 @@ fn is_nearer(a: Resemblance, b: Resemblance) -> Bool {
 // item.
 pub data Addition { new_terms: List<Text>, novelty: F64 }
 
-pub fn Vocabularies.addition(self, story: StoryId, vector: Vector, at: Moment) -> Addition {
+// For a near copy, `followed` is its nearest item's position in the story. None of that item's
+// terms is new, even if the story has forgotten it.
+pub fn Vocabularies.addition(
+  self,
+  story: StoryId,
+  followed: Size?,
+  vector: Vector,
+  at: Moment,
+) -> Addition {
   proved require @has(story)
   claim every term in result.new_terms { terms_of(vector).has(term) }
   claim if is_ascending(terms_of(vector)) { is_ascending(result.new_terms) }
@@ -311,7 +324,13 @@ pub fn Vocabularies.addition(self, story: StoryId, vector: Vector, at: Moment) -
   slot = @slots[story]
   var new_terms = List<Text>(), novelty = 0.0
   for entry in vector {
-    if @mention(entry.term, slot) is some(mention) and @is_remembered(mention, at) { continue }
+    if @mention(entry.term, slot) is some(mention) {
+      if @is_remembered(mention, at) { continue }
+      if followed is some(position) and mention.uses.any(use => use.position == position) {
+        continue
+      }
+    }
+
     new_terms.push(entry.term)
     novelty += entry.weight * entry.weight
   }

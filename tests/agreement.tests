@@ -62,6 +62,7 @@ test "short feeds agree with the plain version" (
   a: Tenths,
   b: Tenths,
   novelty: Tenths,
+  near_copy: Tenths?,
   fades_fast: Bool,
   max_leap: LeapHours?,
 ) {
@@ -71,6 +72,7 @@ test "short feeds agree with the plain version" (
     forget_after,
     retire_after,
     max_leap: max_leap.map(hours => hours * 1h),
+    near_copy_similarity: near_copy.map(tenths => F64(tenths) / 10.0),
     development_novelty: F64(novelty) / 10.0,
     join_similarity: F64(min(a, b)) / 10.0,
     merge_similarity: F64(max(a, b)) / 10.0,
@@ -124,6 +126,17 @@ test "long feeds agree with the plain version" {
   }
 
   compare_long_feed(seed, options, 1m)
+}
+
+test "long feeds agree with the plain version, however many items are near copies" {
+  options = Options {
+    near_copy_similarity: each(none, some(0.25), some(0.6)),
+    half_life: each(20s, 3h),
+    forget_after: 1h,
+    retire_after: 5h,
+  }
+
+  compare_long_feed(6, options, 1m)
 }
 
 test "long feeds agree with the plain version under the defaults, and near them" {

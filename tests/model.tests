@@ -109,6 +109,13 @@ fn Model.nearest(self, weights: Weights) -> Resemblance? {
   found.min_by(each => (-each.similarity, each.item))
 }
 
+// Returns the item that this one is a near copy of, if any.
+fn Model.followed_item(self, nearest: Resemblance?) -> Item? {
+  found = try nearest
+  if found.similarity < (try @options.near_copy_similarity) { return none }
+  @items[Int(found.item)]
+}
+
 // Merges the closest pair of live stories if they're close enough, and returns the one that's gone.
 fn Model.merge_once(edit self) -> StoryId? {
   directions = @live.map(story => @direction(story))
@@ -156,13 +163,15 @@ pub fn Model.add(edit self, at: Moment, terms: [Text]) -> Arrival {
 
   var story = StoryId(@successors.size), verdict = Verdict.first_report
   var new_terms = counts.keys().sorted(), novelty = 1.0, nearest = @nearest(weights)
+  followed = @followed_item(nearest)
   if original is some(n) {
     (story, verdict, novelty) = (@items[n].story, Verdict.repeat, 0.0)
     new_terms.clear()
     nearest = Resemblance { item: ItemId(n), similarity: 1.0 }
-  } else if closest is some(joined) {
+  } else if (followed?.story else closest) is some(joined) {
     story = joined
     new_terms.retain(term => not @remembers(joined, term, at))
+    if followed is some(earlier) { new_terms.retain(term => not earlier.counts.has(term)) }
     added = weights.filter((term, _) => new_terms.has(term))
     novelty = dot(added, added).round_to(9)
     verdict = if novelty < @options.development_novelty { :repeat } else { :development }
