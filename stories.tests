@@ -584,3 +584,13 @@ test "no piece of a live story becomes news again by gaining a tag" (seed: u64) 
     }
   }
 }
+
+test "by default, an item with the wrong year is refused, and a later copy is still a repeat" {
+  var stream = Stream.new()
+  _ = stream.hear("quake japan")
+  _ = stream.hear("bank rates", 1h)
+  expect stream.hear("typo", 87_600h) fails Refusal.too_far_ahead(87_599h)
+  expect stream.live_stories() == [0, 1] and stream.now() == start + 1h
+  again = stream.hear("quake japan", 2h)
+  expect again.item == 2 and again.verdict == :repeat and again.story == 0
+}
