@@ -165,6 +165,11 @@ pub fn Stream.add(edit self, at: Moment, terms: [Text]) -> Arrival fails Refusal
 
   claim if succeeds { @lists_retirements(old self, result.retired) }
 
+  // With the default `max_leap`, no item moves the clock more than 30 days.
+  claim if @options.max_leap == (Options {}).max_leap and (old self).now() is some(before) {
+    @now() is some(after) and after - before <= 30 * 24h
+  }
+
   // However it's dated, an item can't retire a story more than `max_leap` early.
   claim if succeeds and (old self).now() is some(now) and @options.max_leap is some(limit) {
     every item: ItemId {
