@@ -4,7 +4,6 @@
 - **Which earlier items can an arrival resemble?** Only those in live stories. A retired story's terms are dropped, so that a long feed's text doesn't stay in memory.
 - **What is an exact copy?** The same terms, each as many times, in any order and with any timestamp.
 - **Which items are accepted?** Feeds arrive out of order, so a late item is accepted. An item with no terms is refused.
-- **What about an item that's dated in the future?** The spec sets no limit, and the package has no clock of its own to judge by. So it's accepted and moves the stream's clock, unless the caller has set `max_leap` and the stream has a clock already. So by default one item that's years ahead retires every story for good, and after it none retires and `vocabulary` is empty. The alternatives are a default `max_leap`, which would refuse every item after a real gap, or a clock that only `advance` moves.
 - **Should a story that never goes quiet drop its old items?** It doesn't, so its memory, and the time to find `nearest` in it, grow without limit. The alternative is to drop an item's terms after `forget_after`, but then a copy of it would no longer be a repeat, which the spec requires.
 - **Does a repeat keep a story alive?** Yes. A story is quiet only when nothing at all arrives for it.
 
@@ -20,6 +19,7 @@
 9. An item's nearest item is an earlier one in a live story, and its new terms are its own.
 10. Once the stream has a clock, one item can't retire a story more than `max_leap` early.
 11. An item that's at least `near_copy_similarity` like its nearest item is never a first report, and ends up in the same story as that item.
+12. With the default options, once the stream has a clock, no item moves it more than 30 days.
 
 ## Other rules
 - An item that has no terms is refused for that, even if it also breaks `max_leap`. `:too_far_ahead` carries the time from the clock to the item.

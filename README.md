@@ -53,18 +53,22 @@ A term weighs more the more often the item has it, and up to half less the more 
 | `half_life` | 12h | How long an item's weight in its story takes to halve. |
 | `forget_after` | 72h | A term is new again when the story hasn't had it for this long. |
 | `retire_after` | 48h | A story retires when nothing has arrived for it for this long. |
-| `max_leap` | none | An item that's dated more than this after `now()` is refused. See below. |
+| `max_leap` | 720h | An item that's dated more than this after `now()` is refused. With none, there's no limit. See below. |
 
 A near copy, such as a piece that's sent again with a byline, follows its nearest item even if that story has moved on or another is more similar. Its new terms are those that its nearest item lacks and the story doesn't remember, and their share makes it a development or a repeat as usual. One word counts for more in a short item: four words with a fifth added are at 0.89, so by default that's no near copy, and can be a first report. A longer item can fall short too, if other stories have taken up its words.
 
 It counts terms and doesn't read them, so an item that changes one decisive word is a repeat. That word is still in `new_terms`. The defaults were only tried on made-up feeds, so tune them on yours.
 
 ## Misdated items
-The stream's clock is the latest time that it has been given, and never goes back. So an item that's dated in the future retires stories early, and then none retires, or frees its memory, until the real time catches up. If it's more than `forget_after` ahead, other stories' `vocabulary` is empty too. `max_leap` only limits how far one item can move a clock that's already set:
-- An item within the limit is accepted, and can retire a story up to `max_leap` early. So keep it well below `retire_after`. With a `max_leap` of 72h and the default 48h, an item that's 60h ahead retires every story.
-- It doesn't cover a first item, or the time that you give to `advance`. Call `advance` before the first item, as the example does. Otherwise one that's dated years ahead is accepted, and no story retires for years.
-- Leaps add up. Each is measured from the clock, which the one before has moved.
+The stream's clock is the latest time that it has been given, and never goes back. So an item that's dated in the future retires stories early, and then none retires, or frees its memory, until the real time catches up. If it's more than `forget_after` ahead, other stories' `vocabulary` is empty too.
+
+The default `max_leap` of 30 days refuses an item with the wrong year. But the package can't tell a misdated item from a real gap, and `max_leap` only limits how far one item can move a clock that's already set:
+- An item that's less far ahead is accepted, and can still retire every story. With the defaults, any that's from 48h to 30 days ahead does.
+- It doesn't cover a first item, or the time that you give to `advance`. A first item that's dated years ahead is accepted, and no story retires for years.
 - After a real gap that's longer than `max_leap`, every item is refused until you call `advance`.
+- Leaps add up. Each is measured from the clock, which the one before has moved.
+
+So do as the example does. Call `advance` with a clock that you trust before each item, including the first, and set a short `max_leap`. An item can retire a story up to `max_leap` early, so keep it well below `retire_after`.
 
 ## What's proved
 These hold for every feed and all options.
@@ -89,7 +93,8 @@ These hold for every feed and all options.
 
 **Refusals**
 - An item is refused exactly if it has no terms or breaks `max_leap`. The failure says which, and nothing changes.
-- With `max_leap` set, and once the stream has a clock, an item only retires stories that were within `max_leap` of retiring.
+- With the default `max_leap`, and once the stream has a clock, no item moves it more than 30 days.
+- Unless `max_leap` is none, and once the stream has a clock, an item only retires stories that were within `max_leap` of retiring.
 
 **Calls**
 - `add` and `advance` always end, and no index or count in the package goes out of range.

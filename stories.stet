@@ -44,10 +44,11 @@ pub data Options {
   // Two live stories merge as soon as their similarity is at least this.
   merge_similarity: Threshold = 0.4,
   // An item that's dated more than this after the stream's clock is refused, so that one misdated
-  // item can move the clock no further. Keep it well below `retire_after`, or such an item can
-  // still retire every story. It doesn't apply until the stream has a clock, so call `advance` with
-  // a time that you trust before the first item, and again to cross a real gap.
-  max_leap: Period? = none,
+  // item can move the clock no further. The default is 30 days, and none is no limit. Set it well
+  // below `retire_after`, or such an item can still retire every story. It doesn't apply until the
+  // stream has a clock, so call `advance` with a time that you trust before the first item, and
+  // again to cross a real gap.
+  max_leap: Period? = 720h,
 }
   // Otherwise a first report could be merged at once into the story that it was too far from.
   where join_similarity <= merge_similarity, "merge_similarity can't be less than join_similarity"

@@ -100,7 +100,7 @@ test "the defaults are those in the README" {
     half_life: 12h,
     forget_after: 72h,
     retire_after: 48h,
-    max_leap: none,
+    max_leap: 720h,
   }
 }
 
@@ -287,7 +287,7 @@ test "a late item keeps its story live from when it arrives" {
 test "the earliest and latest possible times are handled" {
   earliest = Moment.epoch() - Duration.from_seconds(Int.max_value())
   latest = Moment.epoch() + Duration.from_seconds(Int.max_value())
-  var stream = Stream.new(Options { half_life: 1us })
+  var stream = Stream.new(Options { half_life: 1us, max_leap: none })
   first = stream.add(earliest, ["a", "b"])
   second = stream.add(latest, ["a", "b"])
   expect second.retired == [first.story]
@@ -593,4 +593,21 @@ test "by default, an item with the wrong year is refused, and a later copy is st
   expect stream.live_stories() == [0, 1] and stream.now() == start + 1h
   again = stream.hear("quake japan", 2h)
   expect again.item == 2 and again.verdict == :repeat and again.story == 0
+}
+
+test "without max_leap, an item with the wrong year retires every story" {
+  var stream = Stream.new(Options { max_leap: none })
+  _ = stream.hear("quake japan")
+  _ = stream.hear("bank rates", 1h)
+  expect stream.hear("typo", 87_600h).retired == [0, 1]
+}
+
+test "by default, an item can be 30 days ahead, and advance crosses a longer gap" {
+  var stream = Stream.new()
+  _ = stream.hear("quake japan")
+  expect stream.hear("bank rates", 720h + 1us) fails Refusal.too_far_ahead(720h + 1us)
+  expect stream.hear("bank rates", 720h).retired == [0]
+  expect stream.hear("jury verdict", 2000h) fails Refusal.too_far_ahead(1280h)
+  _ = stream.advance(start + 2000h)
+  expect stream.hear("jury verdict", 2000h).item == 2
 }

@@ -112,7 +112,7 @@ fn compare_long_feed(seed: u64, options: Options, tick: Duration) {
   for verdict in stories.Verdict.all { expect arrivals.any(arrival => arrival.verdict == verdict) }
   expect arrivals.any(arrival => not arrival.merged.is_empty())
   expect arrivals.any(arrival => not arrival.retired.is_empty())
-  expect (refusals > 0) == (options.max_leap is not none)
+  expect (refusals > 0) == (options.max_leap is some(limit) and limit < 29 * tick)
 }
 
 test "long feeds agree with the plain version" {
