@@ -1,11 +1,7 @@
 # Notes
 
 ## Open questions about the spec
-- **Which earlier items can an arrival resemble?** Only those in live stories. A retired story's terms are dropped, so that a long feed's text doesn't stay in memory.
-- **What is an exact copy?** The same terms, each as many times, in any order and with any timestamp.
-- **Which items are accepted?** Feeds arrive out of order, so a late item is accepted. An item with no terms is refused.
-- **Should a story that never goes quiet drop its old items?** It doesn't, so its memory, and the time to find `nearest` in it, grow without limit. The alternative is to drop an item's terms after `forget_after`, but then a copy of it would no longer be a repeat, which the spec requires.
-- **Does a repeat keep a story alive?** Yes. A story is quiet only when nothing at all arrives for it.
+None.
 
 ## Rules that must always hold
 1. Every accepted item belongs to exactly one story.
@@ -22,6 +18,11 @@
 12. With the default options, once the stream has a clock, no item moves it more than 30 days.
 
 ## Other rules
+- Only items in live stories can be `nearest`. A retired story's terms are dropped.
+- An exact copy has the same terms, each as many times, in any order and with any timestamp.
+- Late items are accepted.
+- A repeat keeps its story live. A story is quiet only when nothing at all arrives for it.
+- A story that never goes quiet keeps all of its items. README.md gives the cost.
 - An item that has no terms is refused for that, even if it also breaks `max_leap`. `:too_far_ahead` carries the time from the clock to the item.
 - Terms of equal weight in a `vocabulary` are in sorted order. A quiet story's weights stop falling after about 800 half-lives, so that they keep their order.
 - A late item's terms fade, and are judged forgotten or not, by its own timestamp. It keeps its story live from the clock's time when it arrived.
