@@ -12,7 +12,7 @@ table Ballast     | gap: Duration | title: Str {
   earlier_copies  | 1m            | "earlier copies in the same stories"
 }
 
-type Event = report | copied_report | aside | stray | merge
+type Event = report | copied_report | rerun | aside | stray | merge
 
 const start = Moment.epoch()
 const subject_count = 3
@@ -42,14 +42,15 @@ fn Trial.new(ballast: Ballast, amount: Int) -> Trial {
 
   // The former terms have faded, so these items turn their stories to the subjects.
   homes = List.filled_by(subject_count, subject => {
-    words = List.filled_by(words_each, n => "s{subject}w{n}")
-    stream.add(start, former_terms(subject) + words).story
+    stream.add(start, former_terms(subject) + subject_words(subject)).story
   })
 
   Trial { stream, homes }
 }
 
 fn former_terms(subject: Int) -> List<Text> { ["s{subject}a", "s{subject}b"] }
+
+fn subject_words(subject: Int) -> List<Text> { List.filled_by(words_each, n => "s{subject}w{n}") }
 
 fn draw_words(edit rng: random.Rng, subject: Int, count: Int) -> List<Text> {
   List.filled_by(count, _ => "s{subject}w{rng.below(words_each)}")
@@ -62,6 +63,8 @@ fn draw_items(edit rng: random.Rng, event: Event) -> List<List<Text>> {
   match event {
     :report => [words]
     :copied_report => [words, words]
+    // A report with all of its subject's words, and then a near copy of it.
+    :rerun => [subject_words(subject) + own[..1], subject_words(subject) + own[..2]]
     :aside => [words + draw_words(edit rng, (subject + 1) % subject_count, 3)]
     :stray => [own]
     // These begin a story, and draw it toward the subject until they merge.
