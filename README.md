@@ -115,6 +115,6 @@ Options are checked when they're made. It's a panic to give a threshold that isn
 ## Time and memory
 test/large_feeds.stet times five feeds of 30-term items. With 100,000 items, an item took about 60 µs among 400 live stories, 180 µs among 8,600, 220 µs when a single story held them all, and 190 µs among five stories whose items often mention each other.
 
-An item's time grows with the number of live stories, and of their items, that share a term with it. test/item_time.stet checks that it doesn't grow with the rest. But a story that never goes quiet keeps all of its items, and each is a candidate for `nearest`. So if its items keep using the same words, each takes longer than the last: 60,000 such items took 23 s in all.
+An item's time grows with the number of live stories, and of their items, that share a term with it. test/item_time.stet checks that it doesn't grow with the rest. But a story that never goes quiet keeps all of its items, and each is a candidate for `nearest`. So if its items keep using the same words, each takes longer than the last: 60,000 such items took 23 s in all. It's worse the more words they share: 30,000 re-runs of one 29-word piece, each with a tag of its own, took about 35 s.
 
 A live story keeps its items' terms. That's about 2 KB for a 30-term item, or 10 KB if no earlier item had any of its terms. Once it retires, up to about 100 bytes an item are kept, so that identifiers keep working. A stream lives in memory, and the same calls in the same order rebuild it.
