@@ -62,7 +62,7 @@ It counts terms and doesn't read them, so an item that changes one decisive word
 ## Misdated items
 The stream's clock is the latest time that it has been given, and never goes back. So an item that's dated in the future retires stories early, and then none retires, or frees its memory, until the real time catches up. If it's more than `forget_after` ahead, other stories' `vocabulary` is empty too.
 
-The default `max_leap` of 30 days refuses an item with the wrong year. But the package can't tell a misdated item from a real gap, and `max_leap` only limits how far one item can move a clock that's already set:
+The default `max_leap` of 30 days refuses an item that's dated a year or more ahead. One that's dated in the past is accepted as late. The package can't tell a misdated item from a real gap, and `max_leap` only limits how far one item can move a clock that's already set:
 - An item that's less far ahead is accepted, and can still retire every story. With the defaults, any that's from 48h to 30 days ahead does.
 - It doesn't cover a first item, or the time that you give to `advance`. A first item that's dated years ahead is accepted, and no story retires for years.
 - After a real gap that's longer than `max_leap`, every item is refused until you call `advance`.
