@@ -1,6 +1,8 @@
 // The record of which items belong to which stories. It knows nothing of similarity: it's told what
 // to do, and keeps the rules that have to hold whatever it's told.
 
+import ./successors { Successors }
+
 // Items are numbered from 0, in the order that they were accepted.
 pub type ItemId = distinct Int where Int(it) >= 0
 
@@ -17,7 +19,7 @@ pub type Status = live | merged | retired
 // `arrived` is the clock's time when the item was accepted, which for a late item is after its own.
 type Item { story: StoryId, arrived: Moment, bag: ProofOnly<Bag> }
 
-type Story { status: Status, members: List<ItemId>, first: ItemId, latest: ItemId }
+type Story { status: Status, members: List<ItemId>, latest: ItemId }
 
 pub type Ledger {
   pub readonly retire_after: Period,
@@ -25,6 +27,7 @@ pub type Ledger {
   pub readonly clock: Moment? = none,
   items: List<Item> = [],
   stories: List<Story> = [],
+  successors: Successors = Successors.new(),
   // The items before this position arrived too long ago to keep a story live.
   first_recent: Size = 0,
   // The first item of a live story that had each bag. Those of retired stories are swept out in
@@ -47,15 +50,22 @@ pub type Ledger {
       every i in 0..j { story.members[i] != story.members[j] }
     }
   }
-  // A story keeps its first and latest items until it's merged, and then has none.
+  // A story keeps its latest item until it's merged, and then has none.
   claim every n, story in @stories {
-    Int(story.first) < @items.size
-      and Int(story.latest) < @items.size
+    Int(story.latest) < @items.size
       and if story.status == :merged {
         story.members.is_empty()
       } else {
-        Int(@items[Int(story.first)].story) == n and Int(@items[Int(story.latest)].story) == n
+        Int(@items[Int(story.latest)].story) == n
       }
+  }
+  // A merged story's identifier leads to a story that isn't merged, and any other's to itself.
+  claim every story: StoryId {
+    if @status(story) == :merged {
+      @status(@successors.resolve(story)) is some(status) and status != :merged
+    } else {
+      @successors.resolve(story) == story
+    }
   }
   claim every n, item in @items {
     @stories.get(Int(item.story)) is some(story) and n <= Int(story.latest)
@@ -94,10 +104,9 @@ pub fn Ledger.story_of(self, item: ItemId) -> StoryId? { @items.get(Int(item))?.
 
 pub fn Ledger.status(self, story: StoryId) -> Status? { @stories.get(Int(story))?.status }
 
-// Returns the story that this one has been merged into, or else this one. That's wherever its first
-// item is now, so there's no chain of merges to follow.
+// Returns the story that this one has been merged into, or else this one.
 pub fn Ledger.resolve(self, story: StoryId) -> StoryId? {
-  @story_of((try @stories.get(Int(story))).first)
+  if Int(story) < @stories.size { @successors.resolve(story) } else { none }
 }
 
 // Returns a story's items, in no particular order. A merged story has none.
@@ -183,7 +192,7 @@ pub fn Ledger.admit(edit self, bag: Bag, chosen: StoryId?) -> StoryId {
   existing = if original is some(first) { @story_of(first) } else { chosen }
   story = existing else StoryId(@stories.size)
   if existing is none {
-    @stories.push(Story { status: :live, members: [], first: item, latest: item })
+    @stories.push(Story { status: :live, members: [], latest: item })
   }
 
   if original is none { @originals[bag] = item }
@@ -212,6 +221,7 @@ pub fn Ledger.merge(edit self, absorbed: StoryId, survivor: StoryId) {
   latest = max(@stories[Int(absorbed)].latest, @stories[Int(survivor)].latest)
   @stories[Int(survivor)].members.extend(moved)
   @stories[Int(survivor)].latest = latest
+  @successors.merge(absorbed, survivor)
 }
 
 // The claims here and in stories.stet are written in these terms.
@@ -221,7 +231,9 @@ pub spec fn Ledger.continues(self, before: Ledger) -> Bool {
   @retire_after == before.retire_after
     and @items.size >= before.items.size
     and @stories.size >= before.stories.size
-    and (every n, story in before.stories { @stories[n].first == story.first })
+    and (every story: StoryId {
+      if before.resolve(story) is some(successor) { @resolve(story) == @resolve(successor) }
+    })
     and (every n, item in before.items {
       @items[n].bag == item.bag
         and @items[n].arrived == item.arrived
