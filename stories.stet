@@ -6,7 +6,7 @@ pub module
 must only panic explicitly
 
 import ./core/ledger { Bag, Ledger }
-import ./core/vocabularies { Addition, Neighbor, Vector, Vocabularies }
+import ./core/vocabularies { Addition, Neighbor, Pair, Vector, Vocabularies }
 
 // Items are numbered from 0, in the order that they were accepted, so `Int(item)` is an index into
 // your own list of them.
@@ -253,11 +253,8 @@ pub fn Stream.add(edit self, at: Moment, terms: [Text]) -> Arrival fails Refusal
   @vocabularies.learn(joined, if original is none { item } else { none }, vector, at)
 
   // A first report is less similar than `join_similarity` to every story, so it can't merge.
-  (story, merged) = if verdict == :first_report {
-    (joined, [])
-  } else {
-    @converge(joined, neighbors)
-  }
+  merged = if verdict == :first_report { [] } else { @converge(@drawn_to(joined, neighbors)) }
+  story = @ledger.successor(joined)
 
   // Nothing has come back to life, so a story that's live now was live when the copy was looked up.
   prove @ledger.continues(advanced)
@@ -285,45 +282,50 @@ fn Stream.refusal(self, at: Moment, terms: [Text]) -> Refusal? {
   if leap > (try @options.max_leap) { :too_far_ahead(leap) } else { none }
 }
 
-// Merges a story that has just gained an item with each one that it has converged on, closest
-// first, so that again no two live stories reach `merge_similarity`. Returns the survivor, and the
-// stories that were merged into it.
-fn Stream.converge(edit self, joined: StoryId, neighbors: [Neighbor]) -> (StoryId, List<StoryId>) {
-  proved require @ledger.status(joined) == :live
-  proved require every neighbor in neighbors { @vocabularies.has(neighbor.story) }
-  claim @now() == (old self).now() and @item_count() == (old self).item_count()
-  claim @resolve(joined) == result.0 and @is_live(result.0)
-  claim every story in result.1 { story != result.0 and @resolve(story) == result.0 }
-  claim (old self).ledger.status(result.0) == :live
-  claim @ledger.has_merged((old self).ledger, result.1)
+// Returns the pairs that may reach `merge_similarity` when a story gains weights that have these
+// neighbors.
+fn Stream.drawn_to(self, story: StoryId, neighbors: [Neighbor]) -> List<Pair> {
+  claim every pair in result { pair.0 == story }
 
-  threshold = @options.merge_similarity
-  var story = joined, merged = List<StoryId>()
-  var candidates = Set.of(vocabularies.drawn_closer(neighbors, story, threshold))
-  while @vocabularies.closest_among(candidates, story, threshold) is some(partner) {
+  vocabularies.drawn_closer(neighbors, story, @options.merge_similarity)
+    .map(other => (story, other))
+}
+
+// Merges the stories that have converged, closest pair first, so that again no two that may merge
+// reach `merge_similarity`. `suspects` has to include each pair that reaches it now. Returns the
+// stories that were merged into others.
+fn Stream.converge(edit self, suspects: [Pair]) -> List<StoryId> {
+  claim @now() == (old self).now() and @item_count() == (old self).item_count()
+  claim @ledger.has_merged((old self).ledger, result)
+
+  var merged = List<StoryId>(), candidates = Set.of(suspects)
+  loop {
     invariant @ledger.continues((old self).ledger)
     invariant @ledger.has_merged((old self).ledger, merged)
-    invariant every other: StoryId { @vocabularies.has(other) == (@ledger.status(other) == :live) }
-    invariant every other: StoryId {
-      every item in @vocabularies.originals(other) { @ledger.story_of(item) == other }
-    }
-
-    invariant every other in candidates { other != story and @vocabularies.has(other) }
     decreases @vocabularies.story_count()
 
-    (survivor, absorbed) = @larger_first(story, partner)
-    around = @vocabularies.neighbors(@vocabularies.vector_of(absorbed))
-    candidates.extend(vocabularies.drawn_closer(around, survivor, threshold))
-    candidates.swap_remove(survivor)
-    candidates.swap_remove(absorbed)
-
-    @ledger.merge(absorbed, survivor)
-    @vocabularies.merge(absorbed, survivor)
+    candidates.retain(((a, b)) => @may_merge(a, b))
+    (a, b) = @vocabularies.closest_pair(candidates, @options.merge_similarity) else return merged
+    (absorbed, drawn) = @unite(a, b)
     merged.push(absorbed)
-    story = survivor
+    candidates.extend(drawn)
   }
+}
 
-  (story, merged)
+fn Stream.may_merge(self, a: StoryId, b: StoryId) -> Bool {
+  a != b and @ledger.status(a) == :live and @ledger.status(b) == :live
+}
+
+// Merges two live stories. Returns the one that's absorbed, and the pairs that may reach
+// `merge_similarity` as a result.
+fn Stream.unite(edit self, a: StoryId, b: StoryId) -> (StoryId, List<Pair>) {
+  proved require a != b, @ledger.status(a) == :live, @ledger.status(b) == :live
+
+  (survivor, absorbed) = @larger_first(a, b)
+  drawn = @drawn_to(survivor, @vocabularies.neighbors(@vocabularies.vector_of(absorbed)))
+  @ledger.merge(absorbed, survivor)
+  @vocabularies.merge(absorbed, survivor)
+  (absorbed, drawn)
 }
 
 // The story with more items survives a merge, or the older of two with as many. So an item only

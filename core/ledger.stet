@@ -105,8 +105,11 @@ pub fn Ledger.story_of(self, item: ItemId) -> StoryId? { @items.get(Int(item))?.
 pub fn Ledger.status(self, story: StoryId) -> Status? { @stories.get(Int(story))?.status }
 
 // Returns the story that this one has been merged into, or else this one.
+pub fn Ledger.successor(self, story: StoryId) -> StoryId { @successors.resolve(story) }
+
+// The same, but none if there's no such story.
 pub fn Ledger.resolve(self, story: StoryId) -> StoryId? {
-  if Int(story) < @stories.size { @successors.resolve(story) } else { none }
+  if Int(story) < @stories.size { @successor(story) } else { none }
 }
 
 // Returns a story's items, in no particular order. A merged story has none.

@@ -33,6 +33,9 @@ pub data Neighbor {
   item_bound: F64,
 }
 
+// Two stories, in either order.
+pub type Pair = (StoryId, StoryId)
+
 pub data Resemblance {
   item: ItemId,
   // The cosine of the two items' weights, from 0 to 1.
@@ -187,19 +190,14 @@ pub fn Vocabularies.vector_of(self, story: StoryId) -> Vector {
   profile.terms.map(term => WeightedTerm { term, weight: @mentions[term][slot].weight / length })
 }
 
-// Returns the candidate that's most similar to a story, if it reaches the threshold. A tie goes to
-// the older one.
-pub fn Vocabularies.closest_among(
-  edit self,
-  candidates: Set<StoryId>,
-  story: StoryId,
-  threshold: F64,
-) -> StoryId? {
-  proved require @has(story), every other in candidates { other != story and @has(other) }
+// Returns the most similar pair, if it reaches the threshold. A tie goes to the pair with the
+// oldest story, and then by the other.
+pub fn Vocabularies.closest_pair(edit self, candidates: Set<Pair>, threshold: F64) -> Pair? {
+  proved require every pair in candidates { pair.0 != pair.1 and @has(pair.0) and @has(pair.1) }
   claim if result is some(best) { candidates.has(best) }
 
-  scored = candidates.map(other => (other, @similarity(story, other)))
-  (best, similarity) = try scored.min_by(((other, score)) => (-score, other))
+  scored = candidates.map(pair => (pair, @similarity(pair.0, pair.1)))
+  (best, similarity) = try scored.min_by((((a, b), score)) => (-score, min(a, b), max(a, b)))
   if similarity >= threshold { best } else { none }
 }
 

@@ -21,8 +21,9 @@ test "two stories that are exactly as similar as the threshold reach it" {
   }
 
   threshold = F64(shared) / F64(size)
-  expect index.closest_among(Set.of([StoryId(1)]), 0, threshold) == 1
-  expect index.closest_among(Set.of([StoryId(1)]), 0, threshold + 1e-9) is none
+  pair: Pair = (0, 1)
+  expect index.closest_pair(Set.of([pair]), threshold) == pair
+  expect index.closest_pair(Set.of([pair]), threshold + 1e-9) is none
 }
 
 test "weights don't overflow when a story is merged into older and older ones" {
