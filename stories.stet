@@ -5,6 +5,8 @@ pub module
 
 must only panic explicitly
 
+part corrections
+
 import ./core/ledger { Bag, Ledger }
 import ./core/vocabularies { Addition, Neighbor, Pair, Vector, Vocabularies }
 

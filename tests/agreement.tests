@@ -1,7 +1,7 @@
 // Runs the same feeds through the package and the plain version, and compares all that they say.
 import random
-import stories { Arrival, ItemId, Options, StoryId, Stream }
-import ./model { Model }
+import stories { Arrival, Correction, ItemId, Options, StoryId, Stream }
+import ./model { Model, Request }
 
 type Pair { stream: Stream, model: Model }
 
@@ -30,6 +30,20 @@ fn Pair.wait(edit self, offset: Duration) {
   expect @stream.advance(time) == @model.advance(time)
 }
 
+// Returns none if the correction is refused.
+fn Pair.correct(edit self, request: Request) -> Correction? {
+  correction = match request {
+    :merge(a, b) => @stream.merge(a, b)
+  } catch reason {
+    expect @model.correction_refusal(request) == reason
+    return none
+  }
+
+  expect @model.correction_refusal(request) is none
+  expect correction == @model.correct(request)
+  correction
+}
+
 fn Pair.compare_state(self) {
   expect @stream.now() == @model.now and @stream.live_stories() == @model.live
   expect @stream.item_count() == @model.items.size
@@ -54,7 +68,8 @@ fn Pair.compare_state(self) {
 type Word = ant | bee | cat | dog | eel | fox
 type Hours = Int where -6 <= it <= 6
 type LeapHours = Int where 1 <= it <= 6
-type Step = add(Hours, List<Word>) | wait(Hours)
+type Number = Int where 0 <= it <= 4
+type Step = add(Hours, List<Word>) | wait(Hours) | merge(Number, Number)
 type Tenths = Int where 1 <= it <= 10
 
 test "short feeds agree with the plain version" (
@@ -83,6 +98,7 @@ test "short feeds agree with the plain version" (
     match step {
       :add(hours, words) => _ = pair.add(hours * 1h, words.map(word => Text(word.name)))
       :wait(hours) => pair.wait(hours * 1h)
+      :merge(one, other) => _ = pair.correct(:merge(StoryId(one), StoryId(other)))
     }
 
     pair.compare_state()

@@ -1,6 +1,8 @@
 // A plain version of the package. It keeps only the items, and works out each vocabulary afresh
 // whenever it needs one. It shares the package's public types, and none of its code.
-import stories { Arrival, ItemId, Options, Refusal, Resemblance, StoryId, Verdict }
+import stories {
+  Arrival, Correction, CorrectionRefusal, ItemId, Options, Refusal, Resemblance, StoryId, Verdict,
+}
 
 pub type Weights = Map<Text, F64>
 
@@ -128,6 +130,17 @@ fn Model.merge_once(edit self) -> StoryId? {
 
   (similarity, older, newer) = try pairs.min_by(pair => (-pair.0, pair.1, pair.2))
   if similarity < @options.merge_similarity { return none }
+  @unite(older, newer)
+}
+
+fn Model.merge_all(edit self) -> List<StoryId> {
+  var merged = List<StoryId>()
+  while @merge_once() is some(absorbed) { merged.push(absorbed) }
+  merged
+}
+
+// Returns the story that's gone.
+fn Model.unite(edit self, older: StoryId, newer: StoryId) -> StoryId {
   is_newer_larger = @members(newer).size > @members(older).size
   (survivor, absorbed) = if is_newer_larger { (newer, older) } else { (older, newer) }
   for edit item in @items {
@@ -182,7 +195,33 @@ pub fn Model.add(edit self, at: Moment, terms: [Text]) -> Arrival {
 
   item = ItemId(@items.size)
   @items.push(Item { at, arrived, counts, weights, is_copy: original is not none, story })
-  var merged = List<StoryId>()
-  while @merge_once() is some(absorbed) { merged.push(absorbed) }
+  merged = @merge_all()
   Arrival { item, story: @resolve(story), verdict, new_terms, novelty, nearest, merged, retired }
+}
+
+pub type Request = merge(StoryId, StoryId)
+
+pub fn Model.correction_refusal(self, request: Request) -> CorrectionRefusal? {
+  named: List<StoryId> = match request {
+    :merge(a, b) => [a, b]
+  }
+
+  if named.any(story => Int(story) >= @successors.size) { return :not_found }
+  current = named.map(story => @resolve(story))
+  if current.any(story => not @live.has(story)) { return :retired }
+  if current is [a, b] and a == b { return :same_story }
+  none
+}
+
+// Makes a correction that has no refusal.
+pub fn Model.correct(edit self, request: Request) -> Correction {
+  match request {
+    :merge(a, b) => @merge(@resolve(a), @resolve(b))
+  }
+}
+
+fn Model.merge(edit self, a: StoryId, b: StoryId) -> Correction {
+  absorbed = @unite(min(a, b), max(a, b))
+  merged = [absorbed] + @merge_all()
+  Correction { story: @resolve(a), items: [], merged, retired: [] }
 }
