@@ -93,7 +93,7 @@ pub type Stream { options: Options, ledger: Ledger, vocabularies: Vocabularies }
   // The stories that an item is compared with are exactly the live ones.
   claim every story: StoryId { @vocabularies.has(story) == (@ledger.status(story) == :live) }
   claim every story: StoryId {
-    every item in @vocabularies.originals(story) { @ledger.story_of(item) == story }
+    every original in @vocabularies.originals(story) { @ledger.story_of(original.item) == story }
   }
   // An identifier goes on leading to the items that it has led to, through any merges.
   claim every method {
@@ -252,7 +252,11 @@ pub fn Stream.add(edit self, at: Moment, terms: [Text]) -> Arrival fails Refusal
 
   item = ItemId(@ledger.item_count())
   joined = @ledger.admit(bag, joins)
-  @vocabularies.learn(joined, if original is none { item } else { none }, vector, at)
+  if original is some(first) {
+    @vocabularies.learn_copy(joined, first, vector, at)
+  } else {
+    @vocabularies.learn(joined, item, vector, at)
+  }
 
   // A first report is less similar than `join_similarity` to every story, so it can't merge.
   merged = if verdict == :first_report { [] } else { @converge(@drawn_to(joined, neighbors)) }
@@ -356,7 +360,7 @@ pub fn Stream.advance(edit self, time: Moment) -> List<StoryId> {
     }
 
     invariant every other: StoryId {
-      every item in @vocabularies.originals(other) { @ledger.story_of(item) == other }
+      every original in @vocabularies.originals(other) { @ledger.story_of(original.item) == other }
     }
 
     @vocabularies.remove(story)

@@ -58,11 +58,20 @@ type Mention {
 // A term's weight in one item, which doesn't fade. The position is in the Profile's `originals`.
 type Use { position: Size, weight: F64 }
 
+// An item that's no exact copy, and its timestamp.
+pub data Original { item: ItemId, at: Moment }
+
+// The sum of some items' weights, as they are at the latest of their timestamps.
+type Contribution { vector: Vector, latest: Moment }
+
+// An original and its exact copies, which are never parted.
+type Piece { item: ItemId, own: Contribution, latest: Moment }
+
 type Profile {
   story: StoryId,
   terms: List<Text> = [],
   // Its items, apart from exact copies.
-  originals: List<ItemId> = [],
+  originals: List<Original> = [],
   // The time at which its weights are as stored. One of its items has this timestamp, so however
   // far the others have faded, its length is at least 1.
   origin: Moment,
@@ -81,6 +90,8 @@ pub type Vocabularies {
   slots: Map<StoryId, Slot> = Map(),
   vacant: List<Slot> = [],
   overlaps: Overlaps = Overlaps.new(),
+  // What each original's exact copies have added to its story, so that it can go where they go.
+  copies: Map<ItemId, Contribution> = Map(),
 }
   // Each story has a slot of its own, and a vacant slot is no story's.
   claim every story, slot in @slots { slot < @profiles.size and @profiles[slot].story == story }
@@ -257,7 +268,7 @@ pub fn closest(neighbors: [Neighbor], threshold: F64) -> Neighbor? {
 pub fn Vocabularies.nearest_item(self, vector: Vector, neighbors: [Neighbor]) -> Match? {
   proved require every neighbor in neighbors { @has(neighbor.story) }
   claim if result is some(nearest) {
-    @has(nearest.story) and @originals(nearest.story).has(nearest.resemblance.item)
+    @has(nearest.story) and @lists(nearest.story, nearest.resemblance.item)
   }
 
   // Searching the likeliest story first lets most of the others be skipped.
@@ -275,7 +286,7 @@ pub fn Vocabularies.nearest_item(self, vector: Vector, neighbors: [Neighbor]) ->
 
 fn Vocabularies.nearest_in(self, story: StoryId, vector: Vector) -> Match {
   proved require @has(story)
-  claim result.story == story and @originals(story).has(result.resemblance.item)
+  claim result.story == story and @lists(story, result.resemblance.item)
 
   slot = @slots[story]
   originals = @profiles[slot].originals
@@ -290,7 +301,11 @@ fn Vocabularies.nearest_in(self, story: StoryId, vector: Vector) -> Match {
   least = products.max() - rounding_margin
   var best: Match? = none
   for position in products.keys_above(if least > 0.0 { least } else { 0.0 }) {
-    found = Resemblance { item: originals[position], similarity: rounded(products.get(position)) }
+    found = Resemblance {
+      item: originals[position].item,
+      similarity: rounded(products.get(position)),
+    }
+
     if best is some(so_far) and not is_nearer(found, so_far.resemblance) { continue }
     best = Match { resemblance: found, story, position }
   }
@@ -365,14 +380,14 @@ pub fn Vocabularies.learn(
   claim every other: StoryId {
     @originals(other)
       == (old self).originals(other)
-        + if other == story and original is some(item) { [item] } else { [] }
+        + if other == story and original is some(item) { [Original { item, at }] } else { [] }
   }
 
   slot = @slots.get(story) else { @begin(story, at) }
   @extend_to(slot, at)
   scale = @doublings(@profiles[slot].origin, at).exp2()
   position = @profiles[slot].originals.size
-  if original is some(item) { @profiles[slot].originals.push(item) }
+  if original is some(item) { @profiles[slot].originals.push(Original { item, at }) }
   for entry in vector {
     var mention = Mention { weight: entry.weight * scale, latest: at, uses: [], peak: 0.0 }
     if original is not none {
@@ -382,6 +397,68 @@ pub fn Vocabularies.learn(
 
     @add_mention(slot, entry.term, mention)
   }
+}
+
+// Adds the terms of an exact copy of one of a story's items.
+pub fn Vocabularies.learn_copy(
+  edit self,
+  story: StoryId,
+  original: ItemId,
+  take vector: Vector,
+  at: Moment,
+) {
+  claim every other: StoryId { @has(other) == (other == story or (old self).has(other)) }
+  claim every other: StoryId { @originals(other) == (old self).originals(other) }
+
+  @learn(story, none, vector, at)
+  earlier = @copies.swap_remove(original) else Contribution { vector: [], latest: at }
+  latest = max(earlier.latest, at)
+  scale = @doublings(latest, at).exp2()
+  earlier_scale = @doublings(latest, earlier.latest).exp2()
+
+  // Copies have the same terms in the same order, and the first has nothing to add to.
+  for n, edit entry in vector {
+    entry.weight = entry.weight * scale + (earlier.vector.get(n)?.weight else 0.0) * earlier_scale
+  }
+
+  @copies[original] = Contribution { vector, latest }
+}
+
+// Moves these items, and the copies of them, to another story, which is begun if it has no
+// vocabulary. The one that they leave is learned again from its other items. Taking their weights
+// away would leave rounding errors, which can be far larger than what remains of older items.
+pub fn Vocabularies.transfer(edit self, items: Set<ItemId>, source: StoryId, target: StoryId) {
+  proved require source != target, @has(source)
+
+  // With the latest first, a story's origin moves at most once.
+  for piece in reverse @take_apart(source).sorted_by(piece => piece.latest) {
+    story = if items.has(piece.item) { target } else { source }
+    @learn(story, piece.item, piece.own.vector, piece.own.latest)
+    if @copies.get(piece.item) is some(copies) { @learn(story, none, copies.vector, copies.latest) }
+  }
+}
+
+// Takes a story out, and returns each of its originals with the weights that it arrived with.
+fn Vocabularies.take_apart(edit self, story: StoryId) -> List<Piece> {
+  proved require @has(story)
+
+  (profile, mentions) = @vacate(story)
+  var pieces = profile.originals.map(original => Piece {
+    item: original.item,
+    own: Contribution { vector: [], latest: original.at },
+    latest: max(original.at, @copies.get(original.item)?.latest else original.at),
+  })
+
+  for n, mention in mentions {
+    for use in mention.uses {
+      pieces[use.position].own.vector.push(WeightedTerm {
+        term: profile.terms[n],
+        weight: use.weight,
+      })
+    }
+  }
+
+  pieces
 }
 
 // Moves one story's vocabulary into another's, in time that depends on the absorbed one's size.
@@ -424,7 +501,8 @@ pub fn Vocabularies.remove(edit self, story: StoryId) {
     other == story or @originals(other) == (old self).originals(other)
   }
 
-  _ = @vacate(story)
+  (profile, _) = @vacate(story)
+  for original in profile.originals { @copies.swap_remove(original.item) }
 }
 
 fn Vocabularies.begin(edit self, story: StoryId, at: Moment) -> Slot {
@@ -548,8 +626,12 @@ fn Vocabularies.mention(self, term: Str, slot: Slot) -> read Mention? {
 pub spec fn Vocabularies.has(self, story: StoryId) -> Bool { @slots.has(story) }
 
 // The items of a story that `nearest_item` can find.
-pub spec fn Vocabularies.originals(self, story: StoryId) -> [ItemId] {
+pub spec fn Vocabularies.originals(self, story: StoryId) -> [Original] {
   if @slots.get(story) is some(slot) { @profiles[slot].originals } else { [] }
+}
+
+pub spec fn Vocabularies.lists(self, story: StoryId, item: ItemId) -> Bool {
+  any original in @originals(story) { original.item == item }
 }
 
 pub spec fn Vocabularies.story_count(self) -> Int { @slots.size }

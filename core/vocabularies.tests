@@ -52,7 +52,11 @@ table Gap | length: Duration {
   long    | 199m
 }
 
-type Step = learn(Story, Gap, Word, List<Word>) | merge(Story, Story) | remove(Story)
+type Step =
+  | learn(Story, Gap, Word, List<Word>)
+  | merge(Story, Story)
+  | remove(Story)
+  | transfer(Story, Story)
 
 test "a product that's kept stays equal to one that's worked out afresh" (steps: List<Step>) {
   var index = Vocabularies.new(1m, 1h), at = Moment.epoch()
@@ -68,6 +72,10 @@ test "a product that's kept stays equal to one that's worked out afresh" (steps:
         index.merge(StoryId(a), StoryId(b))
       }
       :remove(story) => if live.has(story) { index.remove(StoryId(story)) }
+      :transfer(a, b) => if a != b and live.has(a) {
+        even_items = List.filled_by(steps.size, i => ItemId(2 * i))
+        index.transfer(Set.of(even_items), StoryId(a), StoryId(b))
+      }
     }
 
     for a in index.stories() {
@@ -96,4 +104,35 @@ test "a story that only rounding keeps from being drawn closer is still a candid
   })
 
   expect drawn_closer(neighbors, 0, 0.5) == [1, 2]
+}
+
+fn even(terms: [Text]) -> Vector {
+  terms.map(term => WeightedTerm { term, weight: 1.0 / F64(terms.size).sqrt() })
+}
+
+test "an item that leaves takes all of its weight, though it dwarfed the rest" {
+  later = Moment.epoch() + each(60s, 150s, 5000s)
+  var index = Vocabularies.new(1s, 24h)
+  index.learn(0, ItemId(0), even(["a", "b", "c", "d"]), Moment.epoch())
+  index.learn(0, ItemId(1), even(["c", "d", "e", "f"]), later)
+  index.transfer(Set.of([ItemId(1)]), 0, 1)
+  expect index.terms(0, Moment.epoch()) == even(["a", "b", "c", "d"])
+  expect index.terms(1, later) == even(["c", "d", "e", "f"])
+  expect index.similarity(0, 1) == 0.5 and index.mentions["e"].size == 1
+}
+
+test "copies go with their original, with their own weights and timestamps" {
+  start = Moment.epoch()
+  var index = Vocabularies.new(1h, 1h)
+  index.learn(0, ItemId(0), even(["z"]), start)
+  index.learn(0, ItemId(1), [WeightedTerm { term: "a", weight: 1.0 }], start)
+  index.learn_copy(0, 1, [WeightedTerm { term: "a", weight: 0.5 }], start + 2h)
+  index.learn_copy(0, 1, [WeightedTerm { term: "a", weight: 0.25 }], start + 1h)
+  for n in 0..3 {
+    index.transfer(Set.of([ItemId(1)]), StoryId(n), StoryId(n + 1))
+    expect index.terms(StoryId(n + 1), start + 2h) == [WeightedTerm { term: "a", weight: 0.875 }]
+  }
+
+  index.remove(3)
+  expect index.copies.is_empty() and index.mentions.keys() == ["z"]
 }
