@@ -17,7 +17,8 @@ pub type Period = Duration where it > 0s
 pub type Status = live | merged | retired
 
 // `arrived` is the clock's time when the item was accepted, which for a late item is after its own.
-type Item { story: StoryId, arrived: Moment, bag: ProofOnly<Bag> }
+// `original` is the first item of its story that had the same bag, which may be itself.
+type Item { story: StoryId, arrived: Moment, original: ItemId, bag: ProofOnly<Bag> }
 
 type Story { status: Status, members: List<ItemId>, latest: ItemId }
 
@@ -92,8 +93,14 @@ pub type Ledger {
   }
   claim every item in @items {
     if @stories.get(Int(item.story)) is some(story) and story.status == :live {
-      @originals.get(item.bag) is some(original) and @items.get(Int(original))?.story == item.story
+      @originals.get(item.bag) == item.original
     }
+  }
+  // A copy is always in its original's story.
+  claim every item in @items {
+    @items.get(Int(item.original)) is some(first)
+      and first.story == item.story
+      and first.bag == item.bag
   }
 
 pub fn Ledger.new(retire_after: Period) -> Ledger { Ledger { retire_after } }
@@ -131,6 +138,14 @@ pub fn Ledger.original_of(self, bag: Bag) -> ItemId? {
 
   item = try @originals.get(bag)
   if @status(try @story_of(item)) == :live { item } else { none }
+}
+
+// Returns those of a live story's items that have exactly the same bag as one of these.
+pub fn Ledger.with_copies(self, story: StoryId, listed: [ItemId]) -> Set<ItemId> {
+  proved require @status(story) == :live, every item in listed { @story_of(item) == story }
+
+  originals = Set.of(listed.map(item => @items[Int(item)].original))
+  Set.of(@members(story).filter(item => originals.has(@items[Int(item)].original)))
 }
 
 // Moves the clock forward to `time`, unless it's already later, and retires the stories that are
@@ -201,7 +216,7 @@ pub fn Ledger.admit(edit self, bag: Bag, chosen: StoryId?) -> StoryId {
   if original is none { @originals[bag] = item }
   @stories[Int(story)].members.push(item)
   @stories[Int(story)].latest = item
-  @items.push(Item { story, arrived, bag: proof_only(bag) })
+  @items.push(Item { story, arrived, original: original else item, bag: proof_only(bag) })
   story
 }
 
@@ -225,6 +240,45 @@ pub fn Ledger.merge(edit self, absorbed: StoryId, survivor: StoryId) {
   @stories[Int(survivor)].members.extend(moved)
   @stories[Int(survivor)].latest = latest
   @successors.merge(absorbed, survivor)
+}
+
+// Moves some of a live story's items to another, or to a new one if that's none. Either story
+// retires if it then has no recent item. Returns the story that got the items.
+pub fn Ledger.transfer(
+  edit self,
+  taken: Set<ItemId>,
+  source: StoryId,
+  chosen: StoryId?,
+) -> StoryId {
+  proved require @status(source) == :live
+  proved require if chosen is some(story) { story != source and @status(story) == :live }
+
+  moved = @members(source).filter(item => taken.has(item))
+  kept = @members(source).filter(item => not taken.has(item))
+  latest_moved = moved.max() else panic("a transfer takes an item")
+  latest_kept = kept.max() else panic("a transfer leaves an item")
+  target = chosen else StoryId(@stories.size)
+  if chosen is none {
+    @stories.push(Story { status: :live, members: [], latest: latest_moved })
+  }
+
+  for item in moved { @items[Int(item)].story = target }
+  @stories[Int(source)].members = kept
+  @stories[Int(source)].latest = latest_kept
+  @stories[Int(target)].members.extend(moved)
+  @stories[Int(target)].latest = max(@stories[Int(target)].latest, latest_moved)
+
+  // A sweep visits every story's bags, so that's left to the next `advance`.
+  @unswept += @stories[Int(source)].retire_if_quiet(@first_recent)
+  @unswept += @stories[Int(target)].retire_if_quiet(@first_recent)
+  target
+}
+
+// Returns the number of items that retire.
+fn Story.retire_if_quiet(edit self, first_recent: Size) -> Size {
+  if Int(@latest) >= first_recent { return 0 }
+  @status = :retired
+  @members.size
 }
 
 // The claims here and in stories.stet are written in these terms.
