@@ -8,6 +8,7 @@ must only panic explicitly
 part corrections
 
 import ./core/ledger { Bag, Ledger }
+import ./core/separations { Separations }
 import ./core/vocabularies { Addition, Neighbor, Pair, Vector, Vocabularies }
 
 // Items are numbered from 0, in the order that they were accepted, so `Int(item)` is an index into
@@ -43,7 +44,7 @@ pub data Options {
   near_copy_similarity: Threshold? = 0.9,
   // An item that joins a story is a development if its novelty is at least this.
   development_novelty: Threshold = 0.25,
-  // Two live stories merge as soon as their similarity is at least this.
+  // Two live stories merge as soon as their similarity is at least this, unless they're kept apart.
   merge_similarity: Threshold = 0.4,
   // An item that's dated more than this after the stream's clock is refused, so that one misdated
   // item can move the clock no further. The default is 30 days, and none is no limit. Set it well
@@ -88,7 +89,12 @@ Refusal is Shown {
   }
 }
 
-pub type Stream { options: Options, ledger: Ledger, vocabularies: Vocabularies }
+pub type Stream {
+  options: Options,
+  ledger: Ledger,
+  vocabularies: Vocabularies,
+  separations: Separations,
+}
   claim @ledger.retire_after == @options.retire_after
   // The stories that an item is compared with are exactly the live ones.
   claim every story: StoryId { @vocabularies.has(story) == (@ledger.status(story) == :live) }
@@ -123,6 +129,7 @@ pub fn Stream.new(options: Options = Options {}) -> Stream {
     options,
     ledger: Ledger.new(options.retire_after),
     vocabularies: Vocabularies.new(options.half_life, options.forget_after),
+    separations: Separations.new(),
   }
 }
 
@@ -319,7 +326,10 @@ fn Stream.converge(edit self, suspects: [Pair]) -> List<StoryId> {
 }
 
 fn Stream.may_merge(self, a: StoryId, b: StoryId) -> Bool {
-  a != b and @ledger.status(a) == :live and @ledger.status(b) == :live
+  a != b
+    and @ledger.status(a) == :live
+    and @ledger.status(b) == :live
+    and not @separations.has(a, b)
 }
 
 // Merges two live stories. Returns the one that's absorbed, and the pairs that may reach
@@ -331,6 +341,7 @@ fn Stream.unite(edit self, a: StoryId, b: StoryId) -> (StoryId, List<Pair>) {
   drawn = @drawn_to(survivor, @vocabularies.neighbors(@vocabularies.vector_of(absorbed)))
   @ledger.merge(absorbed, survivor)
   @vocabularies.merge(absorbed, survivor)
+  @separations.merge(absorbed, survivor)
   (absorbed, drawn)
 }
 
@@ -364,6 +375,7 @@ pub fn Stream.advance(edit self, time: Moment) -> List<StoryId> {
     }
 
     @vocabularies.remove(story)
+    @separations.remove(story)
   }
 
   retired

@@ -201,6 +201,17 @@ pub fn Vocabularies.vector_of(self, story: StoryId) -> Vector {
   profile.terms.map(term => WeightedTerm { term, weight: @mentions[term][slot].weight / length })
 }
 
+// Returns the other stories whose similarity to this one may reach the threshold.
+pub fn Vocabularies.close_to(self, story: StoryId, threshold: F64) -> List<StoryId> {
+  proved require @has(story)
+
+  @neighbors(@vector_of(story))
+    .filter(
+      neighbor => neighbor.story != story and neighbor.similarity >= threshold - rounding_margin
+    )
+    .map(neighbor => neighbor.story)
+}
+
 // Returns the most similar pair, if it reaches the threshold. A tie goes to the pair with the
 // oldest story, and then by the other.
 pub fn Vocabularies.closest_pair(edit self, candidates: Set<Pair>, threshold: F64) -> Pair? {

@@ -33,6 +33,7 @@ fn Pair.wait(edit self, offset: Duration) {
 // Returns none if the correction is refused.
 fn Pair.correct(edit self, request: Request) -> Correction? {
   correction = match request {
+    :split(items) => @stream.split(items)
     :merge(a, b) => @stream.merge(a, b)
   } catch reason {
     expect @model.correction_refusal(request) == reason
@@ -54,6 +55,7 @@ fn Pair.compare_state(self) {
     is_live = @model.live.has(current)
     expect @stream.resolve(story) == current and @stream.is_live(story) == is_live
     expect @stream.members(story) == @model.members(current)
+    expect @stream.kept_apart_from(story) == @model.kept_apart_from(current)
 
     expected = @model.weights_at(current, @time())
       .filter((term, _) => is_live and @model.remembers(current, term, @time()))
@@ -69,7 +71,7 @@ type Word = ant | bee | cat | dog | eel | fox
 type Hours = Int where -6 <= it <= 6
 type LeapHours = Int where 1 <= it <= 6
 type Number = Int where 0 <= it <= 4
-type Step = add(Hours, List<Word>) | wait(Hours) | merge(Number, Number)
+type Step = add(Hours, List<Word>) | wait(Hours) | split(List<Number>) | merge(Number, Number)
 type Tenths = Int where 1 <= it <= 10
 
 test "short feeds agree with the plain version" (
@@ -98,6 +100,7 @@ test "short feeds agree with the plain version" (
     match step {
       :add(hours, words) => _ = pair.add(hours * 1h, words.map(word => Text(word.name)))
       :wait(hours) => pair.wait(hours * 1h)
+      :split(items) => _ = pair.correct(:split(items.map(n => ItemId(n))))
       :merge(one, other) => _ = pair.correct(:merge(StoryId(one), StoryId(other)))
     }
 

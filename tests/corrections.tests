@@ -12,6 +12,124 @@ fn stream_of(texts: [Str], options: Options = Options {}) -> Stream {
   stream
 }
 
+// Two faults' tickets, which all go to story 0.
+fn desk_feed() -> Stream {
+  var stream = Stream.new()
+  for hour, text in [
+    "cannot login update error 403",
+    "cannot login update error android",
+    "cannot export update error 500",
+    "export report error 500",
+    "cannot export update error 500",
+  ] {
+    expect hear(edit stream, text, hour * 1h).story == 0
+  }
+
+  stream
+}
+
+// The same, once the second fault has been split off as story 1.
+fn split_desk() -> Stream {
+  var stream = desk_feed()
+  expect stream.split([3, 2]) == Correction { story: 1, items: [2, 3, 4], merged: [], retired: [] }
+  stream
+}
+
+fn weights(stream: Stream, story: StoryId) -> List<(Text, F64)> {
+  stream.vocabulary(story).map(entry => (entry.term, entry.weight.round_to(9)))
+}
+
+// The cosine of two stories that have forgotten nothing, to three places.
+fn similarity(stream: Stream, a: StoryId, b: StoryId) -> F64 {
+  (product(stream, a, b) / (product(stream, a, a) * product(stream, b, b)).sqrt()).round_to(3)
+}
+
+fn product(stream: Stream, a: StoryId, b: StoryId) -> F64 {
+  theirs = Map.of_pairs(weights(stream, b))
+  weights(stream, a).sum(((term, weight)) => weight * (theirs.get(term) else 0.0))
+}
+
+test "a split leaves each story what its own items make it, and keeps them apart" {
+  var stream = split_desk()
+  expect stream.now() == start + 4h and stream.item_count() == 5
+  expect stream.kept_apart_from(0) == [1] and stream.kept_apart_from(1) == [0]
+  expect similarity(stream, 0, 1) == 0.541
+  expect weights(stream, 0) == [
+    ("cannot", 0.731013975),
+    ("error", 0.731013975),
+    ("login", 0.731013975),
+    ("update", 0.731013975),
+    ("android", 0.376060309),
+    ("403", 0.354953666),
+  ]
+
+  expect weights(stream, 1).has(("export", 1.317572771))
+
+  again = hear(edit stream, "cannot export update error 500", 5h)
+  expect again.verdict == :repeat and again.story == 1 and again.nearest?.item == 2
+  news = hear(edit stream, "login android 403 export", 6h)
+  expect news.verdict == :development and news.story == 0
+  expect news.new_terms == ["export"] and news.novelty == 0.25
+  expect again.merged.is_empty() and news.merged.is_empty()
+}
+
+test "an editor can merge a split again, and identifiers stay with the story that items leave" {
+  var stream = split_desk()
+  expect stream.merge(0, 1) == Correction { story: 1, items: [], merged: [0], retired: [] }
+  expect stream.members(1) == [0, 1, 2, 3, 4] and stream.kept_apart_from(1).is_empty()
+  expect stream.split([0, 1]).story == 2 and stream.kept_apart_from(2) == [1]
+  expect stream.resolve(0) == 1 and stream.members(0) == [2, 3, 4]
+  expect stream.kept_apart_from(0) == [2]
+}
+
+test "being kept apart passes on through a split and a merge" {
+  var stream = split_desk()
+  expect stream.split([3]).story == 2
+  expect List.filled_by(3, n => stream.kept_apart_from(StoryId(n))) == [[1, 2], [0, 2], [0, 1]]
+  expect stream.merge(2, 0) == Correction { story: 0, items: [], merged: [2], retired: [] }
+  expect stream.members(0) == [0, 1, 3] and stream.kept_apart_from(0) == [1]
+  expect similarity(stream, 0, 1) == 0.808
+}
+
+test "a story that a split leaves with no recent item retires in that call" {
+  var stream = desk_feed()
+  _ = stream.advance(start + 49h)
+  expect stream.split([3, 2]) == Correction { story: 1, items: [2, 3, 4], merged: [], retired: [0] }
+  expect stream.members(0) == [0, 1] and not stream.is_live(0)
+  expect stream.kept_apart_from(1).is_empty() and stream.kept_apart_from(0).is_empty()
+
+  var quiet = copy stream
+  expect quiet.advance(start + 52h - 1us).is_empty() and quiet.advance(start + 52h) == [1]
+
+  again = hear(edit stream, "cannot login update error 403", 49h)
+  expect again.verdict == :development and again.story == 1 and again.new_terms == ["403", "login"]
+}
+
+test "a split of only old items makes a story that retires at once" {
+  var stream = desk_feed()
+  _ = stream.advance(start + 49h)
+  expect stream.split([1, 0, 1]) == Correction { story: 1, items: [0, 1], merged: [], retired: [1] }
+  expect stream.live_stories() == [0] and hear(edit stream, "invoice", 49h).story == 2
+}
+
+test "a split's new story merges into one that it's close to" {
+  var stream = Stream.new()
+  for hour, text in ["quake strikes japan", "quake japan tsunami", "quake strikes chile"] {
+    expect hear(edit stream, text, hour * 1h).story == 0
+  }
+
+  expect hear(edit stream, "chile santiago", 3h).story == 1
+  expect stream.split([2]) == Correction { story: 1, items: [2], merged: [2], retired: [] }
+  expect stream.kept_apart_from(1) == [0]
+}
+
+test "a near copy doesn't go with its original, and nor does an item with other counts" {
+  var stream = stream_of(["a b c d e f", "a b c d e f wire", "a a b c d e f", "f e d c b a"])
+  expect stream.split([3]).items == [0, 3] and stream.members(0) == [1, 2]
+}
+
+expect split_desk().kept_apart_from(7).is_empty()
+
 test "a merge unites stories that share nothing, and the larger keeps its identifier" {
   (a, b) = each((StoryId(0), StoryId(1)), (StoryId(1), StoryId(0)))
   var stream = stream_of(["quake coast", "budget vote", "budget vote"])

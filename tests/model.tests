@@ -22,6 +22,9 @@ pub data Model {
   // For each story, the one that it was merged into, if any.
   successors: List<StoryId?> = [],
   live: List<StoryId> = [],
+  // Each pair that has been kept apart, in one order or the other. It may since have merged or
+  // retired.
+  apart: List<(StoryId, StoryId)> = [],
 }
 
 fn dot(a: Weights, b: Weights) -> F64 {
@@ -47,6 +50,12 @@ pub fn Model.resolve(self, story: StoryId) -> StoryId {
   var current = story
   while @successors[Int(current)] is some(next) { current = next }
   current
+}
+
+pub fn Model.kept_apart_from(self, story: StoryId) -> List<StoryId> {
+  if not @live.has(story) { return [] }
+  pairs = @apart.map(((a, b)) => (@resolve(a), @resolve(b)))
+  @live.filter(other => other != story and (pairs.has((story, other)) or pairs.has((other, story))))
 }
 
 pub fn Model.weights_at(self, story: StoryId, time: Moment) -> Weights {
@@ -123,7 +132,9 @@ fn Model.merge_once(edit self) -> StoryId? {
   directions = @live.map(story => @direction(story))
   var pairs = List<(F64, StoryId, StoryId)>()
   for j in 0..@live.size {
+    apart = @kept_apart_from(@live[j])
     for i in 0..j {
+      if apart.has(@live[i]) { continue }
       pairs.push((cosine(directions[i], directions[j]), @live[i], @live[j]))
     }
   }
@@ -199,25 +210,53 @@ pub fn Model.add(edit self, at: Moment, terms: [Text]) -> Arrival {
   Arrival { item, story: @resolve(story), verdict, new_terms, novelty, nearest, merged, retired }
 }
 
-pub type Request = merge(StoryId, StoryId)
+pub type Request = split(List<ItemId>) | merge(StoryId, StoryId)
 
 pub fn Model.correction_refusal(self, request: Request) -> CorrectionRefusal? {
-  named: List<StoryId> = match request {
-    :merge(a, b) => [a, b]
+  (listed, named): (List<ItemId>, List<StoryId>) = match request {
+    :split(items) => (items, [])
+    :merge(a, b) => ([], [a, b])
   }
 
+  if listed.is_empty() and request is not :merge(_, _) { return :no_items }
+  if listed.any(item => Int(item) >= @items.size) { return :not_found }
   if named.any(story => Int(story) >= @successors.size) { return :not_found }
-  current = named.map(story => @resolve(story))
+  homes = Set.of(listed.map(item => @items[Int(item)].story)).keys()
+  current = homes + named.map(story => @resolve(story))
   if current.any(story => not @live.has(story)) { return :retired }
+  if homes.size > 1 { return :several_stories }
   if current is [a, b] and a == b { return :same_story }
+  if request is :split(_) and @taken(listed) == @members(homes[0]) { return :nothing_left }
   none
+}
+
+fn Model.taken(self, listed: [ItemId]) -> List<ItemId> {
+  @members(@items[Int(listed[0])].story).filter(member => {
+    listed.any(item => @items[Int(item)].counts == @items[Int(member)].counts)
+  })
 }
 
 // Makes a correction that has no refusal.
 pub fn Model.correct(edit self, request: Request) -> Correction {
   match request {
+    :split(listed) => {
+      story = StoryId(@successors.size)
+      @successors.push(none)
+      @live.push(story)
+      @move(listed, story)
+    }
     :merge(a, b) => @merge(@resolve(a), @resolve(b))
   }
+}
+
+fn Model.move(edit self, listed: [ItemId], target: StoryId) -> Correction {
+  source = @items[Int(listed[0])].story
+  items = @taken(listed)
+  for item in items { @items[Int(item)].story = target }
+  for other in @kept_apart_from(source) + [source] { @apart.push((target, other)) }
+  retired = @advance(@now else panic("an item has set the clock"))
+  merged = @merge_all()
+  Correction { story: @resolve(target), items, merged, retired }
 }
 
 fn Model.merge(edit self, a: StoryId, b: StoryId) -> Correction {
