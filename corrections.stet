@@ -31,11 +31,27 @@ CorrectionRefusal is Shown {
 // Makes some items of one live story into a new story, which is kept apart from it. Their exact
 // copies and originals go with them. Items may be listed in any order, or twice.
 pub fn Stream.split(edit self, items: [ItemId]) -> Correction fails CorrectionRefusal {
-  source = @source_of(items)
+  source = @source_of(items, [])
   taken = @ledger.with_copies(source, items)
   if @takes_all(taken, source) { fail :nothing_left }
 
   @transfer(taken, source, none)
+}
+
+// The same as a split, but puts the items in another live story. If that takes every item, it's
+// just a merge of the two, and either may keep its identifier.
+pub fn Stream.move(edit self, items: [ItemId], story: StoryId) -> Correction
+    fails CorrectionRefusal {
+  source = @source_of(items, [story])
+  target = @ledger.successor(story)
+  if source == target { fail :same_story }
+
+  taken = @ledger.with_copies(source, items)
+  if @takes_all(taken, source) {
+    Correction { ..@merge(source, target), items: taken.keys().sorted() }
+  } else {
+    @transfer(taken, source, target)
+  }
 }
 
 // Unites two live stories, however unlike. The one with more items keeps its identifier, or the
@@ -57,11 +73,12 @@ pub fn Stream.kept_apart_from(self, story: StoryId) -> List<StoryId> {
   @separations.others(@resolve(story) else return []).sorted()
 }
 
-// Returns the live story that has all of these items.
-fn Stream.source_of(self, items: [ItemId]) -> StoryId fails CorrectionRefusal {
+// Returns the live story that has all of these items. Any other story that the correction names is
+// checked with theirs, so that the first refusal that applies is the one given.
+fn Stream.source_of(self, items: [ItemId], named: [StoryId]) -> StoryId fails CorrectionRefusal {
   if items.is_empty() { fail :no_items }
   homes = items.map(item => @story_of(item) else fail CorrectionRefusal.not_found)
-  @check_live(homes)
+  @check_live(homes + named)
   if homes.any(home => home != homes[0]) { fail :several_stories }
   homes[0]
 }

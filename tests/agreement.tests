@@ -34,6 +34,7 @@ fn Pair.wait(edit self, offset: Duration) {
 fn Pair.correct(edit self, request: Request) -> Correction? {
   correction = match request {
     :split(items) => @stream.split(items)
+    :move(items, story) => @stream.move(items, story)
     :merge(a, b) => @stream.merge(a, b)
   } catch reason {
     expect @model.correction_refusal(request) == reason
@@ -71,7 +72,14 @@ type Word = ant | bee | cat | dog | eel | fox
 type Hours = Int where -6 <= it <= 6
 type LeapHours = Int where 1 <= it <= 6
 type Number = Int where 0 <= it <= 4
-type Step = add(Hours, List<Word>) | wait(Hours) | split(List<Number>) | merge(Number, Number)
+
+type Step =
+  | add(Hours, List<Word>)
+  | wait(Hours)
+  | split(List<Number>)
+  | move(List<Number>, Number)
+  | merge(Number, Number)
+
 type Tenths = Int where 1 <= it <= 10
 
 test "short feeds agree with the plain version" (
@@ -101,6 +109,7 @@ test "short feeds agree with the plain version" (
       :add(hours, words) => _ = pair.add(hours * 1h, words.map(word => Text(word.name)))
       :wait(hours) => pair.wait(hours * 1h)
       :split(items) => _ = pair.correct(:split(items.map(n => ItemId(n))))
+      :move(items, story) => _ = pair.correct(:move(items.map(n => ItemId(n)), StoryId(story)))
       :merge(one, other) => _ = pair.correct(:merge(StoryId(one), StoryId(other)))
     }
 

@@ -130,6 +130,85 @@ test "a near copy doesn't go with its original, and nor does an item with other 
 
 expect split_desk().kept_apart_from(7).is_empty()
 
+fn desk_with_invoice() -> Stream {
+  var stream = split_desk()
+  invoice = hear(edit stream, "invoice charged twice", 5h)
+  expect invoice.item == 5 and invoice.story == 2
+  stream
+}
+
+test "a story that items move to is kept apart from theirs, and from all that theirs is" {
+  var stream = desk_with_invoice()
+  expect stream.move([3], 2) == Correction { story: 2, items: [3], merged: [], retired: [] }
+  expect stream.members(2) == [3, 5] and stream.kept_apart_from(2) == [0, 1]
+}
+
+test "a move of every item is a merge" {
+  var stream = desk_with_invoice()
+  expect stream.move([5], 1) == Correction { story: 1, items: [5], merged: [2], retired: [] }
+  expect stream.kept_apart_from(1) == [0]
+}
+
+test "a move of every item keeps the larger story's identifier, though it's not the target" {
+  var stream = desk_with_invoice()
+  expect stream.move([3, 4], 2)
+    == Correction { story: 1, items: [2, 3, 4], merged: [2], retired: [] }
+}
+
+test "an editor can move items between stories that are kept apart, and they stay so" {
+  var stream = split_desk()
+  expect stream.move([4], 0) == Correction { story: 0, items: [2, 4], merged: [], retired: [] }
+  expect stream.kept_apart_from(0) == [1] and stream.members(1) == [3]
+}
+
+test "a story that retires in a move still passes on those that it's kept apart from" {
+  var stream = stream_of(["a b", "a c", "a d"])
+  _ = hear(edit stream, "a b e", 10h)
+  _ = hear(edit stream, "a d f", 10h)
+  expect hear(edit stream, "x y", 10h).story == 1
+  expect stream.split([2, 4]).story == 2
+  _ = stream.advance(start + 50h)
+  expect stream.move([3], 1) == Correction { story: 1, items: [3], merged: [], retired: [0] }
+  expect stream.kept_apart_from(1) == [2]
+}
+
+// All that a caller can ask about the stream.
+fn answers(stream: Stream) -> Text {
+  stories = List.filled_by(4, n => StoryId(n)).map(story => {
+    (stream.members(story), weights(stream, story), stream.kept_apart_from(story))
+  })
+
+  "{stream.now() else start} {stream.item_count()} {stream.live_stories()} {stories}"
+}
+
+test "a refused correction says why, and changes nothing" {
+  var stream = split_desk()
+  expect stream.split([]) fails :no_items
+  expect stream.move([], 7) fails :no_items
+  expect stream.split([0, 2, 9]) fails :not_found
+  expect stream.move([0], 7) fails :not_found
+  expect stream.move([0, 2], 7) fails :not_found
+  expect stream.split([0, 2]) fails :several_stories
+  expect stream.move([0, 2], 0) fails :several_stories
+  expect stream.move([0], 0) fails :same_story
+  expect stream.merge(1, 1) fails :same_story
+  expect stream.split([3, 4]) fails :nothing_left
+  expect answers(stream) == answers(split_desk())
+  expect hear(edit stream, "invoice charged twice", 5h).story == 2
+}
+
+test "a retired story can't be corrected" {
+  var stream = split_desk()
+  expect stream.advance(start + 49h) == [0]
+  before = answers(stream)
+  expect stream.split([0]) fails :retired
+  expect stream.split([0, 2]) fails :retired
+  expect stream.move([3], 0) fails :retired
+  expect stream.merge(0, 1) fails :retired
+  expect stream.move([0], 7) fails :not_found
+  expect answers(stream) == before
+}
+
 test "a merge unites stories that share nothing, and the larger keeps its identifier" {
   (a, b) = each((StoryId(0), StoryId(1)), (StoryId(1), StoryId(0)))
   var stream = stream_of(["quake coast", "budget vote", "budget vote"])

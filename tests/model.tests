@@ -210,11 +210,12 @@ pub fn Model.add(edit self, at: Moment, terms: [Text]) -> Arrival {
   Arrival { item, story: @resolve(story), verdict, new_terms, novelty, nearest, merged, retired }
 }
 
-pub type Request = split(List<ItemId>) | merge(StoryId, StoryId)
+pub type Request = split(List<ItemId>) | move(List<ItemId>, StoryId) | merge(StoryId, StoryId)
 
 pub fn Model.correction_refusal(self, request: Request) -> CorrectionRefusal? {
   (listed, named): (List<ItemId>, List<StoryId>) = match request {
     :split(items) => (items, [])
+    :move(items, story) => (items, [story])
     :merge(a, b) => ([], [a, b])
   }
 
@@ -245,6 +246,7 @@ pub fn Model.correct(edit self, request: Request) -> Correction {
       @live.push(story)
       @move(listed, story)
     }
+    :move(listed, story) => @move(listed, @resolve(story))
     :merge(a, b) => @merge(@resolve(a), @resolve(b))
   }
 }
@@ -252,6 +254,7 @@ pub fn Model.correct(edit self, request: Request) -> Correction {
 fn Model.move(edit self, listed: [ItemId], target: StoryId) -> Correction {
   source = @items[Int(listed[0])].story
   items = @taken(listed)
+  if items == @members(source) { return Correction { ..@merge(source, target), items } }
   for item in items { @items[Int(item)].story = target }
   for other in @kept_apart_from(source) + [source] { @apart.push((target, other)) }
   retired = @advance(@now else panic("an item has set the clock"))
