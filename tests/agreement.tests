@@ -177,3 +177,78 @@ test "long feeds agree with the plain version under the defaults, and near them"
 
   compare_long_feed(seed, options, 10m)
 }
+
+// Mostly names live stories and some items of one of them, and now and then any at all. It often
+// takes a story's latest item, which can leave it with no recent one.
+fn Pair.draw_request(self, edit rng: random.Rng) -> Request {
+  is_wild = rng.below(8) == 0
+  pool = if is_wild {
+    List.filled_by(@model.successors.size + 1, n => StoryId(n))
+  } else {
+    copy @model.live
+  }
+
+  story = pool[rng.below(pool.size)]
+  other = pool[rng.below(pool.size)]
+  members = @model.members(story).last_items(if rng.below(2) == 0 { 1 } else { 100 })
+  items = List.filled_by(rng.below(3) + Int(not is_wild), _ => {
+    if is_wild {
+      ItemId(rng.below(@model.items.size + 2))
+    } else {
+      members[rng.below(members.size)]
+    }
+  })
+
+  match rng.below(5) {
+    0 => :merge(story, other)
+    1 | 2 => :move(items, other)
+    else => :split(items)
+  }
+}
+
+// Follows a feed like those above, with more copies, and a correction after every other item.
+// Returns the corrections that weren't refused.
+fn compare_corrected_feed(
+  seed: u64,
+  options: Options,
+  tick: Duration,
+  size: Int,
+) -> List<Correction> {
+  var rng = random.new(seed), pair = Pair.new(options), corrections = List<Correction>()
+  for n in 0..size {
+    center = rng.below(12)
+    terms = List.filled_by(1 + rng.below(3), _ => "t{(center + rng.below(3)) % 12}")
+    ticks = if rng.below(5) == 0 { -rng.below(400) } else { rng.below(30) }
+    _ = pair.add(ticks * tick, terms)
+    if n % 2 == 1 and pair.correct(pair.draw_request(edit rng)) is some(correction) {
+      corrections.push(correction)
+      pair.compare_state()
+    }
+  }
+
+  corrections
+}
+
+test "long feeds agree with the plain version through corrections" {
+  options = Options {
+    half_life: each(20s, 3h),
+    forget_after: 2h,
+    retire_after: 3h,
+    merge_similarity: each(0.3, 0.5),
+  }
+
+  corrections = compare_corrected_feed(7, options, 1m, 150)
+
+  // The feed is only a good test if it reaches each kind of event.
+  expect corrections.any(correction => correction.items.is_empty())
+  expect corrections.any(correction => not correction.merged.is_empty())
+  expect corrections.any(correction => correction.retired == [correction.story])
+  expect corrections.any(correction => correction.retired.any(story => story != correction.story))
+}
+
+// With no time between items, similarities often tie.
+test "drawn feeds agree with the plain version through corrections" (seed: u64, tenths: Tenths) {
+  threshold = F64(tenths) / 10.0
+  options = Options { retire_after: 2h, join_similarity: threshold, merge_similarity: threshold }
+  _ = compare_corrected_feed(seed, options, each(0s, 1m), 24)
+}

@@ -1,4 +1,5 @@
-import stories { Arrival, Correction, CorrectionRefusal, Options, StoryId, Stream }
+import random
+import stories { Arrival, Correction, CorrectionRefusal, ItemId, Options, StoryId, Stream }
 
 const start = Moment.epoch()
 
@@ -123,6 +124,24 @@ test "a split's new story merges into one that it's close to" {
   expect stream.kept_apart_from(1) == [0]
 }
 
+// Story 0 is "a b" and "a c", and is too far from the others to merge until it's split.
+fn two_sided(others: [Str]) -> Stream {
+  var stream = stream_of(["a b", "a c"], Options { join_similarity: 0.45, merge_similarity: 0.45 })
+  for n, text in others { expect hear(edit stream, text).story == StoryId(n + 1) }
+  stream
+}
+
+test "both sides of a split can merge, and the closer pair goes first" {
+  var stream = two_sided(["b b b b b b b b b b b b x", "c"])
+  expect stream.split([1]) == Correction { story: 2, items: [1], merged: [3, 1], retired: [] }
+  expect stream.resolve(1) == 0 and stream.kept_apart_from(0) == [2]
+}
+
+test "of two pairs that are as close, the one with the lowest number merges first" {
+  var stream = two_sided(["c", "b"])
+  expect stream.split([1]) == Correction { story: 1, items: [1], merged: [2, 3], retired: [] }
+}
+
 test "a near copy doesn't go with its original, and nor does an item with other counts" {
   var stream = stream_of(["a b c d e f", "a b c d e f wire", "a a b c d e f", "f e d c b a"])
   expect stream.split([3]).items == [0, 3] and stream.members(0) == [1, 2]
@@ -238,3 +257,48 @@ test "a merge follows earlier merges, and needs two live stories" {
 }
 
 expect "{CorrectionRefusal.retired}" == "a story has retired"
+
+// This only follows items, and knows nothing of which stories are kept apart.
+test "the stream never reunites items that an editor has parted" (seed: u64) {
+  var rng = random.new(seed), stream = Stream.new(Options { retire_after: 12h })
+  var parted = List<(ItemId, ItemId)>()
+  for n in 0..60 {
+    _ = stream.add(start + n * 1h, List.filled_by(2, _ => "t{rng.below(8)}"))
+    item = ItemId(max(n - rng.below(8), 0))
+    source = stream.story_of(item) else panic("it has arrived")
+    target = stream.story_of(ItemId(max(n - rng.below(8), 0))) else panic("it has arrived")
+    (ours, theirs) = (stream.members(source), stream.members(target))
+    match rng.below(6) {
+      0 | 1 => {
+        taken = stream.split([item]).items catch _ { continue }
+        parted.extend(pairs_across(taken, ours))
+      }
+      2 => {
+        taken = stream.move([item], target).items catch _ { continue }
+        parted = without_pairs(parted, taken, theirs) + pairs_across(taken, ours)
+      }
+      3 => {
+        _ = stream.merge(source, target) catch _ { continue }
+        parted = without_pairs(parted, ours, theirs)
+      }
+      else => {}
+    }
+
+    expect parted.all(((a, b)) => stream.story_of(a) != stream.story_of(b))
+  }
+}
+
+// Pairs each item that was taken from a story with each that stayed.
+fn pairs_across(taken: [ItemId], members: [ItemId]) -> List<(ItemId, ItemId)> {
+  members.filter(item => not taken.has(item)).flat_map(stayed => taken.map(item => (item, stayed)))
+}
+
+fn without_pairs(
+  pairs: [(ItemId, ItemId)],
+  ours: [ItemId],
+  theirs: [ItemId],
+) -> List<(ItemId, ItemId)> {
+  pairs.filter(
+    ((a, b)) => not (ours.has(a) and theirs.has(b)) and not (ours.has(b) and theirs.has(a))
+  )
+}
