@@ -111,16 +111,18 @@ fn time_large_split(item_count: Int, half_life: Duration) -> Duration {
   split
 }
 
-// With the short half-life, the story's items span thousands of them.
+// A small story fits in the processor's cache, so its items can be a few times as quick. With the
+// short half-life, the story's items span thousands of them.
 fn grows_in_step(item_count: Int) -> Bool {
-  small = time_large_split(item_count / 10, 12h)
-  [12h, 1s].all(half_life => time_large_split(item_count, half_life) <= 40 * small)
+  small = time_large_split(item_count / 100, 12h)
+  large = time_large_split(item_count, 12h)
+  large <= 10 * 100 * small and time_large_split(item_count, 1s) <= 3 * large
 }
 
 fn main() -> u8 {
   item_count = if Env.args().first() is some(arg) { arg.to_int() else 0 } else { 20_000 }
-  if item_count < 1000 {
-    Log.line("give the number of items in the largest story, which is at least 1000")
+  if item_count < 10_000 {
+    Log.line("give the number of items in the largest story, which is at least 10000")
     return 2
   }
 
