@@ -415,24 +415,28 @@ pub fn Vocabularies.learn_copy(
   edit self,
   story: StoryId,
   original: ItemId,
-  take vector: Vector,
+  vector: Vector,
   at: Moment,
 ) {
   claim every other: StoryId { @has(other) == (other == story or (old self).has(other)) }
   claim every other: StoryId { @originals(other) == (old self).originals(other) }
 
   @learn(story, none, vector, at)
-  earlier = @copies.swap_remove(original) else Contribution { vector: [], latest: at }
-  latest = max(earlier.latest, at)
+  earlier = @copies.get(original)?.latest else at
+  latest = max(earlier, at)
   scale = @doublings(latest, at).exp2()
-  earlier_scale = @doublings(latest, earlier.latest).exp2()
+  earlier_scale = @doublings(latest, earlier).exp2()
+  edit sum = @copies.get_or_insert(original, Contribution { vector: [], latest })
+  sum.latest = latest
 
-  // Copies have the same terms in the same order, and the first has nothing to add to.
-  for n, edit entry in vector {
-    entry.weight = entry.weight * scale + (earlier.vector.get(n)?.weight else 0.0) * earlier_scale
+  // Each copy has the same terms, in the same order, as the first.
+  for n, entry in vector {
+    if n == sum.vector.size {
+      sum.vector.push(WeightedTerm { term: entry.term, weight: 0.0 })
+    }
+
+    sum.vector[n].weight = sum.vector[n].weight * earlier_scale + entry.weight * scale
   }
-
-  @copies[original] = Contribution { vector, latest }
 }
 
 // Moves these items, and the copies of them, to another story, which is begun if it has no
