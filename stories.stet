@@ -101,12 +101,27 @@ pub type Stream {
   claim every story: StoryId {
     every original in @vocabularies.originals(story) { @ledger.story_of(original.item) == story }
   }
-  // An identifier goes on leading to the items that it has led to, through any merges.
-  claim every method {
-    every story: StoryId, item: ItemId {
-      if (old self).holds(story, item) { @holds(story, item) }
+  // Each item of a live story has its weights there, with those of its copies.
+  claim every item: ItemId {
+    if @ledger.story_of(item) is some(story) and @ledger.status(story) == :live {
+      @ledger.first_copy(item) is some(first) and @vocabularies.lists(story, first)
     }
   }
+  // Only live stories are kept apart.
+  claim every a: StoryId, b: StoryId {
+    if @separations.has(a, b) { @ledger.status(a) == :live and @ledger.status(b) == :live }
+  }
+  // An identifier goes on leading where the story that it led to does.
+  claim every method {
+    every story: StoryId {
+      if (old self).resolve(story) is some(successor) { @resolve(story) == @resolve(successor) }
+    }
+  }
+  // It goes on leading to the items that it has led to, through any merges. A split or a move
+  // claims that of the items that it doesn't take.
+  claim every method except [split, move, transfer, hand_over] { @keeps_items(old self, []) }
+  // Parted items stay so. An editor's move or merge claims that of all but those it puts together.
+  claim every method except [move, merge, transfer, hand_over, unite] { @keeps_parted(old self) }
   // A retired story stays retired, under the same identifier and with the same items.
   claim every method {
     every story: StoryId {
@@ -258,6 +273,7 @@ pub fn Stream.add(edit self, at: Moment, terms: [Text]) -> Arrival fails Refusal
   }
 
   item = ItemId(@ledger.item_count())
+  prove @ledger.clock is not none
   joined = @ledger.admit(bag, joins)
   if original is some(first) {
     @vocabularies.learn_copy(joined, first, vector, at)
@@ -270,7 +286,7 @@ pub fn Stream.add(edit self, at: Moment, terms: [Text]) -> Arrival fails Refusal
   story = @ledger.successor(joined)
 
   // Nothing has come back to life, so a story that's live now was live when the copy was looked up.
-  prove @ledger.continues(advanced)
+  prove @ledger.keeps_together(advanced)
   prove every earlier: ItemId {
     if advanced.story_of(earlier) is some(was)
         and @story_of(earlier) is some(home)
@@ -310,16 +326,46 @@ fn Stream.drawn_to(self, story: StoryId, neighbors: [Neighbor]) -> List<Pair> {
 fn Stream.converge(edit self, suspects: [Pair]) -> List<StoryId> {
   claim @now() == (old self).now() and @item_count() == (old self).item_count()
   claim @ledger.has_merged((old self).ledger, result)
+  claim @ledger.keeps_together((old self).ledger)
+  claim every story: StoryId {
+    if (old self).is_live(story) { @is_live(story) }
+  }
+
+  // If the suspects all have one story in common, every merge is with that story.
+  claim every hub: StoryId {
+    if every pair in suspects { pair.0 == hub } {
+      every story in result { @ledger.successor(story) == @ledger.successor(hub) }
+    }
+  }
 
   var merged = List<StoryId>(), candidates = Set.of(suspects)
   loop {
-    invariant @ledger.continues((old self).ledger)
+    invariant @ledger.keeps_together((old self).ledger)
+    invariant @keeps_parted(old self)
+    invariant every story: StoryId {
+      if (old self).is_live(story) { @is_live(story) }
+    }
+
+    invariant every hub: StoryId {
+      if every pair in suspects { pair.0 == hub } {
+        (every story in merged { @ledger.successor(story) == @ledger.successor(hub) })
+          and every pair in candidates { @ledger.successor(pair.0) == @ledger.successor(hub) }
+      }
+    }
+
     invariant @ledger.has_merged((old self).ledger, merged)
     decreases @vocabularies.story_count()
 
     candidates.retain(((a, b)) => @may_merge(a, b))
     (a, b) = @vocabularies.closest_pair(candidates, @options.merge_similarity) else return merged
+    prove @may_merge(a, b)
+    prove candidates.has((a, b))
+    spec before = self
     (absorbed, drawn) = @unite(a, b)
+    prove @keeps_parted(before)
+    prove before.ledger.successor(a) == a and before.ledger.successor(b) == b
+    prove every pair in drawn { @ledger.successor(pair.0) == @ledger.successor(a) }
+    prove @ledger.successor(absorbed) == @ledger.successor(a)
     merged.push(absorbed)
     candidates.extend(drawn)
   }
@@ -336,18 +382,69 @@ fn Stream.may_merge(self, a: StoryId, b: StoryId) -> Bool {
 // `merge_similarity` as a result.
 fn Stream.unite(edit self, a: StoryId, b: StoryId) -> (StoryId, List<Pair>) {
   proved require a != b, @ledger.status(a) == :live, @ledger.status(b) == :live
+  claim result.0 == a or result.0 == b
+  spec other = if result.0 == a { b } else { a }
+  claim @now() == (old self).now() and @item_count() == (old self).item_count()
+  claim @ledger.keeps_together((old self).ledger)
+  claim @vocabularies.story_count() == (old self).vocabularies.story_count() - 1
+  claim every story: StoryId {
+    @ledger.status(story)
+      == if story == result.0 { :merged } else { (old self).ledger.status(story) }
+  }
+
+  claim every story: StoryId {
+    @ledger.successor(story)
+      == if (old self).ledger.successor(story) == result.0 {
+        other
+      } else {
+        (old self).ledger.successor(story)
+      }
+  }
+
+  claim every pair in result.1 { pair.0 == other }
+  claim every x: ItemId, y: ItemId {
+    if (old self).are_parted(x, y) and not (old self).straddle(x, y, a, b) { @are_parted(x, y) }
+  }
+
+  claim if (old self).may_merge(a, b) { @keeps_parted(old self) }
 
   (survivor, absorbed) = @larger_first(a, b)
   drawn = @drawn_to(survivor, @vocabularies.neighbors(@vocabularies.vector_of(absorbed)))
   @ledger.merge(absorbed, survivor)
   @vocabularies.merge(absorbed, survivor)
   @separations.merge(absorbed, survivor)
+  prove every item: ItemId {
+    @ledger.story_of(item)
+      == if (old self).ledger.story_of(item) == absorbed {
+        survivor
+      } else {
+        (old self).ledger.story_of(item)
+      }
+  }
+
+  prove every item: ItemId {
+    (old self).holds(a, item) == ((old self).ledger.story_of(item) == a)
+  }
+
+  prove every item: ItemId {
+    (old self).holds(b, item) == ((old self).ledger.story_of(item) == b)
+  }
+
+  proof separations.is_mutual(old @separations)
+  prove every one: StoryId {
+    if (old @separations).has(absorbed, one) and one != survivor {
+      @separations.has(survivor, one) and @separations.has(one, survivor)
+    }
+  }
+
   (absorbed, drawn)
 }
 
 // The story with more items survives a merge, or the older of two with as many. So an item only
 // moves when its story at least doubles.
 fn Stream.larger_first(self, a: StoryId, b: StoryId) -> (StoryId, StoryId) {
+  claim result == (a, b) or result == (b, a)
+
   a_size = @ledger.members(a).size
   b_size = @ledger.members(b).size
   if a_size > b_size or (a_size == b_size and a < b) { (a, b) } else { (b, a) }
@@ -372,6 +469,16 @@ pub fn Stream.advance(edit self, time: Moment) -> List<StoryId> {
 
     invariant every other: StoryId {
       every original in @vocabularies.originals(other) { @ledger.story_of(original.item) == other }
+    }
+
+    invariant every other: StoryId {
+      retired[..n].has(other)
+        or @vocabularies.originals(other) == (old @vocabularies).originals(other)
+    }
+
+    invariant every a: StoryId, b: StoryId {
+      @separations.has(a, b)
+        == ((old @separations).has(a, b) and not retired[..n].has(a) and not retired[..n].has(b))
     }
 
     @vocabularies.remove(story)
@@ -504,10 +611,39 @@ pub spec fn Stream.holds(self, story: StoryId, item: ItemId) -> Bool {
   @story_of(item) is some(home) and @resolve(story) == home
 }
 
+// Whether each identifier still leads to the items that it did `before`, apart from those taken.
+pub spec fn Stream.keeps_items(self, before: Stream, taken: [ItemId]) -> Bool {
+  every story: StoryId, item: ItemId {
+    if before.holds(story, item) and not taken.has(item) { @holds(story, item) }
+  }
+}
+
+// Whether two items are in different stories that the stream will never merge.
+pub spec fn Stream.are_parted(self, a: ItemId, b: ItemId) -> Bool {
+  @ledger.story_of(a) is some(one)
+    and @ledger.story_of(b) is some(other)
+    and one != other
+    and (@separations.has(one, other)
+      or @ledger.status(one) == :retired
+      or @ledger.status(other) == :retired)
+}
+
+pub spec fn Stream.keeps_parted(self, before: Stream) -> Bool {
+  every a: ItemId, b: ItemId {
+    if before.are_parted(a, b) { @are_parted(a, b) }
+  }
+}
+
+// Whether one of two items is in each of two stories.
+pub spec fn Stream.straddle(self, x: ItemId, y: ItemId, a: StoryId, b: StoryId) -> Bool {
+  (@holds(a, x) and @holds(b, y)) or (@holds(a, y) and @holds(b, x))
+}
+
 // Whether these are the stories that have been merged into others since `before`, each listed once.
 pub spec fn Stream.lists_merges(self, before: Stream, merged: [StoryId]) -> Bool {
   ledger.is_distinct(merged) and every story: StoryId {
-    merged.has(story) == (before.resolve(story) == story and @resolve(story) != story)
+    merged.has(story)
+      == ((before.resolve(story) else story) == story and (@resolve(story) else story) != story)
   }
 }
 
@@ -515,6 +651,8 @@ pub spec fn Stream.lists_merges(self, before: Stream, merged: [StoryId]) -> Bool
 pub spec fn Stream.lists_retirements(self, before: Stream, retired: [StoryId]) -> Bool {
   ledger.is_distinct(retired) and every story: StoryId {
     retired.has(story)
-      == (@resolve(story) == story and before.is_live(story) and not @is_live(story))
+      == (@resolve(story) == story
+        and (before.is_live(story) or before.resolve(story) is none)
+        and not @is_live(story))
   }
 }

@@ -143,6 +143,12 @@ pub fn Ledger.original_of(self, bag: Bag) -> ItemId? {
 // Returns those of a live story's items that have exactly the same bag as one of these.
 pub fn Ledger.with_copies(self, story: StoryId, listed: [ItemId]) -> Set<ItemId> {
   proved require @status(story) == :live, every item in listed { @story_of(item) == story }
+  proved require not listed.is_empty()
+  claim every item: ItemId {
+    result.has(item) == any other in listed { @are_copies(item, other) }
+  }
+
+  claim @has_whole_copies(result, story)
 
   originals = Set.of(listed.map(item => @items[Int(item)].original))
   Set.of(@members(story).filter(item => originals.has(@items[Int(item)].original)))
@@ -151,7 +157,7 @@ pub fn Ledger.with_copies(self, story: StoryId, listed: [ItemId]) -> Set<ItemId>
 // Moves the clock forward to `time`, unless it's already later, and retires the stories that are
 // then quiet. Returns them in the order that they fell quiet.
 pub fn Ledger.advance(edit self, time: Moment) -> List<StoryId> {
-  claim @continues(old self) and identical(@items, old @items)
+  claim @keeps_together(old self) and identical(@items, old @items)
   claim @clock == max(old @clock else time, time)
   claim is_distinct(result)
   claim every story: StoryId {
@@ -184,12 +190,15 @@ fn Ledger.sweep(edit self) {
 // Records the next item in the given story, or in a new one if that's none. A copy always goes
 // where its original is. Returns the story that got the item.
 pub fn Ledger.admit(edit self, bag: Bag, chosen: StoryId?) -> StoryId {
+  proved require @clock is not none
+  claim never panics
   proved require if chosen is some(story) { @status(story) == :live }
-  claim @continues(old self) and @clock == old @clock
+  claim @keeps_together(old self) and @clock == old @clock
   claim @items.size == old @items.size + 1 and @status(result) == :live
   claim @items.last() is some(added)
     and added.story == result
     and added.bag == bag
+    and added.original == ((old self).original_of(bag) else ItemId(old @items.size))
     and added.arrived == @clock
   claim result
     == if (old self).original_of(bag) is some(original) {
@@ -223,8 +232,17 @@ pub fn Ledger.admit(edit self, bag: Bag, chosen: StoryId?) -> StoryId {
 // Moves all of one live story's items to another.
 pub fn Ledger.merge(edit self, absorbed: StoryId, survivor: StoryId) {
   proved require absorbed != survivor, @status(absorbed) == :live, @status(survivor) == :live
-  claim @continues(old self) and @clock == old @clock and @items.size == old @items.size
+  claim @keeps_together(old self) and @clock == old @clock and @items.size == old @items.size
   claim @resolve(absorbed) == survivor and @status(survivor) == :live
+  claim every story: StoryId {
+    @successor(story)
+      == if (old self).successor(story) == absorbed {
+        survivor
+      } else {
+        (old self).successor(story)
+      }
+  }
+
   claim every n, item in old @items {
     @items[n].story == if item.story == absorbed { survivor } else { item.story }
   }
@@ -250,8 +268,23 @@ pub fn Ledger.transfer(
   source: StoryId,
   chosen: StoryId?,
 ) -> StoryId {
-  proved require @status(source) == :live
+  proved require @status(source) == :live, @can_part(taken, source)
   proved require if chosen is some(story) { story != source and @status(story) == :live }
+  claim @continues(old self) and @clock == old @clock and @items.size == old @items.size
+  claim result == (chosen else (old self).next_story())
+  claim @stories.size == max(old @stories.size, Int(result) + 1)
+  claim every item: ItemId {
+    @story_of(item) == if taken.has(item) { result } else { (old self).story_of(item) }
+  }
+
+  claim every story: StoryId { @successor(story) == (old self).successor(story) }
+  claim every story: StoryId {
+    if story == source or story == result {
+      @status(story) == :live or @status(story) == :retired
+    } else {
+      @status(story) == (old self).status(story)
+    }
+  }
 
   moved = @members(source).filter(item => taken.has(item))
   kept = @members(source).filter(item => not taken.has(item))
@@ -262,15 +295,63 @@ pub fn Ledger.transfer(
     @stories.push(Story { status: :live, members: [], latest: latest_moved })
   }
 
-  for item in moved { @items[Int(item)].story = target }
+  prove every item: ItemId { moved.has(item) == taken.has(item) }
+  prove every item: ItemId {
+    kept.has(item) == ((old self).story_of(item) == source and not taken.has(item))
+  }
+
+  prove is_distinct(moved) and is_distinct(kept)
+  prove moved.size + kept.size == (old self).members(source).size
+  for at, item in moved {
+    invariant @items.size == old @items.size
+    invariant every n, was in old @items {
+      identical(@items[n], Item {
+        ..was,
+        story: if moved[..at].has(ItemId(n)) { target } else { was.story },
+      })
+    }
+
+    @items[Int(item)].story = target
+  }
+
+  spec stayed = kept
   @stories[Int(source)].members = kept
   @stories[Int(source)].latest = latest_kept
   @stories[Int(target)].members.extend(moved)
   @stories[Int(target)].latest = max(@stories[Int(target)].latest, latest_moved)
 
+  retiring = @stories[Int(source)].retire_if_quiet(@first_recent)
+    + @stories[Int(target)].retire_if_quiet(@first_recent)
+  prove @unswept + retiring <= @stories.sum(story => retired_size(story))
+  prove @stories.sum(story => retired_size(story)) <= @stories.sum(story => story.members.size)
+  prove @stories.sum(story => story.members.size) == @items.size
+
   // A sweep visits every story's bags, so that's left to the next `advance`.
-  @unswept += @stories[Int(source)].retire_if_quiet(@first_recent)
-  @unswept += @stories[Int(target)].retire_if_quiet(@first_recent)
+  @unswept += retiring
+  prove @stories[Int(source)].members == stayed
+  prove @stories[Int(target)].members == (old self).members(target) + moved
+  prove every n, story in old @stories {
+    n == Int(source) or n == Int(target) or identical(@stories[n], story)
+  }
+
+  prove every n, was in old @items {
+    @items[n].story == if taken.has(ItemId(n)) { target } else { was.story }
+  }
+
+  prove every n, item in @items {
+    if item.story == source { stayed.has(ItemId(n)) }
+  }
+
+  prove every n, item in @items {
+    if item.story == target { @stories[Int(target)].members.has(ItemId(n)) }
+  }
+
+  prove every n, item in @items {
+    if item.story != target and item.story != source {
+      Int(item.story) < old @stories.size and @stories[Int(item.story)].members.has(ItemId(n))
+    }
+  }
+
   target
 }
 
@@ -294,12 +375,42 @@ pub spec fn Ledger.continues(self, before: Ledger) -> Bool {
     and (every n, item in before.items {
       @items[n].bag == item.bag
         and @items[n].arrived == item.arrived
-        and @resolve(item.story) == @items[n].story
+        and @items[n].original == item.original
     })
     and every n, story in before.stories {
       if story.status == :retired { identical(@stories[n], story) }
     }
 }
+
+// The same, and each item has only moved by its story's being merged.
+pub spec fn Ledger.keeps_together(self, before: Ledger) -> Bool {
+  @continues(before) and every n, item in before.items { @resolve(item.story) == @items[n].story }
+}
+
+// Whether these are some of a story's items, but not all, and part no copy from its original.
+pub spec fn Ledger.can_part(self, taken: Set<ItemId>, story: StoryId) -> Bool {
+  @has_whole_copies(taken, story) and any item in @members(story) { not taken.has(item) }
+}
+
+pub spec fn Ledger.has_whole_copies(self, taken: Set<ItemId>, story: StoryId) -> Bool {
+  (any item in @members(story) { taken.has(item) })
+    and (every item in taken { @story_of(item) == story })
+    and every n, item in @items { taken.has(ItemId(n)) == taken.has(item.original) }
+}
+
+// Whether two items are in the same story, and have exactly the same terms.
+pub spec fn Ledger.are_copies(self, a: ItemId, b: ItemId) -> Bool {
+  @items.get(Int(a)) is some(one)
+    and @items.get(Int(b)) is some(other)
+    and one.story == other.story
+    and one.bag == other.bag
+}
+
+// The first item of an item's story that had the same terms.
+pub spec fn Ledger.first_copy(self, item: ItemId) -> ItemId? { @items.get(Int(item))?.original }
+
+// The number that the next story will have.
+pub spec fn Ledger.next_story(self) -> StoryId { StoryId(@stories.size) }
 
 // Whether these stories were live `before` and are now merged, and no other's status has changed.
 pub spec fn Ledger.has_merged(self, before: Ledger, merged: [StoryId]) -> Bool {

@@ -41,13 +41,25 @@ pub fn Successors.merge(edit self, absorbed: StoryId, survivor: StoryId) {
   var small = @family(absorbed), large = @family(survivor)
   if @families[small].stories.size > @families[large].stories.size { swap(edit small, edit large) }
   moved = replace(edit @families[small].stories, [])
-  for story in moved { @family_of[story] = large }
+  spec before = @family_of
+  for n, story in moved {
+    invariant every other: StoryId {
+      @family_of.get(other) == if moved[..n].has(other) { large } else { before.get(other) }
+    }
+
+    @family_of[story] = large
+  }
+
   @families[large].stories.extend(moved)
   @families[large].survivor = survivor
 }
 
 // Returns a story's family, which is begun if it has none.
 fn Successors.family(edit self, story: StoryId) -> Size {
+  claim @family_of.get(story) == result
+  claim every other: StoryId { @resolve(other) == (old self).resolve(other) }
+  claim every other, n in old @family_of { @family_of.get(other) == n }
+
   if @family_of.get(story) is some(n) { return n }
   n = @families.size
   @families.push(Family { survivor: story, stories: [story] })

@@ -444,9 +444,35 @@ pub fn Vocabularies.learn_copy(
 // away would leave rounding errors, which can be far larger than what remains of older items.
 pub fn Vocabularies.transfer(edit self, items: Set<ItemId>, source: StoryId, target: StoryId) {
   proved require source != target, @has(source)
+  claim every other: StoryId {
+    if other != source and other != target { @has(other) == (old self).has(other) }
+  }
+
+  claim every other: StoryId, item: ItemId {
+    @lists(other, item)
+      == if (old self).lists(source, item) and (other == source or other == target) {
+        other == (if items.has(item) { target } else { source })
+          or (other == target and (old self).lists(target, item))
+      } else {
+        (old self).lists(other, item)
+      }
+  }
 
   // With the latest first, a story's origin moves at most once.
-  for piece in reverse @take_apart(source).sorted_by(piece => piece.latest) {
+  pieces = @take_apart(source).sorted_by(piece => piece.latest)
+  spec emptied = self
+  for n, piece in reverse pieces {
+    invariant every other: StoryId {
+      if other != source and other != target { @has(other) == (old self).has(other) }
+    }
+
+    invariant every other: StoryId, item: ItemId {
+      @lists(other, item)
+        == (emptied.lists(other, item)
+          or (other == (if items.has(item) { target } else { source })
+            and any done in pieces[n..] { done.item == item }))
+    }
+
     story = if items.has(piece.item) { target } else { source }
     @learn(story, piece.item, piece.own.vector, piece.own.latest)
     if @copies.get(piece.item) is some(copies) { @learn(story, none, copies.vector, copies.latest) }
@@ -456,6 +482,13 @@ pub fn Vocabularies.transfer(edit self, items: Set<ItemId>, source: StoryId, tar
 // Takes a story out, and returns each of its originals with the weights that it arrived with.
 fn Vocabularies.take_apart(edit self, story: StoryId) -> List<Piece> {
   proved require @has(story)
+  claim every other: StoryId { @has(other) == (other != story and (old self).has(other)) }
+  claim every other: StoryId {
+    other == story or @originals(other) == (old self).originals(other)
+  }
+
+  claim result.map(piece => piece.item)
+    == (old self).originals(story).map(original => original.item)
 
   (profile, mentions) = @vacate(story)
   var pieces = profile.originals.map(original => Piece {
