@@ -88,7 +88,6 @@ pub fn Stream.move(edit self, items: [ItemId], story: StoryId) -> Correction
   if @takes_all(taken, source) {
     prove every item: ItemId { taken.has(item) == @holds(source, item) }
     prove every item: ItemId { taken.has(item) == (@story_of(item) == source) }
-    prove every item: ItemId { @holds(story, item) == @holds(target, item) }
     merge = @merge(source, target)
     prove every item in taken { @holds(source, item) }
     prove every item in taken { @story_of(item) == merge.story }
@@ -120,7 +119,6 @@ pub fn Stream.merge(edit self, a: StoryId, b: StoryId) -> Correction fails Corre
 
   (absorbed, drawn) = @unite(first, second)
   merged = [absorbed] + @converge(drawn)
-  prove merged[0] == absorbed
   prove every story: StoryId {
     merged.has(story) == (story == absorbed or merged[1..].has(story))
   }

@@ -340,8 +340,9 @@ fn Stream.converge(edit self, suspects: [Pair]) -> List<StoryId> {
 
   var merged = List<StoryId>(), candidates = Set.of(suspects)
   loop {
-    invariant @ledger.keeps_together((old self).ledger)
+    // Only stories that aren't kept apart are merged here.
     invariant @keeps_parted(old self)
+    invariant @ledger.keeps_together((old self).ledger)
     invariant every story: StoryId {
       if (old self).is_live(story) { @is_live(story) }
     }
@@ -362,9 +363,7 @@ fn Stream.converge(edit self, suspects: [Pair]) -> List<StoryId> {
     prove candidates.has((a, b))
     spec before = self
     (absorbed, drawn) = @unite(a, b)
-    prove @keeps_parted(before)
     prove before.ledger.successor(a) == a and before.ledger.successor(b) == b
-    prove every pair in drawn { @ledger.successor(pair.0) == @ledger.successor(a) }
     prove @ledger.successor(absorbed) == @ledger.successor(a)
     merged.push(absorbed)
     candidates.extend(drawn)
@@ -424,10 +423,6 @@ fn Stream.unite(edit self, a: StoryId, b: StoryId) -> (StoryId, List<Pair>) {
 
   prove every item: ItemId {
     (old self).holds(a, item) == ((old self).ledger.story_of(item) == a)
-  }
-
-  prove every item: ItemId {
-    (old self).holds(b, item) == ((old self).ledger.story_of(item) == b)
   }
 
   proof separations.is_mutual(old @separations)

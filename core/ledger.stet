@@ -352,6 +352,14 @@ pub fn Ledger.transfer(
     }
   }
 
+  prove every item in stayed { @items.get(Int(item))?.story == source }
+  prove every item in (old self).members(target) + moved { @items.get(Int(item))?.story == target }
+  prove every n, story in old @stories {
+    n == Int(source) or every member in story.members {
+      Int(member) < @items.size and Int(@items[Int(member)].story) == n
+    }
+  }
+
   target
 }
 

@@ -462,10 +462,6 @@ pub fn Vocabularies.transfer(edit self, items: Set<ItemId>, source: StoryId, tar
   pieces = @take_apart(source).sorted_by(piece => piece.latest)
   spec emptied = self
   for n, piece in reverse pieces {
-    invariant every other: StoryId {
-      if other != source and other != target { @has(other) == (old self).has(other) }
-    }
-
     invariant every other: StoryId, item: ItemId {
       @lists(other, item)
         == (emptied.lists(other, item)
