@@ -360,6 +360,10 @@ pub fn Ledger.transfer(
     }
   }
 
+  prove is_distinct(@stories[Int(source)].members)
+  prove every item in moved { not (old self).members(target).has(item) }
+  prove is_distinct((old self).members(target) + moved)
+  prove is_distinct(@stories[Int(target)].members)
   target
 }
 
