@@ -1,5 +1,5 @@
 # stories
-A Stet package that sorts a feed of news items or support tickets into running stories. Give it each item as a timestamp and a bag of terms. It says whether that's a first report, a development or a repeat, which terms are new, and which earlier item it most resembles. Older terms fade, stories that converge are merged, and quiet ones retire.
+A Stet package that sorts a feed of news items or support tickets into running stories. Give it each item as a timestamp and a bag of terms. It says whether that's a first report, a development or a repeat, which terms are new, and which earlier item it most resembles. Older terms fade, stories that converge are merged, and quiet ones retire. An editor can correct the sorting.
 
 Add it to your project with `stet add PATH/TO/THIS/FOLDER news/stories`, and then:
 
@@ -33,10 +33,12 @@ Terms are compared exactly, so fold their case and drop words such as "the" firs
 | `add(at, terms)` | Sorts an item, and returns an `Arrival`. It fails with `:no_terms` or `:too_far_ahead`. |
 | `advance(time)` | Lets time pass with no item, and returns the stories that retire. |
 | `story_of(item)` | The story that an item is in now. |
-| `resolve(story)` | The story that this one was merged into, or else itself. The next three follow merges too. |
+| `resolve(story)` | The story that this one was merged into, or else itself. Every other call that takes a story follows merges too. |
 | `is_live(story)` | Whether it can still gain items. |
 | `members(story)` | Its items, in the order that they arrived. |
 | `vocabulary(story)` | The terms that a live story remembers, heaviest first. The first few make a label. |
+| `split(items)`, `move(items, story)`, `merge(a, b)` | An editor's corrections. See below. |
+| `kept_apart_from(story)` | The live stories that the stream will never merge it with, lowest first. |
 | `live_stories()`, `item_count()`, `now()` | The live stories, the number of items, and the latest time given. |
 
 An `Arrival` has the `item` and its `story`, the `verdict`, the `new_terms` and their share of the item (`novelty`), the `nearest` earlier item, and the stories that were `merged` or `retired`. Items are numbered from 0, so `Int(item)` indexes your own list of them.
@@ -49,7 +51,7 @@ A term weighs more the more often the item has it, and up to half less the more 
 | `join_similarity` | 0.3 | An item that's no copy or near copy joins the most similar live story that reaches this. Otherwise it's a `:first_report`. |
 | `near_copy_similarity` | 0.9 | An item whose `nearest` reaches this is a near copy, and joins that item's story. It may be above or below the other thresholds, or none to turn this off. |
 | `development_novelty` | 0.25 | An item that joins is a `:development` if its novelty reaches this. Otherwise it's a `:repeat`. |
-| `merge_similarity` | 0.4 | Two live stories merge when they reach this. It can't be less than `join_similarity`. |
+| `merge_similarity` | 0.4 | Two live stories merge when they reach this, unless they're kept apart. It can't be less than `join_similarity`. |
 | `half_life` | 12h | How long an item's weight in its story takes to halve. |
 | `forget_after` | 72h | A term is new again when the story hasn't had it for this long. |
 | `retire_after` | 48h | A story retires when nothing has arrived for it for this long. |
@@ -58,6 +60,44 @@ A term weighs more the more often the item has it, and up to half less the more 
 A near copy, such as a piece that's sent again with a byline, follows its nearest item even if that story has moved on or another is more similar. Its new terms are those that its nearest item lacks and the story doesn't remember, and their share makes it a development or a repeat as usual. One word counts for more in a short item: four words with a fifth added are at 0.89, so by default that's no near copy, and can be a first report. A longer item can fall short too, if other stories have taken up its words.
 
 It counts terms and doesn't read them, so an item that changes one decisive word is a repeat. That word is still in `new_terms`. The defaults were only tried on made-up feeds, so tune them on yours.
+
+## Corrections
+Two faults whose tickets share their boilerplate can land in one story. An editor can part them, and the stream won't merge them again:
+
+```stet
+import news/stories { Stream }
+
+fn main() {
+  var stream = Stream.new()
+  now = Moment.from_seconds(1_800_000_000)
+  _ = stream.advance(now)
+  _ = stream.add(now, ["cannot", "login", "update", "error"])
+  ticket = stream.add(now, ["cannot", "export", "update", "error"])
+  _ = stream.add(now, ["cannot", "export", "update", "error"])
+
+  correction = stream.split([ticket.item])
+  Console.print("items {correction.items} are now story {correction.story}")
+  Console.print("kept apart from {stream.kept_apart_from(correction.story)}")
+  Console.print("the next goes to story {stream.add(now, ["export", "error"]).story}")
+}
+```
+```text
+items [1, 2] are now story 1
+kept apart from [0]
+the next goes to story 1
+```
+
+- `split(items)` makes some items of one live story into a new story, with the next number.
+- `move(items, story)` puts them in another live story instead. If it takes every item, it's just a merge.
+- `merge(a, b)` unites two live stories, however unlike. The one with more items keeps its identifier, or the older if they have as many.
+
+Items may be listed in any order, or twice. All of the story's items with exactly the same terms go with a listed one, but near copies don't. Then, in the same call:
+1. Each story becomes what its own items make it, with the weights that they arrived with. The one that they left keeps its identifier, and no trace of them.
+2. The story that gets them is kept apart from the one that they left, and from all that that one is kept apart from. That's mutual, and a merge's survivor is kept apart from all the others that either story was. An editor can still merge such a pair, or move items between them.
+3. A story that now has no recent item retires, even if it's the new one. The clock doesn't move, and a correction doesn't count as an arrival.
+4. Live stories that reach `merge_similarity` and aren't kept apart merge, closest pair first.
+
+The `Correction` has the `story` that the items end up in, the `items` that it took (none for `merge`), and the stories that were `merged` or `retired`. Earlier verdicts stand. A correction that's refused changes nothing, and fails with the first `CorrectionRefusal` that applies: `:no_items`, `:not_found`, `:retired`, `:several_stories`, `:same_story` or, for a split, `:nothing_left`.
 
 ## Misdated items
 The stream's clock is the latest time that it has been given, and never goes back. So an item that's dated in the future retires stories early, and then none retires, or frees its memory, until the real time catches up. If it's more than `forget_after` ahead, other stories' `vocabulary` is empty too.
@@ -71,7 +111,7 @@ The default `max_leap` of 30 days refuses an item that's dated a year or more ah
 So do as the example does. Call `advance` with a clock that you trust before each item, including the first, and set a short `max_leap`. An item can retire a story up to `max_leap` early, so keep it well below `retire_after`.
 
 ## What's proved
-These hold for every feed and all options.
+These hold for every feed, any corrections and all options.
 
 **Items and stories**
 - Every accepted item is in exactly one story, and `members` lists it once.
@@ -83,22 +123,30 @@ These hold for every feed and all options.
 - `nearest`, if there is one, is an earlier item of a live story.
 
 **Merges**
-- A story's identifier leads to all the items that it ever led to, through any number of merges.
-- `merged` lists exactly the stories that the item caused to merge, each once. They were live, and now lead to the item's story. `advance` merges nothing.
+- A story's identifier leads to all the items that it ever led to, through any number of merges, except those that a split or a move has taken.
+- Once a story is merged, its identifier always leads where its successor's does.
+- An arrival's `merged` lists exactly the stories that the item caused to merge, each once. They were live, and now lead to the item's story. `advance` merges nothing.
 
 **Retirement**
 - A story is live exactly while one of its items arrived less than `retire_after` ago, by the stream's clock. `live_stories` lists exactly those, oldest first.
 - A retired story stays retired, with the same items.
 - `retired`, and what `advance` returns, list exactly the stories that retired in that call, each once.
 
-**Refusals**
+**Corrections**
+- A split or a move takes exactly the listed items and those of their story with the same terms. It returns them in order, and they're all in the story that it returns. That's where the next number leads for a split, the named story for a move, and both stories for a merge.
+- An item that was taken never again shares a story with one that it left behind, unless a move takes one of them to the other's story, or an editor merges their two stories.
+- `merged` and `retired` list exactly the stories that were merged or that retired in that call, each once. The clock and the number of items don't change.
+- A correction is refused exactly when one of the six reasons applies. The failure is the first of them, and nothing changes.
+- Being kept apart is mutual, and `kept_apart_from` lists only live stories, lowest first.
+
+**Refused items**
 - An item is refused exactly if it has no terms or breaks `max_leap`. The failure says which, and nothing changes.
 - With the default `max_leap`, and once the stream has a clock, no item moves it more than 30 days.
 - Unless `max_leap` is none, and once the stream has a clock, an item only retires stories that were within `max_leap` of retiring.
 
 **Calls**
-- `add` and `advance` always end, and no index or count in the package goes out of range.
-- `advance`, `members`, `vocabulary` and `live_stories` never panic. `add` can only panic in the search for the nearest item, which checks on each call that a story that shares a term has an item that does. The rules above are about calls that return.
+- `add`, `advance` and the corrections always end, and no index or count in the package goes out of range.
+- The corrections, `advance`, `members`, `vocabulary`, `live_stories` and `kept_apart_from` never panic. `add` can only panic in the search for the nearest item, which checks on each call that a story that shares a term has an item that does. The rules above are about calls that return.
 
 ## What's only tested
 The proofs say nothing of what the weights are, so all that depends on them is only tested:
@@ -106,9 +154,9 @@ The proofs say nothing of what the weights are, so all that depends on them is o
 - which terms of an item that joins a story are new, and its `novelty`, unless it's an exact copy
 - whether it has a `nearest` item, that none is nearer, and their similarity
 - which stories merge, and which of them keeps its identifier
-- `vocabulary`
+- `vocabulary`, and that a story keeps no trace of items that left it
 
-So are the defaults, the order of `merged` and `retired`, that a copy's `nearest` is the first with those terms, that the search for the nearest item never panics, that weights stay finite, that retired stories' terms are freed, and the times below. Most of these are compared with a plain version (tests/model.tests) on generated feeds, with every option varied.
+So are the defaults, that no more stories are kept apart than the rules say, the order of `merged` and `retired`, that a copy's `nearest` is the first with those terms, that the search for the nearest item never panics, that weights stay finite, that retired stories' terms are freed, and the times below. Most of these are compared with a plain version (tests/model.tests) on generated feeds and corrections, with every option varied.
 
 Options are checked when they're made. It's a panic to give a threshold that isn't above 0 and at most 1, a period that isn't more than zero, or a `merge_similarity` that's less than `join_similarity`.
 
@@ -117,4 +165,8 @@ test/large_feeds.stet times five feeds of 30-term items. With 100,000 items, an 
 
 An item's time grows with the number of live stories, and of their items, that share a term with it. test/item_time.stet checks that it doesn't grow with the rest. But a story that never goes quiet keeps all of its items, and each is a candidate for `nearest`. So if its items keep using the same words, each takes longer than the last: 60,000 such items took 23 s in all. It's worse the more words they share: 30,000 re-runs of one 29-word piece, each with a tag of its own, took about 35 s.
 
-A live story keeps its items' terms. That's about 2 KB for a 30-term item, or 10 KB if no earlier item had any of its terms. Once it retires, up to about 100 bytes an item are kept, so that identifiers keep working. A stream lives in memory, and the same calls in the same order rebuild it.
+A live story keeps its items' terms. That's about 2 KB for a 30-term item, or 10 KB if no earlier item had any of its terms, and 1 to 2 KB more for one that has exact copies, however many. Once it retires, about 100 bytes an item are kept, so that identifiers keep working. A stream lives in memory, and the same calls in the same order rebuild it.
+
+A split, or a move of some of a story's items, works that story out again from all of its items, however few it takes. For 30-term items, that took 0.4 ms for a story of 100 and 1 s for one of 100,000, and about 1.6 KB an item until the call returned. A merge goes through the terms of the story that's absorbed: 0.15 s for 50,000 items. A correction's time also grows with the vocabulary of a story that gets items, with the stories that share a term with those it changes, and with those that they're kept apart from. test/correction_time.stet checks that it doesn't grow with the rest.
+
+Each split or merge keeps about 100 bytes for good. Each pair that's kept apart takes up to about 100 bytes, until one of the two retires. The parts of one story are all kept apart from each other, so splitting it into 1,000 makes half a million pairs, which took 35 MB.

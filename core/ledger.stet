@@ -328,6 +328,8 @@ pub fn Ledger.transfer(
 
   // A sweep visits every story's bags, so that's left to the next `advance`.
   @unswept += retiring
+
+  // Each item is still a member of its own story, once, and of no other.
   prove @stories[Int(source)].members == stayed
   prove @stories[Int(target)].members == (old self).members(target) + moved
   prove every n, story in old @stories {

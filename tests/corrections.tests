@@ -147,6 +147,13 @@ test "a near copy doesn't go with its original, and nor does an item with other 
   expect stream.split([3]).items == [0, 3] and stream.members(0) == [1, 2]
 }
 
+test "the README's correction does what it shows" {
+  export_fault = "cannot export update error"
+  var stream = stream_of(["cannot login update error", export_fault, export_fault])
+  expect stream.split([1]) == Correction { story: 1, items: [1, 2], merged: [], retired: [] }
+  expect stream.kept_apart_from(1) == [0] and hear(edit stream, "export error").story == 1
+}
+
 expect split_desk().kept_apart_from(7).is_empty()
 
 fn desk_with_invoice() -> Stream {
