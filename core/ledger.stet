@@ -295,6 +295,7 @@ pub fn Ledger.transfer(
     @stories.push(Story { status: :live, members: [], latest: latest_moved })
   }
 
+  prove @stories[Int(source)].status == :live and @stories[Int(target)].status == :live
   prove every item: ItemId { moved.has(item) == taken.has(item) }
   prove every item: ItemId {
     kept.has(item) == ((old self).story_of(item) == source and not taken.has(item))
@@ -320,6 +321,7 @@ pub fn Ledger.transfer(
   @stories[Int(target)].members.extend(moved)
   @stories[Int(target)].latest = max(@stories[Int(target)].latest, latest_moved)
 
+  prove @stories[Int(source)].status == :live and @stories[Int(target)].status == :live
   retiring = @stories[Int(source)].retire_if_quiet(@first_recent)
     + @stories[Int(target)].retire_if_quiet(@first_recent)
   prove @unswept + retiring <= @stories.sum(story => retired_size(story))
@@ -366,6 +368,11 @@ pub fn Ledger.transfer(
   prove every item in moved { not (old self).members(target).has(item) }
   prove is_distinct((old self).members(target) + moved)
   prove is_distinct(@stories[Int(target)].members)
+  prove @stories[Int(source)].status != :merged and @stories[Int(target)].status != :merged
+  prove every story in @stories {
+    if story.status == :merged { story.members.is_empty() }
+  }
+
   target
 }
 
