@@ -324,6 +324,8 @@ pub fn Ledger.transfer(
   prove @stories[Int(source)].status == :live and @stories[Int(target)].status == :live
   retiring = @stories[Int(source)].retire_if_quiet(@first_recent)
     + @stories[Int(target)].retire_if_quiet(@first_recent)
+  prove @stories[Int(target)].status
+    == if Int(@stories[Int(target)].latest) < @first_recent { :retired } else { :live }
   prove @unswept + retiring <= @stories.sum(story => retired_size(story))
   prove @stories.sum(story => retired_size(story)) <= @stories.sum(story => story.members.size)
   prove @stories.sum(story => story.members.size) == @items.size
