@@ -229,6 +229,7 @@ fn Stream.hand_over(
   target = @ledger.transfer(taken, source, chosen)
   @vocabularies.transfer(taken, source, target)
   @separations.divide(source, target)
+  @statuses.transfer(taken, source, target)
   prove every item: ItemId {
     if (old self).ledger.story_of(item) == source {
       @ledger.first_copy(item) is some(first)
@@ -264,6 +265,7 @@ fn Stream.hand_over(
 
     @vocabularies.remove(story)
     @separations.remove(story)
+    @statuses.remove(story)
   }
 
   prove every story: StoryId, item: ItemId {

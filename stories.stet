@@ -9,6 +9,7 @@ part corrections
 
 import ./core/ledger { Bag, Ledger }
 import ./core/separations { Separations }
+import ./core/statuses { Notice, Statuses }
 import ./core/vocabularies { Addition, Neighbor, Pair, Vector, Vocabularies }
 
 // Items are numbered from 0, in the order that they were accepted, so `Int(item)` is an index into
@@ -52,6 +53,10 @@ pub data Options {
   // stream has a clock, so call `advance` with a time that you trust before the first item, and
   // again to cross a real gap.
   max_leap: Period? = 720h,
+  // Terms that say how a story stands, such as "issued" and "lifted". An item that changes its
+  // story's `status` is a development, however low its novelty. They may be in any order, or listed
+  // twice.
+  status_terms: List<Text> = [],
 }
   // Otherwise a first report could be merged at once into the story that it was too far from.
   where join_similarity <= merge_similarity, "merge_similarity can't be less than join_similarity"
@@ -94,6 +99,9 @@ pub type Stream {
   ledger: Ledger,
   vocabularies: Vocabularies,
   separations: Separations,
+  // Those of the options, so that an item's time doesn't depend on how many there are.
+  status_terms: Set<Text>,
+  statuses: Statuses,
 }
   claim @ledger.retire_after == @options.retire_after
   // The stories that an item is compared with are exactly the live ones.
@@ -145,6 +153,8 @@ pub fn Stream.new(options: Options = Options {}) -> Stream {
     ledger: Ledger.new(options.retire_after),
     vocabularies: Vocabularies.new(options.half_life, options.forget_after),
     separations: Separations.new(),
+    status_terms: Set.of(options.status_terms),
+    statuses: Statuses.new(),
   }
 }
 
@@ -281,6 +291,9 @@ pub fn Stream.add(edit self, at: Moment, terms: [Text]) -> Arrival fails Refusal
     @vocabularies.learn(joined, item, vector, at)
   }
 
+  notice = Notice { item, at, status: @status_in(vector) }
+  changes_status = @statuses.admit(joined, notice, original is not none)
+
   // A first report is less similar than `join_similarity` to every story, so it can't merge.
   merged = if verdict == :first_report { [] } else { @converge(@drawn_to(joined, neighbors)) }
   story = @ledger.successor(joined)
@@ -302,7 +315,20 @@ pub fn Stream.add(edit self, at: Moment, terms: [Text]) -> Arrival fails Refusal
     }
   }
 
-  Arrival { item, story, verdict, new_terms, novelty, nearest, merged, retired }
+  Arrival {
+    item,
+    story,
+    verdict: if verdict == :repeat and changes_status { :development } else { verdict },
+    new_terms,
+    novelty,
+    nearest,
+    merged,
+    retired,
+  }
+}
+
+fn Stream.status_in(self, vector: Vector) -> List<Text> {
+  vector.filter(entry => @status_terms.has(entry.term)).map(entry => entry.term)
 }
 
 fn Stream.refusal(self, at: Moment, terms: [Text]) -> Refusal? {
@@ -412,6 +438,7 @@ fn Stream.unite(edit self, a: StoryId, b: StoryId) -> (StoryId, List<Pair>) {
   @ledger.merge(absorbed, survivor)
   @vocabularies.merge(absorbed, survivor)
   @separations.merge(absorbed, survivor)
+  @statuses.merge(absorbed, survivor)
   prove every item: ItemId {
     @ledger.story_of(item)
       == if (old self).ledger.story_of(item) == absorbed {
@@ -478,6 +505,7 @@ pub fn Stream.advance(edit self, time: Moment) -> List<StoryId> {
 
     @vocabularies.remove(story)
     @separations.remove(story)
+    @statuses.remove(story)
   }
 
   retired
@@ -599,6 +627,14 @@ pub fn Stream.vocabulary(self, story: StoryId) -> List<WeightedTerm> {
   claim never panics
 
   @vocabularies.terms(@resolve(story) else return [], @now() else return [])
+}
+
+// Returns the status terms of a live story's latest-dated item that has any, in sorted order. A tie
+// goes to the later arrival. An exact copy doesn't count if it would have changed the status.
+pub fn Stream.status(self, story: StoryId) -> List<Text> {
+  claim never panics
+
+  @statuses.current(@resolve(story) else return [])
 }
 
 // Whether an item is in the story that an identifier leads to.

@@ -101,6 +101,7 @@ test "the defaults are those in the README" {
     forget_after: 72h,
     retire_after: 48h,
     max_leap: 720h,
+    status_terms: [],
   }
 }
 
