@@ -3,10 +3,12 @@ import random
 import stories { Arrival, Correction, ItemId, Options, StoryId, Stream }
 import ./model { Model, Request }
 
-type Pair { stream: Stream, model: Model }
+// `control` gets the same calls as `stream`, but has no status terms.
+type Pair { stream: Stream, model: Model, control: Stream }
 
 fn Pair.new(options: Options) -> Pair {
-  Pair { stream: Stream.new(options), model: Model { options } }
+  control = Stream.new(Options { ..options, status_terms: [] })
+  Pair { stream: Stream.new(options), model: Model { options }, control }
 }
 
 // The time that offsets count from. A stream has no clock until it's first given a time.
@@ -22,27 +24,36 @@ fn Pair.add(edit self, offset: Duration, terms: [Text]) -> Arrival? {
 
   expect @model.refusal(at, terms) is none
   expect arrival == @model.add(at, terms)
+  usual = @control.add(at, terms)
+  expect arrival == usual
+    or (usual.verdict == :repeat and arrival == Arrival { ..usual, verdict: :development })
   arrival
 }
 
 fn Pair.wait(edit self, offset: Duration) {
   time = @time() + offset
-  expect @stream.advance(time) == @model.advance(time)
+  retired = @stream.advance(time)
+  expect retired == @model.advance(time) and retired == @control.advance(time)
+}
+
+fn apply(edit stream: Stream, request: Request) -> Correction {
+  match request {
+    :split(items) => stream.split(items)
+    :move(items, story) => stream.move(items, story)
+    :merge(a, b) => stream.merge(a, b)
+  }
 }
 
 // Returns none if the correction is refused.
 fn Pair.correct(edit self, request: Request) -> Correction? {
-  correction = match request {
-    :split(items) => @stream.split(items)
-    :move(items, story) => @stream.move(items, story)
-    :merge(a, b) => @stream.merge(a, b)
-  } catch reason {
+  correction = apply(edit @stream, request) catch reason {
     expect @model.correction_refusal(request) == reason
     return none
   }
 
   expect @model.correction_refusal(request) is none
   expect correction == @model.correct(request)
+  expect correction == apply(edit @control, request)
   correction
 }
 
@@ -57,10 +68,12 @@ fn Pair.compare_state(self) {
     expect @stream.resolve(story) == current and @stream.is_live(story) == is_live
     expect @stream.members(story) == @model.members(current)
     expect @stream.kept_apart_from(story) == @model.kept_apart_from(current)
+    expect @stream.status(story) == @model.status(current)
 
     expected = @model.weights_at(current, @time())
       .filter((term, _) => is_live and @model.remembers(current, term, @time()))
     vocabulary = @stream.vocabulary(story)
+    expect vocabulary == @control.vocabulary(story)
     expect vocabulary.map(entry => entry.term).sorted() == expected.keys().sorted()
     expect vocabulary.all(entry => entry.weight.is_near(expected[entry.term], 1e-9))
     expect vocabulary == vocabulary.sorted_by(entry => (-entry.weight, entry.term[..]))
@@ -90,6 +103,7 @@ test "short feeds agree with the plain version" (
   near_copy: Tenths?,
   fades_fast: Bool,
   max_leap: LeapHours?,
+  status_words: List<Word>,
 ) {
   (forget_after, retire_after) = each((4h, 7h), (7h, 4h))
   var pair = Pair.new(Options {
@@ -101,6 +115,7 @@ test "short feeds agree with the plain version" (
     development_novelty: F64(novelty) / 10.0,
     join_similarity: F64(min(a, b)) / 10.0,
     merge_similarity: F64(max(a, b)) / 10.0,
+    status_terms: status_words.map(word => Text(word.name)),
   })
 
   pair.compare_state()
@@ -250,5 +265,18 @@ test "long feeds agree with the plain version through corrections" {
 test "drawn feeds agree with the plain version through corrections" (seed: u64, tenths: Tenths) {
   threshold = F64(tenths) / 10.0
   options = Options { retire_after: 2h, join_similarity: threshold, merge_similarity: threshold }
+  _ = compare_corrected_feed(seed, options, each(0s, 1m), 24)
+}
+
+const status_terms: List<Text> = ["t9", "t1", "t2", "t5", "t10"]
+
+// With no time between items, their dates all tie.
+test "long feeds with status terms agree with the plain version through corrections" {
+  options = Options { status_terms, forget_after: 2h, retire_after: 3h, development_novelty: 0.6 }
+  _ = compare_corrected_feed(each(u64(8), 9), options, each(0s, 1m), 150)
+}
+
+test "drawn feeds with status terms agree with the plain version through corrections" (seed: u64) {
+  options = Options { status_terms, retire_after: 2h, development_novelty: 0.6 }
   _ = compare_corrected_feed(seed, options, each(0s, 1m), 24)
 }

@@ -12,6 +12,7 @@ pub data Item {
   counts: Map<Text, Int>,
   weights: Weights,
   is_copy: Bool,
+  status: List<Text>,
   story: StoryId,
 }
 
@@ -79,6 +80,14 @@ pub fn Model.remembers(self, story: StoryId, term: Str, time: Moment) -> Bool {
   @items.any(item => {
     item.story == story and item.counts.has(term) and time < item.at + @options.forget_after
   })
+}
+
+pub fn Model.status(self, story: StoryId) -> List<Text> {
+  if not @live.has(story) { return [] }
+  with_status = @items.filter(item => item.story == story and not item.status.is_empty())
+
+  // The sort is stable, so of those that tie, the last is the one that arrived last.
+  with_status.sorted_by(item => item.at).last()?.status else []
 }
 
 pub fn Model.advance(edit self, time: Moment) -> List<StoryId> {
@@ -205,7 +214,13 @@ pub fn Model.add(edit self, at: Moment, terms: [Text]) -> Arrival {
   }
 
   item = ItemId(@items.size)
-  @items.push(Item { at, arrived, counts, weights, is_copy: original is not none, story })
+  status = counts.keys().filter(term => @options.status_terms.has(term)).sorted()
+  status_before = @status(story)
+  @items.push(Item { at, arrived, counts, weights, is_copy: original is not none, status, story })
+  if verdict == :repeat and @status(story) != status_before {
+    if original is none { verdict = :development } else { @items[Int(item)].status.clear() }
+  }
+
   merged = @merge_all()
   Arrival { item, story: @resolve(story), verdict, new_terms, novelty, nearest, merged, retired }
 }
