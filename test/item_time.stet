@@ -2,14 +2,15 @@
 // items go to a stream that holds a little of such ballast, and to one that holds a lot. It exits
 // with 1 if they're much slower in the second.
 import random
-import stories { Stream, StoryId }
+import stories { Options, Stream, StoryId }
 
-table Ballast     | gap: Duration | title: Str {
-  live_stories    | 1m            | "other live stories"
+table Ballast      | gap: Duration | title: Str {
+  live_stories     | 1m            | "other live stories"
   // These items are far enough apart that stories go on retiring among them.
-  retired_stories | 10m           | "retired stories"
-  earlier_items   | 1m            | "earlier items and terms of the same stories"
-  earlier_copies  | 1m            | "earlier copies in the same stories"
+  retired_stories  | 10m           | "retired stories"
+  earlier_items    | 1m            | "earlier items and terms of the same stories"
+  earlier_copies   | 1m            | "earlier copies in the same stories"
+  earlier_statuses | 1m            | "status terms, and earlier statuses of the same stories"
 }
 
 type Event = report | copied_report | rerun | aside | stray | merge
@@ -28,12 +29,18 @@ type Trial {
 }
 
 fn Trial.new(ballast: Ballast, amount: Int) -> Trial {
-  var stream = Stream.new()
+  var options = Options {}
+  if ballast == :earlier_statuses {
+    options.status_terms = List.filled_by(amount, n => "id{n}")
+    for subject in 0..subject_count { options.status_terms += subject_words(subject) }
+  }
+
+  var stream = Stream.new(options)
   _ = stream.advance(if ballast == :retired_stories { start - 100h } else { start })
   for n in 0..amount {
     terms = match ballast {
       :live_stories | :retired_stories => ["id{n}"]
-      :earlier_items => former_terms(n % subject_count) + ["id{n}"]
+      :earlier_items | :earlier_statuses => former_terms(n % subject_count) + ["id{n}"]
       :earlier_copies => former_terms(n % subject_count)
     }
 

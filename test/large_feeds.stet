@@ -1,8 +1,8 @@
 // Times the package on made-up feeds, and checks that it finds the subjects that they were made
 // from. An argument sets the number of items in each feed. It exits with 1 if too many are sorted
-// wrongly, or if items that mention a second subject slow a feed down.
+// wrongly, or if status terms, or items that mention a second subject, slow a feed down.
 import random
-import stories { Stream, StoryId }
+import stories { Options, Stream, StoryId }
 
 // How many subjects are in the news at once, how many items each gets, and the time between items.
 data Shape {
@@ -12,6 +12,8 @@ data Shape {
   gap: Duration = 20s,
   // Whether every other item takes a few terms from a second subject.
   has_asides: Bool = false,
+  // How many of the commonest words are status terms.
+  status_words: Size = 0,
 }
 
 const endless = Int.max_value()
@@ -19,6 +21,7 @@ const endless = Int.max_value()
 const shapes: List<Shape> = [
   Shape { name: "200 subjects at a time", subjects: 200, items_each: 50 },
   Shape { name: "one subject that never ends", subjects: 1, items_each: endless },
+  Shape { name: "the same, with status terms", subjects: 1, items_each: endless, status_words: 10 },
   Shape { name: "a new subject for each item", subjects: 1, items_each: 1 },
   Shape { name: "five subjects that never end", subjects: 5, items_each: endless },
   Shape { name: "the same, with asides", subjects: 5, items_each: endless, has_asides: true },
@@ -43,7 +46,8 @@ fn subject_term(edit rng: random.Rng, number: Int, elapsed: Duration) -> Text {
 }
 
 fn run(shape: Shape, item_count: Int) -> Outcome {
-  var rng = random.new(1), stream = Stream.new(), spent = 0s, right = 0
+  status_terms = List.filled_by(shape.status_words, n => "w{n + 1}")
+  var rng = random.new(1), stream = Stream.new(Options { status_terms }), spent = 0s, right = 0
   var subjects = List.filled_by(shape.subjects, n => Subject { number: n })
   var next_number = shape.subjects, last_story = Map<Int, StoryId>()
   for n in 0..item_count {
@@ -90,7 +94,15 @@ fn main() -> u8 {
   }
 
   outcomes = shapes.map(shape => run(shape, item_count))
-  [.., without_asides, with_asides] = outcomes else panic("there are five shapes")
+  [_, without_statuses, with_statuses, _, without_asides, with_asides] = outcomes else {
+    panic("there are six shapes")
+  }
+
+  if with_statuses.spent > 3 * without_statuses.spent {
+    Log.line("status terms make the feed more than three times as slow")
+    return 1
+  }
+
   if with_asides.spent > 5 * without_asides.spent {
     Log.line("asides make the feed more than five times as slow")
     return 1
