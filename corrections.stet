@@ -241,6 +241,7 @@ fn Stream.hand_over(
   prove @vocabularies.has(source) and @vocabularies.has(target)
   spec divided = @separations
   spec learned = @vocabularies
+  spec moved = @statuses
 
   retired = [source, target].filter(story => @ledger.status(story) == :retired)
   prove ledger.is_distinct(retired)
@@ -261,6 +262,10 @@ fn Stream.hand_over(
     invariant every a: StoryId, b: StoryId {
       @separations.has(a, b)
         == (divided.has(a, b) and not retired[..n].has(a) and not retired[..n].has(b))
+    }
+
+    invariant every other: StoryId, notice: Notice {
+      @statuses.has(other, notice) == (moved.has(other, notice) and not retired[..n].has(other))
     }
 
     @vocabularies.remove(story)

@@ -102,6 +102,8 @@ pub type Stream {
   // Those of the options, so that an item's time doesn't depend on how many there are.
   status_terms: Set<Text>,
   statuses: Statuses,
+  // The notice of every item that counts as having a status.
+  notices: ProofOnly<List<Notice>> = proof_only([]),
 }
   claim @ledger.retire_after == @options.retire_after
   // The stories that an item is compared with are exactly the live ones.
@@ -119,6 +121,16 @@ pub type Stream {
   claim every a: StoryId, b: StoryId {
     if @separations.has(a, b) { @ledger.status(a) == :live and @ledger.status(b) == :live }
   }
+  claim every term: Text { @status_terms.has(term) == @options.status_terms.has(term) }
+  // A live story has the notices of exactly the items that it has now, and any other has none.
+  claim every notice in @notices { Int(notice.item) < @ledger.item_count() }
+  claim every story: StoryId, notice: Notice {
+    @statuses.has(story, notice)
+      == (@notices.has(notice)
+        and @ledger.story_of(notice.item) == story
+        and @ledger.status(story) == :live)
+  }
+  claim every method except [add, admit] { identical(@notices, (old self).notices) }
   // An identifier goes on leading where the story that it led to does.
   claim every method {
     every story: StoryId {
@@ -235,10 +247,25 @@ pub fn Stream.add(edit self, at: Moment, terms: [Text]) -> Arrival fails Refusal
     result.novelty == 1.0 and every term in terms { result.new_terms.has(term) }
   }
 
-  // An item that joins a story is a development exactly when its novelty is high enough.
+  // An item that joins a story is a development if its novelty is high enough, and otherwise only
+  // if it has a status term.
   claim if succeeds and result.verdict != :first_report {
-    (result.verdict == :development) == (result.novelty >= @options.development_novelty)
+    if result.novelty >= @options.development_novelty {
+      result.verdict == :development
+    } else {
+      result.verdict == :repeat or any term in terms { @options.status_terms.has(term) }
+    }
   }
+
+  // Unless a merge follows, it's a development exactly when its novelty is high enough or the
+  // status that a caller sees has changed.
+  claim if succeeds and result.verdict != :first_report and result.merged.is_empty() {
+    (result.verdict == :development)
+      == (result.novelty >= @options.development_novelty
+        or @status(result.story) != (old self).status(result.story))
+  }
+
+  claim if succeeds { @has_noted(old self, at, terms.sorted()) }
 
   // The nearest item is an earlier one, in a live story.
   claim if succeeds and result.nearest is some(nearest) {
@@ -284,22 +311,61 @@ pub fn Stream.add(edit self, at: Moment, terms: [Text]) -> Arrival fails Refusal
 
   item = ItemId(@ledger.item_count())
   prove @ledger.clock is not none
-  joined = @ledger.admit(bag, joins)
-  if original is some(first) {
-    @vocabularies.learn_copy(joined, first, vector, at)
-  } else {
-    @vocabularies.learn(joined, item, vector, at)
+  spec before = self
+  (joined, changes_status) = @admit(at, bag, vector, original, joins)
+  spec admitted = self
+  prove if verdict != :first_report {
+    before.ledger.status(joined) == :live and (old self).ledger.status(joined) == :live
   }
 
-  notice = Notice { item, at, status: @status_in(vector) }
-  changes_status = @statuses.admit(joined, notice, original is not none)
+  prove if verdict != :first_report { before.status(joined) == (old self).status(joined) }
+  prove every term: Text { bag.terms.has(term) == terms.has(term) }
 
   // A first report is less similar than `join_similarity` to every story, so it can't merge.
   merged = if verdict == :first_report { [] } else { @converge(@drawn_to(joined, neighbors)) }
   story = @ledger.successor(joined)
+  prove @ledger.has_merged(admitted.ledger, merged)
+  prove @ledger.keeps_together(admitted.ledger)
+  prove if merged.is_empty() { @ledger.status(joined) == :live }
+  prove if verdict == :first_report {
+    joined == advanced.next_story() and story == joined
+  } else {
+    admitted.ledger.next_story() == advanced.next_story()
+  }
+
+  prove every other in merged {
+    @ledger.status(other) == :merged
+      and advanced.status(other) == :live
+      and (old self).ledger.status(other) == :live
+  }
+
+  prove every other: StoryId {
+    other == joined or admitted.ledger.status(other) == advanced.status(other)
+  }
+
+  prove every other: StoryId {
+    (@ledger.status(other) == :retired) == (advanced.status(other) == :retired)
+  }
+
+  prove every other: StoryId {
+    (@ledger.status(other) == :merged) == (merged.has(other) or advanced.status(other) == :merged)
+  }
+
+  prove @ledger.status(story) == :live and admitted.ledger.status(story) == :live
+  prove if verdict != :first_report { (old self).ledger.status(story) == :live }
+  prove if merged.is_empty() {
+    story == joined and @status(story) == admitted.status(joined)
+  }
 
   // Nothing has come back to life, so a story that's live now was live when the copy was looked up.
   prove @ledger.keeps_together(advanced)
+  prove every earlier: ItemId {
+    if advanced.story_of(earlier) is some(was) {
+      (advanced.status(was) == :live or advanced.status(was) == :retired)
+        and @ledger.story_of(earlier) == @ledger.successor(was)
+    }
+  }
+
   prove every earlier: ItemId {
     if advanced.story_of(earlier) is some(was)
         and @story_of(earlier) is some(home)
@@ -327,7 +393,56 @@ pub fn Stream.add(edit self, at: Moment, terms: [Text]) -> Arrival fails Refusal
   }
 }
 
+// Puts an item in its original's story, or else in the chosen one, or else in a new one. Returns
+// that story, and whether the item changed its status.
+fn Stream.admit(
+  edit self,
+  at: Moment,
+  bag: Bag,
+  vector: Vector,
+  original: ItemId?,
+  chosen: StoryId?,
+) -> (StoryId, Bool) {
+  proved require @ledger.clock is not none, original == @ledger.original_of(bag)
+  proved require if chosen is some(story) { @ledger.status(story) == :live }
+  proved require ledger.is_ascending(vocabularies.terms_of(vector))
+  proved require every term: Text {
+    vocabularies.terms_of(vector).has(term) == bag.terms.has(term)
+  }
+
+  claim @ledger.has_admitted(old @ledger, bag, chosen, result.0)
+  claim result.1 == (@status(result.0) != (old self).status(result.0))
+  claim if result.1 {
+    original is none and any term in bag.terms { @options.status_terms.has(term) }
+  }
+
+  claim @has_noted(old self, at, bag.terms)
+
+  item = ItemId(@ledger.item_count())
+  story = @ledger.admit(bag, chosen)
+  if original is some(first) {
+    @vocabularies.learn_copy(story, first, vector, at)
+  } else {
+    @vocabularies.learn(story, item, vector, at)
+  }
+
+  notice = Notice { item, at, status: @status_in(vector) }
+  prove @options.is_status_of(notice.status, bag.terms)
+  prove if notice.status.first() is some(term) { notice.status.has(term) }
+  spec heard = notice
+  changes_status = @statuses.admit(story, notice, original is not none)
+  @notices = proof_only(if @statuses.has(story, heard) { @notices + [heard] } else { @notices })
+  (story, changes_status)
+}
+
 fn Stream.status_in(self, vector: Vector) -> List<Text> {
+  claim every term: Text {
+    result.has(term)
+      == (vocabularies.terms_of(vector).has(term) and @options.status_terms.has(term))
+  }
+
+  claim if ledger.is_ascending(vocabularies.terms_of(vector)) { ledger.is_ascending(result) }
+
   vector.filter(entry => @status_terms.has(entry.term)).map(entry => entry.term)
 }
 
@@ -357,6 +472,8 @@ fn Stream.converge(edit self, suspects: [Pair]) -> List<StoryId> {
     if (old self).is_live(story) { @is_live(story) }
   }
 
+  claim if result.is_empty() { identical(@statuses, old @statuses) }
+
   // If the suspects all have one story in common, every merge is with that story.
   claim every hub: StoryId {
     if every pair in suspects { pair.0 == hub } {
@@ -381,6 +498,7 @@ fn Stream.converge(edit self, suspects: [Pair]) -> List<StoryId> {
     }
 
     invariant @ledger.has_merged((old self).ledger, merged)
+    invariant if merged.is_empty() { identical(@statuses, old @statuses) }
     decreases @vocabularies.story_count()
 
     candidates.retain(((a, b)) => @may_merge(a, b))
@@ -482,6 +600,9 @@ pub fn Stream.advance(edit self, time: Moment) -> List<StoryId> {
 
   // Time alone merges nothing.
   claim every story: StoryId { @resolve(story) == (old self).resolve(story) }
+  claim every story: StoryId {
+    if @ledger.status(story) == :live { @status(story) == (old self).status(story) }
+  }
 
   retired = @ledger.advance(time)
   for n, story in retired {
@@ -501,6 +622,15 @@ pub fn Stream.advance(edit self, time: Moment) -> List<StoryId> {
     invariant every a: StoryId, b: StoryId {
       @separations.has(a, b)
         == ((old @separations).has(a, b) and not retired[..n].has(a) and not retired[..n].has(b))
+    }
+
+    invariant every other: StoryId, notice: Notice {
+      @statuses.has(other, notice)
+        == ((old @statuses).has(other, notice) and not retired[..n].has(other))
+    }
+
+    invariant every other: StoryId {
+      retired[..n].has(other) or @statuses.current(other) == (old @statuses).current(other)
     }
 
     @vocabularies.remove(story)
@@ -633,6 +763,12 @@ pub fn Stream.vocabulary(self, story: StoryId) -> List<WeightedTerm> {
 // goes to the later arrival. An exact copy doesn't count if it would have changed the status.
 pub fn Stream.status(self, story: StoryId) -> List<Text> {
   claim never panics
+  claim (result.is_empty() and every notice: Notice { not @has_notice(story, notice) })
+    or any latest: Notice {
+      @has_notice(story, latest) and result == latest.status and every notice: Notice {
+        if @has_notice(story, notice) { (notice.at, notice.item) <= (latest.at, latest.item) }
+      }
+    }
 
   @statuses.current(@resolve(story) else return [])
 }
@@ -640,6 +776,35 @@ pub fn Stream.status(self, story: StoryId) -> List<Text> {
 // Whether an item is in the story that an identifier leads to.
 pub spec fn Stream.holds(self, story: StoryId, item: ItemId) -> Bool {
   @story_of(item) is some(home) and @resolve(story) == home
+}
+
+// Whether a story is live, and this is the notice of an item that it has now.
+spec fn Stream.has_notice(self, story: StoryId, notice: Notice) -> Bool {
+  @is_live(story) and @holds(story, notice.item) and @notices.has(notice)
+}
+
+// Whether the one item that has arrived since `before` has a notice, with its timestamp and status
+// terms. It may only lack one if it has no such terms, or is an exact copy.
+spec fn Stream.has_noted(self, before: Stream, at: Moment, terms: [Text]) -> Bool {
+  item = ItemId(before.item_count())
+  if identical(@notices, before.notices) {
+    (every term in terms { not @options.status_terms.has(term) })
+      or @ledger.first_copy(item) != item
+  } else {
+    @notices.last() is some(added)
+      and @notices == before.notices + [added]
+      and added.item == item
+      and added.at == at
+      and not added.status.is_empty()
+      and @options.is_status_of(added.status, terms)
+  }
+}
+
+// Whether these are the status terms among an item's terms, each once and in sorted order.
+spec fn Options.is_status_of(self, status: [Text], terms: [Text]) -> Bool {
+  ledger.is_ascending(status) and every term: Text {
+    status.has(term) == (terms.has(term) and @status_terms.has(term))
+  }
 }
 
 // Whether each identifier still leads to the items that it did `before`, apart from those taken.

@@ -193,25 +193,7 @@ pub fn Ledger.admit(edit self, bag: Bag, chosen: StoryId?) -> StoryId {
   proved require @clock is not none
   claim never panics
   proved require if chosen is some(story) { @status(story) == :live }
-  claim @keeps_together(old self) and @clock == old @clock
-  claim @items.size == old @items.size + 1 and @status(result) == :live
-  claim @items.last() is some(added)
-    and added.story == result
-    and added.bag == bag
-    and added.original == ((old self).original_of(bag) else ItemId(old @items.size))
-    and added.arrived == @clock
-  claim result
-    == if (old self).original_of(bag) is some(original) {
-      (old self).story_of(original)
-    } else {
-      chosen else StoryId(old @stories.size)
-    }
-
-  claim @stories.size == max(old @stories.size, Int(result) + 1)
-  claim every n, item in old @items { @items[n].story == item.story }
-  claim every story: StoryId {
-    if Int(story) < old @stories.size { @status(story) == (old self).status(story) }
-  }
+  claim @has_admitted(old self, bag, chosen, result)
 
   arrived = @clock else panic("the clock is set before an item is admitted")
   item = ItemId(@items.size)
@@ -408,6 +390,36 @@ pub spec fn Ledger.continues(self, before: Ledger) -> Bool {
 // The same, and each item has only moved by its story's being merged.
 pub spec fn Ledger.keeps_together(self, before: Ledger) -> Bool {
   @continues(before) and every n, item in before.items { @resolve(item.story) == @items[n].story }
+}
+
+// Whether all that has happened since `before` is that `admit` has put one item in `joined`.
+pub spec fn Ledger.has_admitted(
+  self,
+  before: Ledger,
+  bag: Bag,
+  chosen: StoryId?,
+  joined: StoryId,
+) -> Bool {
+  original = before.original_of(bag)
+  @keeps_together(before)
+    and @clock == before.clock
+    and @items.size == before.items.size + 1
+    and @status(joined) == :live
+    and @items.last() is some(added)
+    and added.story == joined
+    and added.bag == bag
+    and added.original == (original else ItemId(before.items.size))
+    and added.arrived == @clock
+    and (if original is some(first) {
+      before.story_of(first) == joined
+    } else {
+      joined == (chosen else before.next_story())
+    })
+    and @stories.size == max(before.stories.size, Int(joined) + 1)
+    and (every n, item in before.items { @items[n].story == item.story })
+    and every story: StoryId {
+      if Int(story) < before.stories.size { @status(story) == before.status(story) }
+    }
 }
 
 // Whether these are some of a story's items, but not all, and part no copy from its original.
