@@ -265,6 +265,17 @@ pub fn Stream.add(edit self, at: Moment, terms: [Text]) -> Arrival fails Refusal
         or @status(result.story) != (old self).status(result.story))
   }
 
+  // If merges follow, that's judged by one of the stories that they unite, as it was before.
+  claim if succeeds and result.verdict != :first_report {
+    any joined: StoryId {
+      (old self).ledger.status(joined) == :live
+        and @resolve(joined) == result.story
+        and (result.verdict == :development)
+          == (result.novelty >= @options.development_novelty
+            or @has_changed_status(old self, joined))
+    }
+  }
+
   claim if succeeds { @has_noted(old self, at, terms.sorted()) }
 
   // The nearest item is an earlier one, in a live story.
@@ -319,6 +330,12 @@ pub fn Stream.add(edit self, at: Moment, terms: [Text]) -> Arrival fails Refusal
   }
 
   prove if verdict != :first_report { before.status(joined) == (old self).status(joined) }
+  prove identical(before.notices, (old self).notices)
+  prove if verdict != :first_report and @notices.get(before.notices.size) is some(added) {
+    before.statuses.would_change(joined, added) == (old @statuses).would_change(joined, added)
+  }
+
+  prove if verdict != :first_report { changes_status == @has_changed_status(old self, joined) }
   prove every term: Text { bag.terms.has(term) == terms.has(term) }
 
   // A first report is less similar than `join_similarity` to every story, so it can't merge.
@@ -411,6 +428,7 @@ fn Stream.admit(
   }
 
   claim @ledger.has_admitted(old @ledger, bag, chosen, result.0)
+  claim result.1 == @has_changed_status(old self, result.0)
   claim result.1 == (@status(result.0) != (old self).status(result.0))
   claim if result.1 {
     original is none and any term in bag.terms { @options.status_terms.has(term) }
@@ -600,8 +618,16 @@ pub fn Stream.advance(edit self, time: Moment) -> List<StoryId> {
 
   // Time alone merges nothing.
   claim every story: StoryId { @resolve(story) == (old self).resolve(story) }
+
+  // Nor does a live story's status fade.
   claim every story: StoryId {
     if @ledger.status(story) == :live { @status(story) == (old self).status(story) }
+  }
+
+  claim every story: StoryId, notice: Notice {
+    if @ledger.status(story) == :live {
+      @statuses.would_change(story, notice) == (old @statuses).would_change(story, notice)
+    }
   }
 
   retired = @ledger.advance(time)
@@ -798,6 +824,11 @@ spec fn Stream.has_noted(self, before: Stream, at: Moment, terms: [Text]) -> Boo
       and not added.status.is_empty()
       and @options.is_status_of(added.status, terms)
   }
+}
+
+// Whether that item's notice changes the status that a story had `before`.
+spec fn Stream.has_changed_status(self, before: Stream, story: StoryId) -> Bool {
+  @notices.get(before.notices.size) is some(added) and before.statuses.would_change(story, added)
 }
 
 // Whether these are the status terms among an item's terms, each once and in sorted order.
