@@ -37,6 +37,7 @@ Terms are compared exactly, so fold their case and drop words such as "the" firs
 | `is_live(story)` | Whether it can still gain items. |
 | `members(story)` | Its items, in the order that they arrived. |
 | `vocabulary(story)` | The terms that a live story remembers, heaviest first. The first few make a label. |
+| `status(story)` | A live story's status terms, in sorted order. It's empty if the story has none, has retired or doesn't exist. |
 | `split(items)`, `move(items, story)`, `merge(a, b)` | An editor's corrections. See below. |
 | `kept_apart_from(story)` | The live stories that the stream will never merge it with, lowest first. |
 | `live_stories()`, `item_count()`, `now()` | The live stories, the number of items, and the latest time given. |
@@ -56,10 +57,41 @@ A term weighs more the more often the item has it, and up to half less the more 
 | `forget_after` | 72h | A term is new again when the story hasn't had it for this long. |
 | `retire_after` | 48h | A story retires when nothing has arrived for it for this long. |
 | `max_leap` | 720h | An item that's dated more than this after `now()` is refused. With none, there's no limit. See below. |
+| `status_terms` | `[]` | An item that changes its story's status is a `:development`, however low its novelty. See below. |
 
 A near copy, such as a piece that's sent again with a byline, follows its nearest item even if that story has moved on or another is more similar. Its new terms are those that its nearest item lacks and the story doesn't remember, and their share makes it a development or a repeat as usual. One word counts for more in a short item: four words with a fifth added are at 0.89, so by default that's no near copy, and can be a first report. A longer item can fall short too, if other stories have taken up its words.
 
-It counts terms and doesn't read them, so an item that changes one decisive word is a repeat. That word is still in `new_terms`. The defaults were only tried on made-up feeds, so tune them on yours.
+It counts terms and doesn't read them, so an item that changes one decisive word is a repeat, unless that's a status term. The word is still in `new_terms`. The defaults were only tried on made-up feeds, so tune them on yours.
+
+## Status terms
+"Warning lifted" differs from "warning issued" by one word. Name such words, and a desk that hides repeats still sees the change:
+
+```stet
+import news/stories { Options, Stream }
+
+fn main() {
+  var stream = Stream.new(Options { status_terms: ["issued", "lifted"] })
+  now = Moment.from_seconds(1_800_000_000)
+  _ = stream.advance(now)
+  _ = stream.add(now - 2h, ["japan", "coast", "tsunami", "warning", "issued"])
+
+  arrival = stream.add(now, ["japan", "coast", "tsunami", "warning", "lifted"])
+  Console.print("{arrival.verdict.name}, with novelty {arrival.novelty}")
+  Console.print("the status is now {stream.status(arrival.story).join(", ")}")
+}
+```
+```text
+development, with novelty 0.2
+the status is now lifted
+```
+
+Status terms are compared exactly, and may be listed in any order, or twice.
+- An item's status is the set of status terms that it has.
+- A story's status is that of its latest-dated item that has any, and a tie goes to the later arrival. It doesn't fade, and isn't forgotten. After a merge or a correction, it comes from the items that the story then has.
+- An item that changes the status of the story that it joins is a development. That includes giving the story its first status, and going back to an earlier one. It's judged before any merge that the item causes.
+- Any other item is judged as usual, including one that's dated before the item that the status comes from. So an item that's misdated ahead holds the status until the dates catch up, or an editor takes it out.
+
+**An exact copy is always a repeat, so its arrival never changes a status.** If the first item above is sent again with a later date, it counts as having no status, and the story's stays "lifted". That's so even if the warning really was issued again, in exactly the same terms.
 
 ## Corrections
 Two faults whose tickets share their boilerplate can land in one story. An editor can part them, and the stream won't merge them again:
@@ -116,11 +148,16 @@ These hold for every feed, any corrections and all options.
 **Items and stories**
 - Every accepted item is in exactly one story, and `members` lists it once.
 - A first report begins a new story, and is alone in it. Any other item goes to a story that was already live.
-- An item that joins a story is a development exactly when its `novelty` reaches `development_novelty`.
+- An item that joins a story is a development exactly when its `novelty` reaches `development_novelty`, or it changes that story's status before any merge.
 - An exact copy of an item in a live story is a repeat with no new terms, and goes to that story. Its `nearest` has the same terms.
 - An item whose `nearest` has a similarity of at least `near_copy_similarity` is never a first report, and ends up in that item's story. Finding the nearest item, and their similarity, are only tested.
 - `new_terms` are terms of the item, each once and in sorted order. A first report's are all of its terms.
 - `nearest`, if there is one, is an earlier item of a live story.
+
+**Statuses**
+- An arriving item that changes its story's status, before any merge, is never a repeat.
+- An item's status is exactly its status terms, each once and in sorted order. Only an exact copy can count as having none instead. That it does so only if it would have changed the status is only tested.
+- Through any merges and corrections, `status` is that of the latest-dated item that the story now has, among those with a status. A tie goes to the later arrival. It's empty if there's no such item, or the story isn't live.
 
 **Merges**
 - A story's identifier leads to all the items that it ever led to, through any number of merges, except those that a split or a move has taken.
@@ -146,7 +183,7 @@ These hold for every feed, any corrections and all options.
 
 **Calls**
 - `add`, `advance` and the corrections always end, and no index or count in the package goes out of range.
-- The corrections, `advance`, `members`, `vocabulary`, `live_stories` and `kept_apart_from` never panic. `add` can only panic in the search for the nearest item, which checks on each call that a story that shares a term has an item that does. The rules above are about calls that return.
+- The corrections, `advance`, `members`, `vocabulary`, `status`, `live_stories` and `kept_apart_from` never panic. `add` can only panic in the search for the nearest item, which checks on each call that a story that shares a term has an item that does. The rules above are about calls that return.
 
 ## What's only tested
 The proofs say nothing of what the weights are, so all that depends on them is only tested:
@@ -156,14 +193,16 @@ The proofs say nothing of what the weights are, so all that depends on them is o
 - which stories merge, and which of them keeps its identifier
 - `vocabulary`, and that a story keeps no trace of items that left it
 
-So are the defaults, that no more stories are kept apart than the rules say, the order of `merged` and `retired`, that a copy's `nearest` is the first with those terms, that the search for the nearest item never panics, that weights stay finite, that retired stories' terms are freed, and the times below. Most of these are compared with a plain version (tests/model.tests) on generated feeds and corrections, with every option varied.
+So are the defaults, that status terms change no answer except to turn a repeat into a development, that no more stories are kept apart than the rules say, the order of `merged` and `retired`, that a copy's `nearest` is the first with those terms, that the search for the nearest item never panics, that weights stay finite, that retired stories' terms are freed, and the times below. Most of these are compared with a plain version (tests/model.tests) on generated feeds and corrections, with every option varied.
 
 Options are checked when they're made. It's a panic to give a threshold that isn't above 0 and at most 1, a period that isn't more than zero, or a `merge_similarity` that's less than `join_similarity`.
 
 ## Time and memory
-test/large_feeds.stet times five feeds of 30-term items. With 100,000 items, an item took about 60 µs among 400 live stories, 180 µs among 8,600, 220 µs when a single story held them all, and 190 µs among five stories whose items often mention each other.
+test/large_feeds.stet times six feeds of 30-term items. With 100,000 items, an item took about 60 µs among 400 live stories, 180 µs among 8,600, 220 µs when a single story held them all, and 190 µs among five stories whose items often mention each other.
 
 An item's time grows with the number of live stories, and of their items, that share a term with it. test/item_time.stet checks that it doesn't grow with the rest. But a story that never goes quiet keeps all of its items, and each is a candidate for `nearest`. So if its items keep using the same words, each takes longer than the last: 60,000 such items took 23 s in all. It's worse the more words they share: 30,000 re-runs of one 29-word piece, each with a tag of its own, took about 35 s.
+
+Status terms add little to an item's time, however many are listed and however large its story: about 0.2 µs for a five-term item in a story of five million. Each item that has a status, even an exact copy, takes about 120 bytes more for one status term, until its story retires.
 
 A live story keeps its items' terms. That's about 2 KB for a 30-term item, or 10 KB if no earlier item had any of its terms, and 1 to 2 KB more for one that has exact copies, however many. Once it retires, about 100 bytes an item are kept, so that identifiers keep working. A stream lives in memory, and the same calls in the same order rebuild it.
 
