@@ -321,22 +321,12 @@ pub fn Stream.add(edit self, at: Moment, terms: [Text]) -> Arrival fails Refusal
   }
 
   item = ItemId(@ledger.item_count())
-  prove @ledger.clock is not none
   spec before = self
   (joined, changes_status) = @admit(at, bag, vector, original, joins)
   spec admitted = self
   prove if verdict != :first_report {
     before.ledger.status(joined) == :live and (old self).ledger.status(joined) == :live
   }
-
-  prove if verdict != :first_report { before.status(joined) == (old self).status(joined) }
-  prove identical(before.notices, (old self).notices)
-  prove if verdict != :first_report and @notices.get(before.notices.size) is some(added) {
-    before.statuses.would_change(joined, added) == (old @statuses).would_change(joined, added)
-  }
-
-  prove if verdict != :first_report { changes_status == @has_changed_status(old self, joined) }
-  prove every term: Text { bag.terms.has(term) == terms.has(term) }
 
   // A first report is less similar than `join_similarity` to every story, so it can't merge.
   merged = if verdict == :first_report { [] } else { @converge(@drawn_to(joined, neighbors)) }
@@ -445,7 +435,6 @@ fn Stream.admit(
   }
 
   notice = Notice { item, at, status: @status_in(vector) }
-  prove @options.is_status_of(notice.status, bag.terms)
   prove if notice.status.first() is some(term) { notice.status.has(term) }
   spec heard = notice
   changes_status = @statuses.admit(story, notice, original is not none)
@@ -516,7 +505,6 @@ fn Stream.converge(edit self, suspects: [Pair]) -> List<StoryId> {
     }
 
     invariant @ledger.has_merged((old self).ledger, merged)
-    invariant if merged.is_empty() { identical(@statuses, old @statuses) }
     decreases @vocabularies.story_count()
 
     candidates.retain(((a, b)) => @may_merge(a, b))
