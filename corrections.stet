@@ -242,6 +242,12 @@ fn Stream.hand_over(
   spec divided = @separations
   spec learned = @vocabularies
   spec moved = @statuses
+  prove every story: StoryId, notice: Notice {
+    moved.has(story, notice)
+      == (@notices.has(notice)
+        and @ledger.story_of(notice.item) == story
+        and (story == target or (old self).ledger.status(story) == :live))
+  }
 
   retired = [source, target].filter(story => @ledger.status(story) == :retired)
   prove ledger.is_distinct(retired)
@@ -302,6 +308,23 @@ fn Stream.hand_over(
       @separations.has(one, another)
         or @ledger.status(one) == :retired
         or @ledger.status(another) == :retired
+    }
+  }
+
+  prove every story: StoryId {
+    (@ledger.status(story) == :live)
+      == ((story == target or (old self).ledger.status(story) == :live) and not retired.has(story))
+  }
+
+  prove every one: StoryId, another: StoryId {
+    if @separations.has(one, another) {
+      @ledger.status(one) == :live and @ledger.status(another) == :live
+    }
+  }
+
+  prove every item: ItemId {
+    if @ledger.story_of(item) is some(story) and @ledger.status(story) == :live {
+      @ledger.first_copy(item) is some(first) and learned.lists(story, first)
     }
   }
 
