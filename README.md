@@ -148,19 +148,19 @@ These hold for every feed, any corrections and all options.
 **Items and stories**
 - Every accepted item is in exactly one story, and `members` lists it once.
 - A first report begins a new story, and is alone in it. Any other item goes to a story that was already live.
-- An item that joins a story is a development exactly when its `novelty` reaches `development_novelty`, or it changes that story's status before any merge.
-- An exact copy of an item in a live story is a repeat with no new terms, and goes to that story. Its `nearest` has the same terms.
+- An exact copy of an item is a repeat with no new terms, and goes to that item's story, if the story is still live when the copy arrives. Its `nearest` has the same terms.
 - An item whose `nearest` has a similarity of at least `near_copy_similarity` is never a first report, and ends up in that item's story. Finding the nearest item, and their similarity, are only tested.
 - `new_terms` are terms of the item, each once and in sorted order. A first report's are all of its terms.
 - `nearest`, if there is one, is an earlier item of a live story.
 
-**Statuses**
-- An arriving item that changes its story's status, before any merge, is never a repeat.
-- An item's status is exactly its status terms, each once and in sorted order. Only an exact copy can count as having none instead. That it does so only if it would have changed the status is only tested.
+**Developments and statuses**
+- An item that joins a story is a development exactly when its `novelty` reaches `development_novelty` or it changes that story's status. So an item that changes the status is never a repeat.
+- If the item also causes merges, it's judged before them. The proof then only shows that the verdict is right for one of the stories that merge. That this is the story it joined is only tested.
+- An item's status is its status terms, each once and in sorted order. The exception is an exact copy, which may count as having none, and never changes a status by joining. Which copies count is only tested.
 - Through any merges and corrections, `status` is that of the latest-dated item that the story now has, among those with a status. A tie goes to the later arrival. It's empty if there's no such item, or the story isn't live.
 
 **Merges**
-- A story's identifier leads to all the items that it ever led to, through any number of merges, except those that a split or a move has taken.
+- Through any number of merges, a story's identifier still leads to its items. Only a split or a move takes one away.
 - Once a story is merged, its identifier always leads where its successor's does.
 - An arrival's `merged` lists exactly the stories that the item caused to merge, each once. They were live, and now lead to the item's story. `advance` merges nothing.
 
@@ -170,7 +170,8 @@ These hold for every feed, any corrections and all options.
 - `retired`, and what `advance` returns, list exactly the stories that retired in that call, each once.
 
 **Corrections**
-- A split or a move takes exactly the listed items and those of their story with the same terms. It returns them in order, and they're all in the story that it returns. That's where the next number leads for a split, the named story for a move, and both stories for a merge.
+- A split or a move takes exactly the listed items and those of their story with the same terms. It returns them in order, and they're all in the story that it returns.
+- A split returns the new story, a move its target, and a merge the united story. If that story is merged in the same call, its successor is returned.
 - An item that was taken never again shares a story with one that it left behind, unless a move takes one of them to the other's story, or an editor merges their two stories.
 - `merged` and `retired` list exactly the stories that were merged or that retired in that call, each once. The clock and the number of items don't change.
 - A correction is refused exactly when one of the six reasons applies. The failure is the first of them, and nothing changes.
@@ -193,7 +194,14 @@ The proofs say nothing of what the weights are, so all that depends on them is o
 - which stories merge, and which of them keeps its identifier
 - `vocabulary`, and that a story keeps no trace of items that left it
 
-So are the defaults, that status terms change no answer except to turn a repeat into a development, that no more stories are kept apart than the rules say, the order of `merged` and `retired`, that a copy's `nearest` is the first with those terms, that the search for the nearest item never panics, that weights stay finite, that retired stories' terms are freed, and the times below. Most of these are compared with a plain version (tests/model.tests) on generated feeds and corrections, with every option varied.
+These are only tested too:
+- that status terms change no answer, except to turn a repeat into a development
+- that no more stories are kept apart than the rules say
+- the order of `merged` and `retired`, and that a copy's `nearest` is the first item with those terms
+- that the search for the nearest item never panics, and that weights stay finite
+- the defaults, that retired stories' terms are freed, and the times below
+
+Most of these are compared with a plain version (tests/model.tests) on generated feeds and corrections, with every option varied.
 
 Options are checked when they're made. It's a panic to give a threshold that isn't above 0 and at most 1, a period that isn't more than zero, or a `merge_similarity` that's less than `join_similarity`.
 
