@@ -36,3 +36,46 @@ These follow the rules as they're written, but could hurt a user. The worst is f
 5. **By default, a date that's three days out retires every story.** Add "W issued" at hour 0 and "ferry delays" misdated 72. A copy of "W issued" at hour 1 is then a first report. After a first item that's ten years ahead, no story retires, and later stories' `vocabulary` is empty. After a real gap of over 30 days, every item is refused until `advance` is called.
 6. **A merge can change a status with no development.** Add "a b c d e issued" at hour 0, "v w x y z lifted" at 1, and then "a b c d e v w x y z" twice at 2, the second time with another "z". That last item is a repeat, but it merges the stories, and story 0's status goes from "issued" to "lifted". "a b c d e lifted" at 3 is then a repeat too.
 7. **A misfiled item leaves a trace after it's split off,** despite rule 14 in NOTES.md. Add "W issued" at hour 0, "chile coast tsunami warning resolved" at 1 and "W issued" at 5, and split off item 1. The copy still counts as having no status, so "W lifted", dated 3, makes the status "lifted". Had item 1 never come, it would stay "issued".
+
+## 2027-01-09, of 05d3df1
+Two more bugs, both of time. No wrong answer and no panic. The code is as it was in the review above, whose bug is still open.
+
+### What I tried
+All of it went through a built caller that imports the package.
+- 40 feeds of about 2,000 real Debian changelog entries, against a model of my own. They had late items, copies, status terms, varied options and all three corrections, and ended with up to 1,150 live stories. Every answer agreed.
+- README.md's figures for the memory of live items, copies, statuses, retired items and corrections. They hold, apart from case 5 below.
+- Times when nothing merges: replies among many live stories, long items, ties for the nearest item, short half-lives, and a quiet feed after a burst of a million items.
+- The gaps that README.md and NOTES.md name on status terms, stories that are kept apart, and corrections that retire a story.
+
+### Bug 1: short replies to tickets that share a footer take minutes, though nothing merges
+**Input.** Use the default options, with items 5 s apart. F is a footer of 30 terms. Add 8,000 tickets, each with F and 75 terms that no other has. Then add one reply to each, newest ticket first, leaving out tickets 0 and 1. A reply has F, 10 of its ticket's own terms and 5 that are new.
+
+**Right answer.** Each reply is a repeat in its ticket's story, and nothing merges. That should take seconds. README.md says that an item's time grows with the stories and items that share a term with it. Those are the same if each reply has 30 of its ticket's terms in place of 10, and those longer replies take 3 s in all.
+
+**What it did.** It gave those answers after 271 s, which is 34 ms a reply. README.md gives 180 µs for a 30-term item among 8,600 live stories.
+
+| Tickets | Adding them all | Replies with 30 of their ticket's terms | Replies with 10 |
+|-|-|-|-|
+| 2,000 | 0.16 s | 0.19 s | 8 s |
+| 8,000 | 1.6 s | 2.9 s | 271 s |
+
+It takes a feed in which the footer doesn't draw the stories together. Three drawn feeds of 10,000 tickets and replies with a footer had hundreds of merges, and took under 3 s each.
+
+### Bug 2: one item that's equally near to many others takes minutes
+**Input.** Use the default options. Add 40,000 unrelated alerts, 2 s apart. Alert n has `id{n}` and 9 other terms that no other has. That takes 0.15 s in all. Then add a daily digest, whose terms are the 40,000 ids.
+
+**Right answer.** It's a first report, whose nearest item is item 0. That should take well under a second, since it shares just one term with each story. With `id0` listed twice, which breaks the tie, the same digest takes 0.04 s.
+
+**What it did.** It gave that answer after 72 s. It took 3.8 s for 10,000 alerts and 15 s for 20,000. For 64,000, I stopped it after 500 s on a busy machine.
+
+The item's other terms count too. A digest of 8,000 alerts took 2.6 s, and 79 s with 500,000 more terms that no story has. Alerts of 5 to 15 terms tie less often, and a digest of 40,000 of those took 7.7 s.
+
+### For the owner to decide
+These add to the list above, with the same W and options. C is "chile coast tsunami warning". The worst is first.
+
+1. **A status change that joins the wrong story is hidden, even after an editor's split.** Add "W issued" at hour 0 and "C issued" at 1, which is a repeat, and split it off. Add "W lifted officials say" at 2 and "C lifted officials say" at 4. Chile's all-clear is a repeat in Japan's story, and Chile's status stays "issued".
+2. **A status that's set by mistake hides the real change.** Add "W issued", "W not lifted" and "W lifted", in that order. The status is "lifted" from the second item on, and the real all-clear is a repeat. "Not resolved" does the same to a ticket. So does another subject that shares a word: after "flood warning issued" and "storm warning lifted", "flood warning lifted" is a repeat.
+3. **A footer can send replies to the wrong ticket.** In bug 1's feed, reply to every ticket, oldest first. Only one of the 8,000 replies ends up in a story with its own ticket's number, though only two of them cause merges.
+4. **A split can retire a story for good, so a slip can't be undone.** Add "W issued" at hour 0 and "W sirens" at 40, advance to 50, and split off item 1. Story 0 retires, and its status is gone. `merge` and `move` then refuse to put the item back.
+5. **A burst's memory isn't all given back.** 100,000 items of 30 new terms took 1 GB. After they had all retired, the process still held 350 MB, where README.md's 100 bytes an item would be 10 MB. Later bursts reuse it, so it doesn't build up.
+6. **A very short half-life slows a long story.** I added 20,000 items, 5 minutes apart, that make one story. Each had 10 slowly changing terms and 5 of its own. They took 0.14 s by default, and 12 s with a `half_life` of 1 s. Half as many took 2.2 s.
