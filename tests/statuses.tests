@@ -117,18 +117,51 @@ test "a correction doesn't bring such a copy's status back" {
   expect stream.status(0) == ["lifted"] and stream.status(1).is_empty()
 }
 
-test "an exact copy of the current status makes items dated before it late" {
-  var stream = warning_feed()
-  expect warn(edit stream, "lifted", 5h).verdict == :repeat
-  expect warn(edit stream, "issued agency", 4h).verdict == :repeat
+test "a re-run doesn't hide an all-clear that's dated before it" {
+  var stream = Stream.new(Options { status_terms })
+  _ = warn(edit stream, "issued", 0h)
+  expect warn(edit stream, "issued", each(3h, 24h)).verdict == :repeat
+  lifted = warn(edit stream, "lifted", 2h)
+  expect lifted.verdict == :development and lifted.new_terms == ["lifted"] and lifted.novelty == 0.2
   expect stream.status(0) == ["lifted"]
 }
 
-test "a late copy gives the status once the later items have left" {
+test "an exact copy of the current status makes no item late" {
+  var stream = warning_feed()
+  expect warn(edit stream, "lifted", 5h).verdict == :repeat
+  expect warn(edit stream, "issued agency", 4h).verdict == :development
+  expect stream.status(0) == ["issued"]
+}
+
+test "a late copy doesn't give the status once the later items have left" {
   var stream = warning_feed()
   resolved = warn(edit stream, "resolved", 5h)
   expect warn(edit stream, "issued", 3h).verdict == :repeat
   _ = stream.split([resolved.item])
+  expect stream.status(0) == ["lifted"] and stream.status(1) == ["resolved"]
+}
+
+test "a copy doesn't give the status in a merge" {
+  var stream = Stream.new(Options { status_terms })
+  _ = warn(edit stream, "issued", 0h)
+  _ = hear(edit stream, "ferry delays resolved", 2h)
+  _ = warn(edit stream, "issued", 3h)
+  _ = stream.merge(0, 1)
+  expect stream.status(0) == ["resolved"]
+}
+
+test "a warning that's issued again in the same words is a repeat" {
+  var stream = warning_feed()
+  expect warn(edit stream, "issued", 6h).verdict == :repeat
+  expect stream.status(0) == ["lifted"]
+}
+
+test "with a bulletin number, it's a development" {
+  var stream = Stream.new(Options { status_terms })
+  _ = warn(edit stream, "issued b1", 0h)
+  _ = warn(edit stream, "lifted b2", 2h)
+  again = warn(edit stream, "issued b3", 6h)
+  expect again.verdict == :development and again.new_terms == ["b3"]
   expect stream.status(0) == ["issued"]
 }
 
