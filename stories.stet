@@ -122,6 +122,8 @@ pub type Stream {
     if @separations.has(a, b) { @ledger.status(a) == :live and @ledger.status(b) == :live }
   }
   claim every term: Text { @status_terms.has(term) == @options.status_terms.has(term) }
+  // No exact copy has a notice, so none gives a story its status or makes another item late.
+  claim every notice in @notices { @ledger.first_copy(notice.item) == notice.item }
   // A live story has the notices of exactly the items that it has now, and any other has none.
   claim every notice in @notices { Int(notice.item) < @ledger.item_count() }
   claim every story: StoryId, notice: Notice {
@@ -291,7 +293,7 @@ pub fn Stream.add(edit self, at: Moment, terms: [Text]) -> Arrival fails Refusal
     result.verdict != :first_report and @story_of(nearest.item) == result.story
   }
 
-  // An exact copy of an item in a live story is a repeat, and goes to that story.
+  // An exact copy of an item in a live story is a repeat, goes to that story, and has no status.
   claim if succeeds {
     every earlier: ItemId {
       if (old self).ledger.had_terms(earlier, terms)
@@ -300,6 +302,7 @@ pub fn Stream.add(edit self, at: Moment, terms: [Text]) -> Arrival fails Refusal
         result.verdict == :repeat
           and result.story == story
           and result.new_terms.is_empty()
+          and identical(@notices, (old self).notices)
           and result.nearest is some(original)
           and @ledger.had_terms(original.item, terms)
       }

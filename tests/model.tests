@@ -84,7 +84,8 @@ pub fn Model.remembers(self, story: StoryId, term: Str, time: Moment) -> Bool {
 
 pub fn Model.status(self, story: StoryId) -> List<Text> {
   if not @live.has(story) { return [] }
-  with_status = @items.filter(item => item.story == story and not item.status.is_empty())
+  with_status =
+    @items.filter(item => item.story == story and not item.is_copy and not item.status.is_empty())
 
   // The sort is stable, so of those that tie, the last is the one that arrived last.
   with_status.sorted_by(item => item.at).last()?.status else []
@@ -217,9 +218,7 @@ pub fn Model.add(edit self, at: Moment, terms: [Text]) -> Arrival {
   status = counts.keys().filter(term => @options.status_terms.has(term)).sorted()
   status_before = @status(story)
   @items.push(Item { at, arrived, counts, weights, is_copy: original is not none, status, story })
-  if verdict == :repeat and @status(story) != status_before {
-    if original is none { verdict = :development } else { @items[Int(item)].status.clear() }
-  }
+  if verdict == :repeat and @status(story) != status_before { verdict = :development }
 
   merged = @merge_all()
   Arrival { item, story: @resolve(story), verdict, new_terms, novelty, nearest, merged, retired }
