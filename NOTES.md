@@ -1,9 +1,7 @@
 # Notes
 
 ## Open questions about the spec
-**Should an exact copy be able to change a story's status?** Take "warning issued", "warning lifted", and then "warning issued" again, word for word and dated last. The ticket on status terms makes that a change of status, and so never a repeat. SPEC.md says that an exact copy is always a repeat, and the ticket doesn't name that rule.
-
-For now it's a repeat and the status stays "lifted", so rules 3 and 16 both hold. What gives way, for such a copy alone, is that the status is the latest-dated item's. That suits an old piece that's sent again. But a warning that really is issued again in the very same words is missed, until an item says so in other words. To report it, rule 3 would need an exception.
+None.
 
 ## Rules that must always hold
 1. Every accepted item belongs to exactly one story, through any corrections.
@@ -24,6 +22,7 @@ For now it's a repeat and the status stays "lifted", so rules 3 and 16 both hold
 16. An arriving item that changes its story's status is never a repeat. That's judged before any merge that it causes.
 17. Through any merges and corrections, a story's status comes only from the items that it now has.
 18. Status terms change no other answer, except to turn a repeat into a development.
+19. An exact copy never gives a story its status, and never makes another item late.
 
 ## Other rules
 - Only items in live stories can be `nearest`. A retired story's terms are dropped.
@@ -48,5 +47,4 @@ For now it's a repeat and the status stays "lifted", so rules 3 and 16 both hold
 - A story that gets items is kept apart before any story retires, and stories retire before any merge. So a story that retires in a move still passes on those that it was kept apart from.
 - A split of only old items makes a story that retires in that call. It still takes the next number, and is the one returned.
 - Being kept apart only stops merges. An arriving item can join either story.
-- An exact copy that would change its story's status counts as having none, even after a merge or a correction. Any other copy has its status like any item, so a copy of the current status makes items dated before it late.
 - A merge or a correction can change a story's status with no development to show it. So can a repeat, by a merge that it causes.

@@ -86,12 +86,14 @@ the status is now lifted
 ```
 
 Status terms are compared exactly, and may be listed in any order, or twice.
-- An item's status is the set of status terms that it has.
+- An item's status is the set of status terms that it has. An exact copy has none.
 - A story's status is that of its latest-dated item that has any, and a tie goes to the later arrival. It doesn't fade, and isn't forgotten. After a merge or a correction, it comes from the items that the story then has.
 - An item that changes the status of the story that it joins is a development. That includes giving the story its first status, and going back to an earlier one. It's judged before any merge that the item causes.
 - Any other item is judged as usual, including one that's dated before the item that the status comes from. So an item that's misdated ahead holds the status until the dates catch up, or an editor takes it out.
 
-**An exact copy is always a repeat, so its arrival never changes a status.** If the first item above is sent again with a later date, it counts as having no status, and the story's stays "lifted". That's so even if the warning really was issued again, in exactly the same terms.
+**An exact copy is always a repeat, and never counts toward a status,** whatever its date and whatever merges or corrections follow. Its original counts, by its own date. So a re-run of "issued" doesn't hide an all-clear that arrives after it with an earlier date.
+
+**If your alerts reuse their words, add a bulletin number as a term.** If the warning above really is issued again, in exactly the same terms, that's a repeat and the status stays "lifted". With "b1", "b2" and "b3" added to the three in turn, the last is a development, and the status is "issued". Give a re-run the same number as its original.
 
 ## Corrections
 Two faults whose tickets share their boilerplate can land in one story. An editor can part them, and the stream won't merge them again:
@@ -156,7 +158,7 @@ These hold for every feed, any corrections and all options.
 **Developments and statuses**
 - An item that joins a story is a development exactly when its `novelty` reaches `development_novelty` or it changes that story's status. So an item that changes the status is never a repeat.
 - If the item also causes merges, it's judged before them. The proof then only shows that the verdict is right for one of the stories that merge. That this is the story it joined is only tested.
-- An item's status is its status terms, each once and in sorted order. The exception is an exact copy, which may count as having none, and never changes a status by joining. Which copies count is only tested.
+- An item's status is its status terms, each once and in sorted order. An exact copy has none, so it never gives a story its status or makes another item late.
 - Through any merges and corrections, `status` is that of the latest-dated item that the story now has, among those with a status. A tie goes to the later arrival. It's empty if there's no such item, or the story isn't live.
 
 **Merges**
@@ -210,7 +212,7 @@ test/large_feeds.stet times six feeds of 30-term items. With 100,000 items, an i
 
 An item's time grows with the number of live stories, and of their items, that share a term with it. test/item_time.stet checks that it doesn't grow with the rest. But a story that never goes quiet keeps all of its items, and each is a candidate for `nearest`. So if its items keep using the same words, each takes longer than the last: 60,000 such items took 23 s in all. It's worse the more words they share: 30,000 re-runs of one 29-word piece, each with a tag of its own, took about 35 s.
 
-Status terms add little to an item's time, however many are listed and however large its story: about 0.2 µs for a five-term item in a story of five million. Each item that has a status, even an exact copy, takes about 120 bytes more for one status term, until its story retires.
+Status terms add little to an item's time, however many are listed and however large its story: about 0.2 µs for a five-term item in a story of five million. Each item that has a status takes about 120 bytes more for one status term, until its story retires.
 
 A live story keeps its items' terms. That's about 2 KB for a 30-term item, or 10 KB if no earlier item had any of its terms, and 1 to 2 KB more for one that has exact copies, however many. Once it retires, about 100 bytes an item are kept, so that identifiers keep working. A stream lives in memory, and the same calls in the same order rebuild it.
 

@@ -102,7 +102,7 @@ pub type Stream {
   // Those of the options, so that an item's time doesn't depend on how many there are.
   status_terms: Set<Text>,
   statuses: Statuses,
-  // The notice of every item that counts as having a status.
+  // The notice of every item that has a status.
   notices: ProofOnly<List<Notice>> = proof_only([]),
 }
   claim @ledger.retire_after == @options.retire_after
@@ -432,15 +432,16 @@ fn Stream.admit(
   item = ItemId(@ledger.item_count())
   story = @ledger.admit(bag, chosen)
   if original is some(first) {
+    // A copy's date only says when it was sent again, so it has no say in the status.
     @vocabularies.learn_copy(story, first, vector, at)
-  } else {
-    @vocabularies.learn(story, item, vector, at)
+    return (story, false)
   }
 
+  @vocabularies.learn(story, item, vector, at)
   notice = Notice { item, at, status: @status_in(vector) }
   prove if notice.status.first() is some(term) { notice.status.has(term) }
   spec heard = notice
-  changes_status = @statuses.admit(story, notice, original is not none)
+  changes_status = @statuses.admit(story, notice)
   @notices = proof_only(if @statuses.has(story, heard) { @notices + [heard] } else { @notices })
   (story, changes_status)
 }
@@ -777,7 +778,8 @@ pub fn Stream.vocabulary(self, story: StoryId) -> List<WeightedTerm> {
 }
 
 // Returns the status terms of a live story's latest-dated item that has any, in sorted order. A tie
-// goes to the later arrival. An exact copy doesn't count if it would have changed the status.
+// goes to the later arrival. An exact copy never counts, so if your alerts reuse their words, add
+// a bulletin number as a term.
 pub fn Stream.status(self, story: StoryId) -> List<Text> {
   claim never panics
   claim (result.is_empty() and every notice: Notice { not @has_notice(story, notice) })

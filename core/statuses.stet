@@ -32,14 +32,13 @@ pub fn Statuses.current(self, story: StoryId) -> [Text] {
 }
 
 // Records an item that has just joined a story, and returns whether it changed the status.
-pub fn Statuses.admit(edit self, story: StoryId, take notice: Notice, is_copy: Bool) -> Bool {
+pub fn Statuses.admit(edit self, story: StoryId, take notice: Notice) -> Bool {
   proved require every known: Notice {
     if @has(story, known) { known.item < notice.item }
   }
 
-  spec would_change = (old self).would_change(story, old notice)
-  spec counts = not (old notice).status.is_empty() and not (is_copy and would_change)
-  claim result == (would_change and not is_copy)
+  spec counts = not (old notice).status.is_empty()
+  claim result == (old self).would_change(story, old notice)
   claim result == (@current(story) != (old self).current(story))
   claim every other: StoryId, known: Notice {
     @has(other, known)
@@ -53,8 +52,6 @@ pub fn Statuses.admit(edit self, story: StoryId, take notice: Notice, is_copy: B
     true
   }
 
-  // An exact copy is always a repeat, and a repeat never changes the status.
-  if is_change and is_copy { return false }
   @add(story, notice)
   is_change
 }

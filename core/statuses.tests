@@ -5,17 +5,17 @@ fn notice_of(item: ItemId, hour: Int, term: Str) -> Notice {
 // Story 0 is "lifted" since hour 2, and story 1 is "resolved" since hour 1.
 fn two_stories() -> Statuses {
   var statuses = Statuses.new()
-  expect statuses.admit(0, notice_of(0, 0, "issued"), false)
-  expect statuses.admit(0, notice_of(1, 2, "lifted"), false)
-  expect statuses.admit(1, notice_of(2, 1, "resolved"), false)
+  expect statuses.admit(0, notice_of(0, 0, "issued"))
+  expect statuses.admit(0, notice_of(1, 2, "lifted"))
+  expect statuses.admit(1, notice_of(2, 1, "resolved"))
   statuses
 }
 
-test "another status is a change, unless it's dated earlier or is an exact copy's" {
-  (hour, is_copy) = (each(1, 2, 3), each(false, true))
+test "another status is a change, unless it's dated earlier" {
+  hour = each(1, 2, 3)
   var statuses = two_stories()
-  is_change = statuses.admit(0, notice_of(3, hour, "issued"), is_copy)
-  expect is_change == (hour >= 2 and not is_copy)
+  is_change = statuses.admit(0, notice_of(3, hour, "issued"))
+  expect is_change == (hour >= 2)
   expect statuses.current(0) == [if is_change { "issued" } else { "lifted" }]
 }
 
@@ -34,7 +34,7 @@ test "a story that loses its latest notice goes back to the one before" {
 
 test "nothing is kept for a removed story, or for an item with no status" {
   var statuses = two_stories()
-  expect not statuses.admit(2, Notice { item: 3, at: Moment.epoch(), status: [] }, false)
+  expect not statuses.admit(2, Notice { item: 3, at: Moment.epoch(), status: [] })
   for n in 0..2 { statuses.remove(StoryId(n)) }
   expect statuses.notices.is_empty()
 }
