@@ -27,6 +27,8 @@ most like item 0
 
 Terms are compared exactly, so fold their case and drop words such as "the" first. demo/main.stet does that for a few days of headlines. Run it with `stet run demo/main.stet`.
 
+**Drop footers, signatures and other boilerplate too.** The terms can't tell a footer from a subject, and one that every story has still counts for half. So a shared footer can fold unrelated items into one story, and nothing warns you. Nine drawn feeds of 2,000 unrelated tickets with the same 12-term footer each ended as about 1,100 stories, or as a single one. Without the footer, each made 2,000.
+
 ## Calls
 | Call | What it does |
 |-|-|

@@ -174,6 +174,9 @@ pub fn Stream.new(options: Options = Options {}) -> Stream {
 
 // Sorts one item into a story. Terms are compared exactly as they're spelled, and their order
 // doesn't matter. An item may be late, and its terms then start out partly faded.
+//
+// Drop footers, signatures and other boilerplate first. They count as a shared subject, and can
+// fold unrelated items into one story.
 pub fn Stream.add(edit self, at: Moment, terms: [Text]) -> Arrival fails Refusal {
   claim terminates
 

@@ -150,6 +150,17 @@ test "terms that many stories have don't tie items together" {
   expect stream.hear("the of budget vote").verdict == :first_report
 }
 
+test "but a footer that's left in can fold unrelated tickets into one story" {
+  (footer, story_count) = each(("a b c d e f g h i j k l", 1), ("", 20))
+  var stream = Stream.new()
+  for n in 0..20 {
+    own = List.filled_by(if n % 2 == 0 { 30 } else { 5 }, i => "t{n}w{i}")
+    _ = stream.hear("{own.join(" ")} {footer}")
+  }
+
+  expect stream.live_stories().size == story_count
+}
+
 test "a subject that has split into many stories can still gather items" {
   var stream = Stream.new()
   for n in 0..100 {

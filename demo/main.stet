@@ -23,6 +23,7 @@ const feed: List<(Int, Text)> = [
 const stop_words: List<Text> = ["a", "as", "in", "is", "of", "over", "the", "to", "with"]
 
 // The package compares terms exactly, so it's for the caller to fold case and drop small words.
+// Headlines have no footers or signatures, but tickets do, and those should be dropped too.
 fn terms_of(headline: Str) -> List<Text> {
   unicode
     .split_where(headline, c => not unicode.is_letter(c) and not unicode.is_digit(c))
