@@ -350,6 +350,19 @@ test "one item can merge several stories" {
   expect bridge.story == 0 and bridge.merged == [1, 2] and stream.live_stories() == [0]
 }
 
+test "a short ticket merges the tickets that share its footer, closest first" {
+  footer = List.filled_by(12, i => "f{i}")
+  var stream = Stream.new()
+  for n in 0..4000 {
+    own = List.filled_by(if n < 2 { 60 } else { 12 }, i => "t{n}w{i}")
+    expect stream.add(start + n * 5s, own + footer).verdict == :first_report
+  }
+
+  arrival = stream.add(start + 4000 * 5s, footer + ["help"])
+  expect arrival.story == 2
+  expect arrival.merged == List.filled_by(3997, n => StoryId(n + 3)) + [0, 1]
+}
+
 test "an item that's more than max_leap ahead is refused, and advance crosses a real gap" {
   var stream = Stream.new(Options { max_leap: 24h })
   first = stream.hear("quake hits coast", 1000h)

@@ -1,12 +1,20 @@
 // Checks that a call that sets off many merges takes no more than five times as long as adding the
 // tickets that it merges. It exits with 1 if one takes longer, or gives the wrong answer.
-import stories { Resemblance, Stream }
+import random
+import stories { Arrival, Resemblance, Stream }
+
+table Cause     | title: Str {
+  short_tickets | "short tickets"
+  split         | "a split"
+  move          | "a move"
+  merges        | "an editor's merges"
+}
 
 const gap = 5s
 
 fn words(prefix: Str, count: Int) -> List<Text> { List.filled_by(count, n => "{prefix}w{n}") }
 
-fn add(edit stream: Stream, terms: [Text]) -> stories.Arrival {
+fn add(edit stream: Stream, terms: [Text]) -> Arrival {
   stream.add((stream.now() else Moment.epoch()) + gap, terms)
 }
 
@@ -15,7 +23,7 @@ fn one_ticket_merges_all(ticket_count: Int) -> Bool {
   var stream = Stream.new()
   began = Clock.monotonic()
   for n in 0..ticket_count {
-    _ = add(edit stream, copy footer + words("t{n}", if n < 2 { 60 } else { 12 }))
+    _ = add(edit stream, words("t{n}", if n < 2 { 60 } else { 12 }) + copy footer)
   }
 
   added = Clock.monotonic()
@@ -31,6 +39,68 @@ fn one_ticket_merges_all(ticket_count: Int) -> Bool {
     and merging <= 5 * adding
 }
 
+// Puts the bare footer in story 0, as item 0 and its copies, among enough else to hide it.
+fn misfile(edit stream: Stream, footer: [Text]) {
+  for _ in 0..5 { _ = add(edit stream, footer) }
+  for _ in 0..50 { _ = add(edit stream, ["other"]) }
+  _ = stream.merge(0, 1)
+}
+
+// Each cause makes a story that's mostly the footer. Returns the number of stories that then merge.
+fn set_off(edit stream: Stream, cause: Cause, footer: [Text]) -> Int {
+  live = stream.live_stories().reversed()
+  match cause {
+    :short_tickets => for n in 0..3 { _ = add(edit stream, ["help{n}"] + copy footer) }
+    :split => _ = stream.split([0])
+    :move => _ = stream.move([0], live[0])
+    :merges => for story in live[1..100] {
+      if stream.merge(live[0], story).merged.size > 1 { break }
+    }
+  }
+
+  live.size - stream.live_stories().size
+}
+
+// A ticket has from 1 to `spread` times as many terms of its own as its footer has, and the longer
+// ones never merge. It also has a product's name, which some others share.
+fn drawn_feed_is_quick(edit rng: random.Rng, cause: Cause, spread: Int) -> Bool {
+  (ticket_count, footer) = (1500 + rng.below(1500), words("footer", 12 + rng.below(30)))
+  var stream = Stream.new()
+  if cause is :split | :move { misfile(edit stream, footer) }
+  began = Clock.monotonic()
+  for n in 0..ticket_count {
+    // Until a few stories have the footer, it weighs enough to join tickets of the usual length.
+    extra = if n < 10 { 4 * footer.size } else { rng.below((spread - 1) * footer.size + 1) }
+    own = words("t{n}", footer.size + extra) + ["product{rng.below(100)}"]
+    _ = add(edit stream, own + copy footer)
+  }
+
+  adding = Clock.monotonic() - began
+
+  // It takes the best of three, so that other work on the machine doesn't decide the answer.
+  var times = List<Duration>(), merge_count = 0
+  for _ in 0..3 {
+    var trial = copy stream
+    trial_began = Clock.monotonic()
+    merge_count = set_off(edit trial, cause, footer)
+    times.push(Clock.monotonic() - trial_began)
+  }
+
+  merging = times.sorted()[0]
+  Console.print(
+    "{ticket_count} drawn tickets: added in {adding}, {merge_count} merged by {cause.title} in {merging}"
+  )
+
+  merge_count > ticket_count / 10 and merging <= 5 * adding
+}
+
 fn main() -> u8 {
-  if one_ticket_merges_all(16_000) { 0 } else { 1 }
+  var rng = random.new(1), failures = 0
+  for cause in Cause.all {
+    for spread in [1, 2] {
+      failures += Int(not drawn_feed_is_quick(edit rng, cause, spread))
+    }
+  }
+
+  if one_ticket_merges_all(16_000) and failures == 0 { 0 } else { 1 }
 }

@@ -280,3 +280,36 @@ test "drawn feeds with status terms agree with the plain version through correct
   options = Options { status_terms, retire_after: 2h, development_novelty: 0.6 }
   _ = compare_corrected_feed(seed, options, each(0s, 1m), 24)
 }
+
+// Tickets of uneven length, with either or both of two footers, and now and then a short one or a
+// correction. Returns the stories that each call merged.
+fn compare_footer_feed(seed: u64, options: Options, tick: Duration) -> List<List<StoryId>> {
+  var rng = random.new(seed), pair = Pair.new(options), merges = List<List<StoryId>>()
+  footers: List<List<Text>> = [["a", "b", "c"], ["x", "y", "z"], ["a", "b", "c", "x", "y", "z"]]
+  for n in 0..36 {
+    is_short = n >= 20 and rng.below(3) == 0
+    length = if is_short { rng.below(2) } else { 4 + rng.below(4) }
+    terms = List.filled_by(length, _ => "w{rng.below(150)}") + footers[rng.below(5) / 2]
+    ticks = if rng.below(5) == 0 { -rng.below(30) } else { rng.below(3) }
+    if pair.add(ticks * tick, terms) is some(arrival) { merges.push(arrival.merged) }
+    if is_short and pair.correct(pair.draw_request(edit rng)) is some(correction) {
+      merges.push(correction.merged)
+    }
+  }
+
+  pair.compare_state()
+  merges
+}
+
+// With the short half-life, stories that merge can be hundreds of half-lives apart.
+test "feeds with footers agree with the plain version, however many merges a call sets off" {
+  options = Options { half_life: each(1s, 12h), join_similarity: 0.35, merge_similarity: 0.35 }
+  tick = each(0s, 1m)
+  var longest = 0
+  for seed in 0..6 {
+    merges = compare_footer_feed(u64(seed), options, tick)
+    for merged in merges { longest = max(longest, merged.size) }
+  }
+
+  expect longest >= 5
+}
