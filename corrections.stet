@@ -117,8 +117,8 @@ pub fn Stream.merge(edit self, a: StoryId, b: StoryId) -> Correction fails Corre
   second = @ledger.successor(b)
   if first == second { fail :same_story }
 
-  (absorbed, drawn) = @unite(first, second)
-  merged = [absorbed] + @converge(drawn)
+  Union { survivor, absorbed, neighbors, .. } = @unite(first, second)
+  merged = [absorbed] + @converge([@drawn_to(survivor, neighbors)])
   prove every story: StoryId {
     merged.has(story) == (story == absorbed or merged[1..].has(story))
   }
@@ -188,7 +188,7 @@ fn Stream.transfer(edit self, taken: Set<ItemId>, source: StoryId, chosen: Story
   }
 
   (target, retired) = @hand_over(taken, source, chosen)
-  merged = @converge(@close_pairs(source) + @close_pairs(target))
+  merged = @converge([@close_to(source), @close_to(target)])
   Correction { story: @ledger.successor(target), items: in_order(taken), merged, retired }
 }
 
@@ -331,10 +331,10 @@ fn Stream.hand_over(
   (target, retired)
 }
 
-// Returns the pairs with this story in them that may reach `merge_similarity`.
-fn Stream.close_pairs(self, story: StoryId) -> List<Pair> {
-  if @ledger.status(story) != :live { return [] }
-  @vocabularies.close_to(story, @options.merge_similarity).map(other => (story, other))
+// Returns the suspects for a story that may have changed in any way.
+fn Stream.close_to(self, story: StoryId) -> Suspects {
+  if @ledger.status(story) != :live { return Suspects { story, others: [] } }
+  Suspects { story, others: @vocabularies.close_to(story, @options.merge_similarity) }
 }
 
 fn in_order(items: Set<ItemId>) -> List<ItemId> {

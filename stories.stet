@@ -7,10 +7,11 @@ must only panic explicitly
 
 part corrections
 
+import ./core/contenders { Contenders }
 import ./core/ledger { Bag, Ledger }
 import ./core/separations { Separations }
 import ./core/statuses { Notice, Statuses }
-import ./core/vocabularies { Addition, Neighbor, Pair, Vector, Vocabularies }
+import ./core/vocabularies { Addition, Neighbor, Shares, Vector, Vocabularies }
 
 // Items are numbered from 0, in the order that they were accepted, so `Int(item)` is an index into
 // your own list of them.
@@ -335,7 +336,7 @@ pub fn Stream.add(edit self, at: Moment, terms: [Text]) -> Arrival fails Refusal
   }
 
   // A first report is less similar than `join_similarity` to every story, so it can't merge.
-  merged = if verdict == :first_report { [] } else { @converge(@drawn_to(joined, neighbors)) }
+  merged = if verdict == :first_report { [] } else { @converge([@drawn_to(joined, neighbors)]) }
   story = @ledger.successor(joined)
   prove @ledger.has_merged(admitted.ledger, merged)
   prove @ledger.keeps_together(admitted.ledger)
@@ -466,19 +467,21 @@ fn Stream.refusal(self, at: Moment, terms: [Text]) -> Refusal? {
   if leap > (try @options.max_leap) { :too_far_ahead(leap) } else { none }
 }
 
-// Returns the pairs that may reach `merge_similarity` when a story gains weights that have these
-// neighbors.
-fn Stream.drawn_to(self, story: StoryId, neighbors: [Neighbor]) -> List<Pair> {
-  claim every pair in result { pair.0 == story }
+// A story that has changed, and the others whose similarity to it may now reach `merge_similarity`.
+type Suspects { story: StoryId, others: List<StoryId> }
 
-  vocabularies.drawn_closer(neighbors, story, @options.merge_similarity)
-    .map(other => (story, other))
+// Returns the suspects when a story gains weights that have these neighbors.
+fn Stream.drawn_to(self, story: StoryId, neighbors: [Neighbor]) -> Suspects {
+  Suspects { story, others: vocabularies.drawn_closer(neighbors, story, @options.merge_similarity) }
 }
 
 // Merges the stories that have converged, closest pair first, so that again no two that may merge
 // reach `merge_similarity`. `suspects` has to include each pair that reaches it now. Returns the
 // stories that were merged into others.
-fn Stream.converge(edit self, suspects: [Pair]) -> List<StoryId> {
+//
+// If several stories have changed, they have to be kept apart from each other. Then whatever one of
+// them merges with is out of the others' reach, so their contenders stay right.
+fn Stream.converge(edit self, suspects: [Suspects]) -> List<StoryId> {
   claim @now() == (old self).now() and @item_count() == (old self).item_count()
   claim @ledger.has_merged((old self).ledger, result)
   claim @ledger.keeps_together((old self).ledger)
@@ -488,14 +491,14 @@ fn Stream.converge(edit self, suspects: [Pair]) -> List<StoryId> {
 
   claim if result.is_empty() { identical(@statuses, old @statuses) }
 
-  // If the suspects all have one story in common, every merge is with that story.
-  claim every hub: StoryId {
-    if every pair in suspects { pair.0 == hub } {
-      every story in result { @ledger.successor(story) == @ledger.successor(hub) }
-    }
+  // If only one story has changed, every merge is with that story.
+  claim if suspects is [only] {
+    every story in result { @ledger.successor(story) == @ledger.successor(only.story) }
   }
 
-  var merged = List<StoryId>(), candidates = Set.of(suspects)
+  var merged = List<StoryId>()
+  var contests = suspects.map(each => Contenders.new(each.story))
+  for n, each in suspects { @measure(edit contests[n], each.others) }
   loop {
     // Only stories that aren't kept apart are merged here.
     invariant @keeps_parted(old self)
@@ -504,27 +507,65 @@ fn Stream.converge(edit self, suspects: [Pair]) -> List<StoryId> {
       if (old self).is_live(story) { @is_live(story) }
     }
 
-    invariant every hub: StoryId {
-      if every pair in suspects { pair.0 == hub } {
-        (every story in merged { @ledger.successor(story) == @ledger.successor(hub) })
-          and every pair in candidates { @ledger.successor(pair.0) == @ledger.successor(hub) }
-      }
+    invariant contests.size == suspects.size
+    invariant if suspects is [only] {
+      (every story in merged { @ledger.successor(story) == @ledger.successor(only.story) })
+        and @ledger.successor(contests[0].story) == @ledger.successor(only.story)
     }
 
     invariant @ledger.has_merged((old self).ledger, merged)
     decreases @vocabularies.story_count()
 
-    candidates.retain(((a, b)) => @may_merge(a, b))
-    (a, b) = @vocabularies.closest_pair(candidates, @options.merge_similarity) else return merged
-    prove @may_merge(a, b)
-    prove candidates.has((a, b))
+    (n, other) = @closest_pair(contests) else return merged
+    story = contests[n].story
+    prove @may_merge(story, other)
     spec before = self
-    (absorbed, drawn) = @unite(a, b)
-    prove before.ledger.successor(a) == a and before.ledger.successor(b) == b
-    prove @ledger.successor(absorbed) == @ledger.successor(a)
+    Union { survivor, absorbed, neighbors, shares } = @unite(story, other)
+    prove before.ledger.successor(story) == story and before.ledger.successor(other) == other
+    prove @ledger.successor(absorbed) == @ledger.successor(story)
     merged.push(absorbed)
-    candidates.extend(drawn)
+
+    // Starting over is rare, since a story at least doubles its items when it's absorbed.
+    if survivor == story {
+      contests[n].absorb(absorbed, neighbors, shares)
+    } else {
+      contests[n] = Contenders.new(survivor)
+    }
+
+    @measure(edit contests[n], @drawn_to(survivor, neighbors).others)
   }
+}
+
+// Adds these to a story's contenders, apart from those that it has or may not merge with.
+fn Stream.measure(edit self, edit contenders: Contenders, others: [StoryId]) {
+  claim contenders.story == (old contenders).story
+  claim identical(self, Stream { ..old self, vocabularies: @vocabularies })
+  claim @vocabularies.story_count() == (old @vocabularies).story_count()
+
+  story = contenders.story
+  for other in others.filter(other => not contenders.has(other) and @may_merge(story, other)) {
+    contenders.add(other, @vocabularies.similarity(story, other))
+  }
+}
+
+// Returns the most similar pair that may merge, if it reaches `merge_similarity`, as a position in
+// the list and one of the contenders there. A tie goes to the pair with the oldest story, and then
+// by the other.
+fn Stream.closest_pair(self, contests: [Contenders]) -> (Size, StoryId)? {
+  claim if result is some((n, other)) { n < contests.size and @may_merge(contests[n].story, other) }
+
+  var pairs = List<(Size, StoryId, contenders.Contender)>()
+  for n, contest in contests {
+    story = contest.story
+    closest = contest.closest(@options.merge_similarity, other => @may_merge(story, other))
+    if closest is some(other) { pairs.push((n, story, other)) }
+  }
+
+  (n, _, best) = try pairs.min_by(((_, story, other)) => {
+    (-other.similarity, min(story, other.story), max(story, other.story))
+  })
+
+  (n, best.story)
 }
 
 fn Stream.may_merge(self, a: StoryId, b: StoryId) -> Bool {
@@ -534,30 +575,31 @@ fn Stream.may_merge(self, a: StoryId, b: StoryId) -> Bool {
     and not @separations.has(a, b)
 }
 
-// Merges two live stories. Returns the one that's absorbed, and the pairs that may reach
-// `merge_similarity` as a result.
-fn Stream.unite(edit self, a: StoryId, b: StoryId) -> (StoryId, List<Pair>) {
+// What came of a merge. The neighbors are those that the absorbed story had.
+type Union { survivor: StoryId, absorbed: StoryId, neighbors: List<Neighbor>, shares: Shares }
+
+// Merges two live stories.
+fn Stream.unite(edit self, a: StoryId, b: StoryId) -> Union {
   proved require a != b, @ledger.status(a) == :live, @ledger.status(b) == :live
-  claim result.0 == a or result.0 == b
-  spec other = if result.0 == a { b } else { a }
+  claim (result.survivor == a and result.absorbed == b)
+    or (result.survivor == b and result.absorbed == a)
   claim @now() == (old self).now() and @item_count() == (old self).item_count()
   claim @ledger.keeps_together((old self).ledger)
   claim @vocabularies.story_count() == (old self).vocabularies.story_count() - 1
   claim every story: StoryId {
     @ledger.status(story)
-      == if story == result.0 { :merged } else { (old self).ledger.status(story) }
+      == if story == result.absorbed { :merged } else { (old self).ledger.status(story) }
   }
 
   claim every story: StoryId {
     @ledger.successor(story)
-      == if (old self).ledger.successor(story) == result.0 {
-        other
+      == if (old self).ledger.successor(story) == result.absorbed {
+        result.survivor
       } else {
         (old self).ledger.successor(story)
       }
   }
 
-  claim every pair in result.1 { pair.0 == other }
   claim every x: ItemId, y: ItemId {
     if (old self).are_parted(x, y) and not (old self).straddle(x, y, a, b) { @are_parted(x, y) }
   }
@@ -565,9 +607,9 @@ fn Stream.unite(edit self, a: StoryId, b: StoryId) -> (StoryId, List<Pair>) {
   claim if (old self).may_merge(a, b) { @keeps_parted(old self) }
 
   (survivor, absorbed) = @larger_first(a, b)
-  drawn = @drawn_to(survivor, @vocabularies.neighbors(@vocabularies.vector_of(absorbed)))
+  neighbors = @vocabularies.neighbors(@vocabularies.vector_of(absorbed))
   @ledger.merge(absorbed, survivor)
-  @vocabularies.merge(absorbed, survivor)
+  shares = @vocabularies.merge(absorbed, survivor)
   @separations.merge(absorbed, survivor)
   @statuses.merge(absorbed, survivor)
   prove every item: ItemId {
@@ -590,7 +632,7 @@ fn Stream.unite(edit self, a: StoryId, b: StoryId) -> (StoryId, List<Pair>) {
     }
   }
 
-  (absorbed, drawn)
+  Union { survivor, absorbed, neighbors, shares }
 }
 
 // The story with more items survives a merge, or the older of two with as many. So an item only

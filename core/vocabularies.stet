@@ -24,7 +24,7 @@ pub type Vector = List<WeightedTerm>
 
 pub data WeightedTerm { term: Text, weight: F64 }
 
-// A story that shares a term with an item.
+// A story that shares a term with an item. Its figures aren't rounded.
 pub data Neighbor {
   story: StoryId,
   // The cosine of the item's weights and the story's.
@@ -33,8 +33,9 @@ pub data Neighbor {
   item_bound: F64,
 }
 
-// Two stories, in either order.
-pub type Pair = (StoryId, StoryId)
+// The lengths of two stories that have merged, each divided by that of the united story. Its cosine
+// with any other story is the sum of theirs, weighted by these.
+pub data Shares { survivor: F64, absorbed: F64 }
 
 pub data Resemblance {
   item: ItemId,
@@ -126,7 +127,7 @@ pub fn Vocabularies.new(half_life: Period, forget_after: Period) -> Vocabularies
 }
 
 // Rounds a share to nine places, so that the order of a sum doesn't decide a tie or a threshold.
-fn rounded(share: F64) -> F64 { share.round_to(9) }
+pub fn rounded(share: F64) -> F64 { share.round_to(9) }
 
 // Falls from 1, for a term that a single story has, toward a half for one that they all have. It
 // mustn't fall further: when one subject floods the feed and splits in two, its own terms look
@@ -183,9 +184,8 @@ pub fn Vocabularies.neighbors(self, vector: Vector) -> List<Neighbor> {
   var neighbors = List<Neighbor>()
   for slot in bounds.keys_above(0.0) {
     profile = @profiles[slot]
-    similarity = rounded(products.get(slot) / profile.squared_length.sqrt())
-    item_bound = rounded(bounds.get(slot))
-    neighbors.push(Neighbor { story: profile.story, similarity, item_bound })
+    similarity = products.get(slot) / profile.squared_length.sqrt()
+    neighbors.push(Neighbor { story: profile.story, similarity, item_bound: bounds.get(slot) })
   }
 
   neighbors
@@ -212,25 +212,14 @@ pub fn Vocabularies.close_to(self, story: StoryId, threshold: F64) -> List<Story
     .map(neighbor => neighbor.story)
 }
 
-// Returns the most similar pair, if it reaches the threshold. A tie goes to the pair with the
-// oldest story, and then by the other.
-pub fn Vocabularies.closest_pair(edit self, candidates: Set<Pair>, threshold: F64) -> Pair? {
-  proved require every pair in candidates { pair.0 != pair.1 and @has(pair.0) and @has(pair.1) }
-  claim if result is some(best) { candidates.has(best) }
-
-  scored = candidates.map(pair => (pair, @similarity(pair.0, pair.1)))
-  (best, similarity) = try scored.min_by((((a, b), score)) => (-score, min(a, b), max(a, b)))
-  if similarity >= threshold { best } else { none }
-}
-
-// Returns the cosine of two stories' weights.
-fn Vocabularies.similarity(edit self, a: StoryId, b: StoryId) -> F64 {
+// Returns the cosine of two stories' weights, before it's rounded.
+pub fn Vocabularies.similarity(edit self, a: StoryId, b: StoryId) -> F64 {
   proved require a != b, @has(a), @has(b)
 
   var small = @slots[a], large = @slots[b]
   if @profiles[small].terms.size > @profiles[large].terms.size { swap(edit small, edit large) }
   lengths = (@profiles[small].squared_length * @profiles[large].squared_length).sqrt()
-  if @overlaps.get(small, large) is some(kept) { return rounded(kept / lengths) }
+  if @overlaps.get(small, large) is some(kept) { return kept / lengths }
 
   terms = @profiles[small].terms
   var product = 0.0
@@ -245,7 +234,7 @@ fn Vocabularies.similarity(edit self, a: StoryId, b: StoryId) -> F64 {
     @overlaps.keep(small, large, product)
   }
 
-  rounded(product / lengths)
+  product / lengths
 }
 
 // Given the neighbors of a vector x that's added to a story S, returns the other stories whose
@@ -269,9 +258,11 @@ pub fn drawn_closer(neighbors: [Neighbor], story: StoryId, threshold: F64) -> Li
 pub fn closest(neighbors: [Neighbor], threshold: F64) -> Neighbor? {
   claim if result is some(neighbor) { neighbors.any(each => each.story == neighbor.story) }
 
-  neighbors
-    .filter(neighbor => neighbor.similarity >= threshold)
-    .min_by(neighbor => (-neighbor.similarity, neighbor.story))
+  // Only the few that could round to the threshold are worth rounding.
+  best = try neighbors
+    .filter(neighbor => neighbor.similarity >= threshold - rounding_margin)
+    .min_by(neighbor => (-rounded(neighbor.similarity), neighbor.story))
+  if rounded(best.similarity) >= threshold { best } else { none }
 }
 
 // Returns the item that's most similar to this one, among those that share a term with it. A tie
@@ -287,7 +278,7 @@ pub fn Vocabularies.nearest_item(self, vector: Vector, neighbors: [Neighbor]) ->
   var best = @nearest_in(likeliest.story, vector)
   for neighbor in neighbors {
     if neighbor.story == likeliest.story { continue }
-    if neighbor.item_bound < best.resemblance.similarity { continue }
+    if neighbor.item_bound < best.resemblance.similarity - rounding_margin { continue }
     found = @nearest_in(neighbor.story, vector)
     if is_nearer(found.resemblance, best.resemblance) { best = found }
   }
@@ -506,7 +497,7 @@ fn Vocabularies.take_apart(edit self, story: StoryId) -> List<Piece> {
 }
 
 // Moves one story's vocabulary into another's, in time that depends on the absorbed one's size.
-pub fn Vocabularies.merge(edit self, absorbed: StoryId, survivor: StoryId) {
+pub fn Vocabularies.merge(edit self, absorbed: StoryId, survivor: StoryId) -> Shares {
   proved require absorbed != survivor, @has(absorbed), @has(survivor)
   claim every other: StoryId { @has(other) == (other != absorbed and (old self).has(other)) }
   claim @story_count() == (old self).story_count() - 1
@@ -519,6 +510,7 @@ pub fn Vocabularies.merge(edit self, absorbed: StoryId, survivor: StoryId) {
   (profile, mentions) = @vacate(absorbed)
   @extend_to(slot, profile.latest)
   scale = @doublings(@profiles[slot].origin, profile.origin).exp2()
+  own_length = @profiles[slot].squared_length.sqrt()
   offset = @profiles[slot].originals.size
   @profiles[slot].originals.extend(profile.originals)
   for n, taken in take mentions {
@@ -527,6 +519,9 @@ pub fn Vocabularies.merge(edit self, absorbed: StoryId, survivor: StoryId) {
     for edit use in mention.uses { use.position += offset }
     @add_mention(slot, profile.terms[n], mention)
   }
+
+  length = @profiles[slot].squared_length.sqrt()
+  Shares { survivor: own_length / length, absorbed: profile.squared_length.sqrt() * scale / length }
 }
 
 // The stories that have a vocabulary, oldest first.

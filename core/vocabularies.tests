@@ -10,22 +10,6 @@ test "a removed story leaves no terms behind, and its slot is used again" {
   expect index.mentions["shared"].size == 1
 }
 
-test "two stories that are exactly as similar as the threshold reach it" {
-  // Their cosine is shared / size, which floats often miss by a last digit.
-  size = each(2, 5, 10, 20)
-  shared = each(1..size)
-  var index = Vocabularies.new(1h, 1h)
-  for n in 0..2 {
-    terms = List.filled_by(size, i => if i < shared { "shared{i}" } else { "own{n}_{i}" })
-    index.learn(StoryId(n), ItemId(n), index.weigh(Bag { terms: terms.sorted() }), Moment.epoch())
-  }
-
-  threshold = F64(shared) / F64(size)
-  pair: Pair = (0, 1)
-  expect index.closest_pair(Set.of([pair]), threshold) == pair
-  expect index.closest_pair(Set.of([pair]), threshold + 1e-9) is none
-}
-
 test "weights don't overflow when a story is merged into older and older ones" {
   // No two origins in a row are max_doublings apart, but the first and last are far more.
   gap = 150s
@@ -35,7 +19,7 @@ test "weights don't overflow when a story is merged into older and older ones" {
     index.learn(StoryId(n), ItemId(n), vector, Moment.epoch() + n * gap)
   }
 
-  for n in reverse 0..9 { index.merge(StoryId(n + 1), StoryId(n)) }
+  for n in reverse 0..9 { _ = index.merge(StoryId(n + 1), StoryId(n)) }
 
   expect index.neighbors(vector).map(neighbor => neighbor.similarity) == [1.0]
   expect index.terms(0, Moment.epoch() + 9 * gap) == [WeightedTerm { term: "quake", weight: 1.0 }]
@@ -69,7 +53,7 @@ test "a product that's kept stays equal to one that's worked out afresh" (steps:
         index.learn(StoryId(story), ItemId(n), index.weigh(Bag { terms }), at)
       }
       :merge(a, b) => if a != b and live.has(a) and live.has(b) {
-        index.merge(StoryId(a), StoryId(b))
+        _ = index.merge(StoryId(a), StoryId(b))
       }
       :remove(story) => if live.has(story) { index.remove(StoryId(story)) }
       :transfer(a, b) => if a != b and live.has(a) {

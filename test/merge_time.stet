@@ -54,7 +54,7 @@ fn set_off(edit stream: Stream, cause: Cause, footer: [Text]) -> Int {
     :split => _ = stream.split([0])
     :move => _ = stream.move([0], live[0])
     :merges => for story in live[1..100] {
-      if stream.merge(live[0], story).merged.size > 1 { break }
+      if stream.resolve(story) != stream.resolve(live[0]) { _ = stream.merge(live[0], story) }
     }
   }
 

@@ -1,0 +1,47 @@
+import ./ledger { Bag, ItemId }
+import ./vocabularies { Vocabularies }
+
+test "two stories that are exactly as similar as the threshold reach it" {
+  // Their cosine is shared / size, which floats often miss by a last digit.
+  size = each(2, 5, 10, 20)
+  shared = each(1..size)
+  var index = Vocabularies.new(1h, 1h)
+  for n in 0..2 {
+    terms = List.filled_by(size, i => if i < shared { "shared{i}" } else { "own{n}_{i}" })
+    index.learn(StoryId(n), ItemId(n), index.weigh(Bag { terms: terms.sorted() }), Moment.epoch())
+  }
+
+  threshold = F64(shared) / F64(size)
+  var contenders = Contenders.new(0)
+  contenders.add(1, index.similarity(0, 1))
+  expect contenders.closest(threshold, _ => true)?.story == 1
+  expect contenders.closest(threshold + 1e-9, _ => true) is none
+}
+
+test "the closest is the oldest that ties once rounded, of those that are eligible" {
+  var contenders = Contenders.new(0)
+  for (story, similarity) in [(4, 0.5000000001), (1, 0.4), (2, 0.4999999999), (3, 0.9)] {
+    contenders.add(StoryId(story), similarity)
+  }
+
+  expect contenders.closest(0.3, story => story != 3) == Contender { story: 2, similarity: 0.5 }
+}
+
+// With a half-life of 1s, the longer gap moves the survivor's origin.
+test "similarities stay equal to those that are worked out afresh, through many merges" {
+  gap = each(0s, 1s, -1s, 150s, -150s)
+  var index = Vocabularies.new(1s, 1h), contenders = Contenders.new(0)
+  for n in 0..12 {
+    vector = index.weigh(Bag { terms: ["a{n}", "b{n % 3}", "c{n / 4}"] })
+    index.learn(StoryId(n), ItemId(n), vector, Moment.epoch() + n * gap)
+  }
+
+  for n in 1..12 { contenders.add(StoryId(n), index.similarity(0, StoryId(n))) }
+  for n in 1..12 {
+    neighbors = index.neighbors(index.vector_of(StoryId(n)))
+    contenders.absorb(StoryId(n), neighbors, index.merge(StoryId(n), 0))
+    for other, similarity in contenders.similarities {
+      expect (similarity - index.similarity(0, other)).abs() < 1e-14
+    }
+  }
+}
