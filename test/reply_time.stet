@@ -1,6 +1,7 @@
 // Checks that short replies to tickets that share a footer take no more than five times as long as
 // longer ones. A short reply is mostly footer, so it draws its story toward all the others, though
 // nothing merges. It exits with 1 if they take longer, or get the wrong answers.
+import random
 import stories { Arrival, Resemblance, StoryId, Stream }
 
 const gap = 5s
@@ -49,6 +50,40 @@ fn even_tickets_are_quick() -> Bool {
     and short.spent <= 5 * long.spent
 }
 
+// Each ticket has from 2.5 to 3.5 times as many terms of its own as its footer has. It also has a
+// product's name, which some others share.
+fn uneven_tickets_are_quick(edit rng: random.Rng, ticket_count: Int, footer_size: Int) -> Bool {
+  var stream = Stream.new()
+  for n in 0..ticket_count {
+    own = words("t{n}", footer_size * 5 / 2 + rng.below(footer_size))
+    _ = add(edit stream, words("footer", footer_size) + own + ["product{rng.below(100)}"])
+  }
+
+  // They take turns, and the best of three counts, so that other work on the machine doesn't decide
+  // the answer.
+  var shorts = List<Outcome>(), longs = List<Outcome>()
+  for _ in 0..3 {
+    shorts.push(reply(stream, footer_size, footer_size / 3))
+    longs.push(reply(stream, footer_size, footer_size))
+  }
+
+  (short, long) = (least_time(shorts), least_time(longs))
+  Console.print(
+    "{ticket_count} tickets, footer of {footer_size}: short replies in {short}, longer ones in {long}"
+  )
+
+  (shorts + longs).all(outcome => outcome.is_right) and short <= 5 * long
+}
+
+fn least_time(outcomes: [Outcome]) -> Duration {
+  outcomes.map(outcome => outcome.spent).sorted()[0]
+}
+
 fn main() -> u8 {
-  if even_tickets_are_quick() { 0 } else { 1 }
+  var rng = random.new(1), failures = 0
+  for (ticket_count, footer_size) in [(3000, 6), (2000, 12), (1000, 60), (300, 300)] {
+    failures += Int(not uneven_tickets_are_quick(edit rng, ticket_count, footer_size))
+  }
+
+  if even_tickets_are_quick() and failures == 0 { 0 } else { 1 }
 }
