@@ -543,8 +543,10 @@ fn Stream.measure(edit self, edit contenders: Contenders, others: [StoryId]) {
   claim @vocabularies.story_count() == (old @vocabularies).story_count()
 
   story = contenders.story
-  for other in others.filter(other => not contenders.has(other) and @may_merge(story, other)) {
-    contenders.add(other, @vocabularies.similarity(story, other))
+  added = others.filter(other => not contenders.has(other) and @may_merge(story, other))
+  if added.is_empty() { return }
+  for n, similarity in @vocabularies.similarities(story, added) {
+    contenders.add(added[n], similarity)
   }
 }
 

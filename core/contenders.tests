@@ -13,7 +13,7 @@ test "two stories that are exactly as similar as the threshold reach it" {
 
   threshold = F64(shared) / F64(size)
   var contenders = Contenders.new(0)
-  contenders.add(1, index.similarity(0, 1))
+  contenders.add(1, index.similarities(0, [1])[0])
   expect contenders.closest(threshold, _ => true)?.story == 1
   expect contenders.closest(threshold + 1e-9, _ => true) is none
 }
@@ -36,12 +36,15 @@ test "similarities stay equal to those that are worked out afresh, through many 
     index.learn(StoryId(n), ItemId(n), vector, Moment.epoch() + n * gap)
   }
 
-  for n in 1..12 { contenders.add(StoryId(n), index.similarity(0, StoryId(n))) }
+  for n in 1..12 {
+    contenders.add(StoryId(n), index.similarities(0, [StoryId(n)])[0])
+  }
+
   for n in 1..12 {
     neighbors = index.neighbors(index.vector_of(StoryId(n)))
     contenders.absorb(StoryId(n), neighbors, index.merge(StoryId(n), 0))
     for other, similarity in contenders.similarities {
-      expect (similarity - index.similarity(0, other)).abs() < 1e-14
+      expect (similarity - index.similarities(0, [other])[0]).abs() < 1e-14
     }
   }
 }

@@ -19,6 +19,9 @@ const max_halvings = 800.0
 // More than all the error that `rounded` can put into a comparison.
 const rounding_margin = 1e-8
 
+// Looking up a story's weight for a term takes about as long as visiting this many in a row.
+const lookup_cost = 16.0
+
 // An item's distinct terms. The squares of their weights add up to 1.
 pub type Vector = List<WeightedTerm>
 
@@ -212,29 +215,81 @@ pub fn Vocabularies.close_to(self, story: StoryId, threshold: F64) -> List<Story
     .map(neighbor => neighbor.story)
 }
 
-// Returns the cosine of two stories' weights, before it's rounded.
-pub fn Vocabularies.similarity(edit self, a: StoryId, b: StoryId) -> F64 {
-  proved require a != b, @has(a), @has(b)
+// Returns the cosine of a story's weights with each of the others', before it's rounded.
+pub fn Vocabularies.similarities(edit self, story: StoryId, others: [StoryId]) -> List<F64> {
+  proved require @has(story), every other in others { other != story and @has(other) }
+  claim result.size == others.size
 
-  var small = @slots[a], large = @slots[b]
-  if @profiles[small].terms.size > @profiles[large].terms.size { swap(edit small, edit large) }
-  lengths = (@profiles[small].squared_length * @profiles[large].squared_length).sqrt()
-  if @overlaps.get(small, large) is some(kept) { return kept / lengths }
+  own = @slots[story]
+  slots = others.map(other => @slots[other])
+  lookups = slots.sum(slot => if @overlaps.get(own, slot) is none {
+    F64(@fewer_terms(own, slot))
+  } else {
+    0.0
+  })
 
-  terms = @profiles[small].terms
+  all = @all_products(own, lookups)
+
+  // After a pass over them all, only keep a product that would take longer than its share of it.
+  least_terms = if all is none { 0.0 } else { lookup_cost * F64(slots.size) }
+  slots.map(slot => {
+    lengths = (@profiles[own].squared_length * @profiles[slot].squared_length).sqrt()
+    if @overlaps.get(own, slot) is some(kept) { return kept / lengths }
+    product = all?.get(slot) else @product(own, slot)
+
+    // Each kept product costs memory, and time whenever either story gains a term. So no story gets
+    // more partners than it has terms, and one that has many only takes on large ones.
+    size = @fewer_terms(own, slot)
+    if F64(size) > least_terms
+        and size > max(@overlaps.partner_count(own), @overlaps.partner_count(slot)) {
+      @overlaps.keep(own, slot, product)
+    }
+
+    product / lengths
+  })
+}
+
+// The number of terms in the smaller of two stories.
+fn Vocabularies.fewer_terms(self, a: Slot, b: Slot) -> Size {
+  proved require @is_taken(a), @is_taken(b)
+
+  min(@profiles[a].terms.size, @profiles[b].terms.size)
+}
+
+// Returns the product of two stories' weights, by looking up each term of the smaller.
+fn Vocabularies.product(self, a: Slot, b: Slot) -> F64 {
+  proved require @is_taken(a), @is_taken(b)
+
+  (small, large) = if @profiles[a].terms.size > @profiles[b].terms.size { (b, a) } else { (a, b) }
   var product = 0.0
-  for term in terms {
+  for term in @profiles[small].terms {
     holders = @mentions[term]
     if holders.get(large) is some(mention) { product += mention.weight * holders[small].weight }
   }
 
-  // Each kept product costs memory, and time whenever either story gains a term. So no story gets
-  // more partners than it has terms, and one that has many only takes on large ones.
-  if terms.size > max(@overlaps.partner_count(small), @overlaps.partner_count(large)) {
-    @overlaps.keep(small, large, product)
+  product
+}
+
+// Returns a story's product with every story, by slot, from one pass over the holders of its terms.
+// Returns none if that would take longer than this many lookups.
+fn Vocabularies.all_products(self, slot: Slot, lookups: F64) -> Tally? {
+  proved require @is_taken(slot)
+
+  // Each term is looked up twice.
+  terms = @profiles[slot].terms
+  spare = lookups - 2.0 * F64(terms.size)
+  if spare <= 0.0 { return none }
+  mention_count = terms.sum(term => F64(@mentions[term].size))
+  if mention_count > spare * lookup_cost { return none }
+
+  var products = Tally.new(@profiles.size, mention_count)
+  for term in terms {
+    holders = @mentions[term]
+    weight = holders[slot].weight
+    for other, mention in holders { products.add(other, weight * mention.weight) }
   }
 
-  product / lengths
+  products
 }
 
 // Given the neighbors of a vector x that's added to a story S, returns the other stories whose

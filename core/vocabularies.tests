@@ -1,3 +1,5 @@
+fn Vocabularies.similarity(edit self, a: StoryId, b: StoryId) -> F64 { @similarities(a, [b])[0] }
+
 test "a removed story leaves no terms behind, and its slot is used again" {
   var index = Vocabularies.new(1h, 1h)
   for n in 0..100 {
@@ -80,6 +82,23 @@ test "a story doesn't keep more products than it has terms" {
   }
 
   expect index.slots.all((_, slot) => index.overlaps.partner_count(slot) == 3)
+}
+
+test "one pass gives the same similarities, and only keeps the products of large stories" {
+  var index = Vocabularies.new(1h, 1h)
+  for n in 0..10 {
+    terms = List.filled_by(if n < 5 { 200 } else { 20 }, i => "w{i * (n + 1)}")
+    vector = index.weigh(Bag { terms: terms.sorted() })
+    index.learn(StoryId(n), ItemId(n), vector, Moment.epoch() + n * 1h)
+  }
+
+  others = index.stories()[1..]
+  var fresh = copy index
+  for n, similarity in index.similarities(0, others) {
+    expect (similarity - fresh.similarity(0, others[n])).abs() < 1e-14
+  }
+
+  expect index.overlaps.partner_count(0) == 4 and fresh.overlaps.partner_count(0) == 9
 }
 
 test "a story that only rounding keeps from being drawn closer is still a candidate for a merge" {
