@@ -246,6 +246,20 @@ test "the nearest item is the most similar, and the earliest of a tie" {
   expect stream.hear("x y").nearest is none
 }
 
+test "the earliest of a tie is nearest, even if it has gone to a newer story" {
+  var stream = Stream.new(Options { merge_similarity: 1.0 })
+  for text in ["a b c d", "e f g h", "i j k l", "m n o p", "i j k q"] { _ = stream.hear(text) }
+  if each(false, true) {
+    _ = stream.merge(0, 2)
+  } else {
+    _ = stream.merge(0, 3)
+    _ = stream.move([0], 2)
+  }
+
+  expect stream.story_of(0) == 2
+  expect stream.hear("a e").nearest?.item == 0
+}
+
 test "a first report can still resemble an item, however faded" {
   var stream = Stream.new(Options { half_life: 1ms })
   first = stream.hear("a b c d")

@@ -62,6 +62,9 @@ type Mention {
 // A term's weight in one item, which doesn't fade. The position is in the Profile's `originals`.
 type Use { position: Size, weight: F64 }
 
+// A term that an item shares with a story: its weight in the item, and its uses in the story.
+type SharedTerm { weight: F64, uses: [Use] }
+
 // An item that's no exact copy, and its timestamp.
 pub data Original { item: ItemId, at: Moment }
 
@@ -76,6 +79,8 @@ type Profile {
   terms: List<Text> = [],
   // Its items, apart from exact copies.
   originals: List<Original> = [],
+  // The first of those to have arrived.
+  earliest: ItemId? = none,
   // The time at which its weights are as stored. One of its items has this timestamp, so however
   // far the others have faded, its length is at least 1.
   origin: Moment,
@@ -83,6 +88,15 @@ type Profile {
   latest: Moment,
   // The sum of the squares of its terms' weights.
   squared_length: F64 = 0.0,
+}
+  claim every original in @originals { @earliest is some(first) and first <= original.item }
+
+fn Profile.add_originals(edit self, added: [Original]) {
+  claim identical(self, Profile { ..old self, originals: @originals, earliest: @earliest })
+  claim @originals == old @originals + added
+
+  for original in added { @earliest = min(@earliest else original.item, original.item) }
+  @originals.extend(added)
 }
 
 pub type Vocabularies {
@@ -173,7 +187,8 @@ pub fn Vocabularies.neighbors(self, vector: Vector) -> List<Neighbor> {
   claim every neighbor in result { @has(neighbor.story) }
 
   mention_count = vector.sum(entry => F64(@mentions.get(entry.term)?.size else 0))
-  var products = Tally.new(@profiles.size, mention_count), bounds = copy products
+  var products = Tally.new(@profiles.size, mention_count)
+  var bounds = Tally.new(@profiles.size, mention_count)
   for entry in vector {
     holders = @mentions.get(entry.term) else continue
     for slot, mention in holders {
@@ -329,29 +344,81 @@ pub fn Vocabularies.nearest_item(self, vector: Vector, neighbors: [Neighbor]) ->
   }
 
   // Searching the likeliest story first lets most of the others be skipped.
-  likeliest = try neighbors.max_by(neighbor => neighbor.item_bound)
-  var best = @nearest_in(likeliest.story, vector)
-  for neighbor in neighbors {
-    if neighbor.story == likeliest.story { continue }
-    if neighbor.item_bound < best.resemblance.similarity - rounding_margin { continue }
-    found = @nearest_in(neighbor.story, vector)
+  likeliest = try neighbors.min_by(neighbor => (-neighbor.item_bound, neighbor.story))
+  var best =
+    @nearest_in(likeliest.story, @shared_terms([likeliest], vector)[@slots[likeliest.story]])
+  rivals = neighbors.filter(neighbor => {
+    neighbor.story != likeliest.story and @may_be_nearer(neighbor, best.resemblance)
+  })
+
+  if rivals.is_empty() { return best }
+  shared = @shared_terms(rivals, vector)
+  for rival in rivals {
+    if not @may_be_nearer(rival, best.resemblance) { continue }
+    found = @nearest_in(rival.story, shared[@slots[rival.story]])
     if is_nearer(found.resemblance, best.resemblance) { best = found }
   }
 
   best
 }
 
-fn Vocabularies.nearest_in(self, story: StoryId, vector: Vector) -> Match {
+// Whether a story might have an item that's nearer than this one. Thousands can tie, and then only
+// one with an earlier item might.
+fn Vocabularies.may_be_nearer(self, neighbor: Neighbor, best: Resemblance) -> Bool {
+  proved require @has(neighbor.story)
+
+  neighbor.item_bound >= best.similarity - rounding_margin
+    and @profiles[@slots[neighbor.story]].earliest is some(item)
+    and is_nearer(Resemblance { item, similarity: rounded(neighbor.item_bound) }, best)
+}
+
+// Returns the terms that an item shares with each of these stories, by slot. It goes through the
+// item once for them all, since an item that's long can have a term from each of thousands.
+fn Vocabularies.shared_terms(
+  self,
+  neighbors: [Neighbor],
+  vector: Vector,
+) -> Map<Slot, List<SharedTerm>> {
+  proved require every neighbor in neighbors { @has(neighbor.story) }
+  claim every neighbor in neighbors { result.has(@slots[neighbor.story]) }
+  claim every slot, terms in result {
+    every term in terms {
+      slot < @profiles.size
+        and every use in term.uses { use.position < @profiles[slot].originals.size }
+    }
+  }
+
+  var shared = Map.of(neighbors, neighbor => (@slots[neighbor.story], List<SharedTerm>()))
+  for entry in vector {
+    holders = @mentions.get(entry.term) else continue
+    if holders.size < shared.size {
+      for slot, mention in holders {
+        edit terms = shared.get(slot) else continue
+        terms.push(SharedTerm { weight: entry.weight, uses: mention.uses })
+      }
+    } else {
+      for slot, edit terms in shared {
+        mention = holders.get(slot) else continue
+        terms.push(SharedTerm { weight: entry.weight, uses: mention.uses })
+      }
+    }
+  }
+
+  shared
+}
+
+fn Vocabularies.nearest_in(self, story: StoryId, shared: [SharedTerm]) -> Match {
   proved require @has(story)
+  proved require every term in shared {
+    every use in term.uses { use.position < @originals(story).size }
+  }
+
   claim result.story == story and @lists(story, result.resemblance.item)
 
-  slot = @slots[story]
-  originals = @profiles[slot].originals
-  use_count = vector.sum(entry => F64(@mention(entry.term, slot)?.uses.size else 0))
-  var products = Tally.new(originals.size, use_count)
-  for entry in vector {
-    mention = @mention(entry.term, slot) else continue
-    for use in mention.uses { products.add(use.position, entry.weight * use.weight) }
+  originals = @profiles[@slots[story]].originals
+  var products = Tally.new(originals.size, shared.sum(term => F64(term.uses.size)))
+  for term in shared {
+    for use in term.uses { products.add(use.position, term.weight * use.weight) }
   }
 
   // Only the few that could round to the greatest are worth rounding.
@@ -444,7 +511,7 @@ pub fn Vocabularies.learn(
   @extend_to(slot, at)
   scale = @doublings(@profiles[slot].origin, at).exp2()
   position = @profiles[slot].originals.size
-  if original is some(item) { @profiles[slot].originals.push(Original { item, at }) }
+  if original is some(item) { @profiles[slot].add_originals([Original { item, at }]) }
   for entry in vector {
     var mention = Mention { weight: entry.weight * scale, latest: at, uses: [], peak: 0.0 }
     if original is not none {
@@ -567,7 +634,7 @@ pub fn Vocabularies.merge(edit self, absorbed: StoryId, survivor: StoryId) -> Sh
   scale = @doublings(@profiles[slot].origin, profile.origin).exp2()
   own_length = @profiles[slot].squared_length.sqrt()
   offset = @profiles[slot].originals.size
-  @profiles[slot].originals.extend(profile.originals)
+  @profiles[slot].add_originals(profile.originals)
   for n, taken in take mentions {
     var mention = taken
     mention.weight *= scale
