@@ -313,3 +313,20 @@ test "feeds with footers agree with the plain version, however many merges a cal
 
   expect longest >= 5
 }
+
+test "both parts of a split can set off merges, and take turns by which pair is closest" {
+  var rng = random.new(each(u64(1), 2, 3))
+  var pair = Pair.new(Options { join_similarity: 0.35, merge_similarity: 0.35 })
+  footers: List<List<Text>> = [["a", "b", "c"], ["x", "y", "z"]]
+  for n in 0..20 { _ = pair.add(0s, footers[n % 2]) }
+  _ = pair.correct(:merge(0, 1))
+  for n in 0..30 {
+    own = List.filled_by(if n < 4 { 15 } else { 5 + rng.below(3) }, i => "t{n}w{i}")
+    _ = pair.add(0s, own + copy footers[n % 2])
+  }
+
+  split = try pair.correct(:split([0]))
+  turns = split.merged.chunks_by(story => pair.stream.resolve(story))
+  expect turns.size > 2
+  pair.compare_state()
+}
