@@ -7,7 +7,7 @@ must only panic explicitly
 
 part corrections
 
-import ./core/contenders { Contenders }
+import ./core/contenders { Contender, Contenders }
 import ./core/ledger { Bag, Ledger }
 import ./core/separations { Separations }
 import ./core/statuses { Notice, Statuses }
@@ -556,7 +556,7 @@ fn Stream.measure(edit self, edit contenders: Contenders, others: [StoryId]) {
 fn Stream.closest_pair(self, contests: [Contenders]) -> (Size, StoryId)? {
   claim if result is some((n, other)) { n < contests.size and @may_merge(contests[n].story, other) }
 
-  var pairs = List<(Size, StoryId, contenders.Contender)>()
+  var pairs = List<(Size, StoryId, Contender)>()
   for n, contest in contests {
     story = contest.story
     closest = contest.closest(@options.merge_similarity, other => @may_merge(story, other))

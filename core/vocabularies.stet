@@ -245,7 +245,8 @@ pub fn Vocabularies.similarities(edit self, story: StoryId, others: [StoryId]) -
 
   all = @all_products(own, lookups)
 
-  // After a pass over them all, only keep a product that would take longer than its share of it.
+  // Keeping a product with each of a crowd would slow a story's items by more than the pass takes.
+  // So after a pass, a product is only kept if both stories are large for the size of the crowd.
   least_terms = if all is none { 0.0 } else { lookup_cost * F64(slots.size) }
   slots.map(slot => {
     lengths = (@profiles[own].squared_length * @profiles[slot].squared_length).sqrt()
