@@ -212,7 +212,19 @@ Options are checked when they're made. It's a panic to give a threshold that isn
 ## Time and memory
 test/large_feeds.stet times six feeds of 30-term items. With 100,000 items, an item took about 60 µs among 400 live stories, 180 µs among 8,600, 220 µs when a single story held them all, and 190 µs among five stories whose items often mention each other.
 
-An item's time grows with the number of live stories, and of their items, that share a term with it. test/item_time.stet checks that it doesn't grow with the rest. But a story that never goes quiet keeps all of its items, and each is a candidate for `nearest`. So if its items keep using the same words, each takes longer than the last: 60,000 such items took 23 s in all. It's worse the more words they share: 30,000 re-runs of one 29-word piece, each with a tag of its own, took about 35 s.
+An item's time grows with:
+- its terms, and for each, the live stories and the items of theirs that have it. So a digest that names 40,000 alerts took 0.1 s, though it was equally near to them all.
+- the other stories that it draws its own story toward, which are those that it's at least `merge_similarity` times as like. Checking them for a merge goes through their terms, or through its own story's terms and the stories that have those, whichever is quicker. Short replies to 8,000 tickets with a footer took up to three times as long as longer ones.
+- the stories that it causes to merge. Each costs about as much as an item with all of the absorbed story's terms. A ticket that merged 16,000 others took 5 s, where adding them had taken 3 s. That's the same when a correction sets off the merges.
+- the terms of the stories that retire as it arrives, and once in every 200 half-lives those of its own story.
+
+The scripts in test/ check the first three, and that an ordinary item's time doesn't grow with what shares no term with it.
+
+These feeds are still slow:
+- **Many live stories that share terms, such as a footer.** Each item visits them all, so twice the tickets take at least four times as long. 30,000 with a 12-term footer took 20 s, and one more that merged them took 34 s.
+- **A story that never goes quiet, and keeps using the same words.** It keeps all of its items, and each is a candidate for `nearest`: 60,000 such items took 23 s in all. It's worse the more words they share: 30,000 re-runs of one 29-word piece, each with a tag of its own, took about 35 s.
+- **Items that join a very large story, but are mostly a footer that thousands of other stories have.** Among 8,000 such tickets, each item took 20 ms in a story of 100,000 terms, and 60 ms in one of 300,000. With more of the story's own words, it took 2 ms. An editor's merge of such a ticket into that story has the same check to make.
+- **A long story with a `half_life` that's far shorter than the time between its items.** 20,000 items, 5 minutes apart and each with 5 new terms, took 35 s with a `half_life` of 1 s, and 0.2 s by default.
 
 Status terms add little to an item's time, however many are listed and however large its story: about 0.2 µs for a five-term item in a story of five million. Each item that has a status takes about 120 bytes more for one status term, until its story retires.
 
