@@ -188,7 +188,14 @@ fn Stream.transfer(edit self, taken: Set<ItemId>, source: StoryId, chosen: Story
   }
 
   (target, retired) = @hand_over(taken, source, chosen)
+  spec handed = self
   merged = @converge([@close_to(source), @close_to(target)])
+
+  // The merges retire nothing, and keep the taken items together.
+  prove every story: StoryId { @is_live(story) == handed.is_live(story) }
+  prove every item in taken { @story_of(item) == @ledger.successor(target) }
+  prove @lists_merges(old self, merged)
+  prove @lists_retirements(old self, retired)
   Correction { story: @ledger.successor(target), items: in_order(taken), merged, retired }
 }
 

@@ -388,6 +388,9 @@ pub fn Stream.add(edit self, at: Moment, terms: [Text]) -> Arrival fails Refusal
     }
   }
 
+  // A copy that was found was given no notice.
+  prove if original is not none { identical(@notices, (old self).notices) }
+
   // Nor has anything retired since, so the nearest item's story is still live.
   prove every earlier: ItemId {
     if advanced.story_of(earlier) is some(was) and advanced.status(was) == :live {
