@@ -214,7 +214,7 @@ test/large_feeds.stet times six feeds of 30-term items. With 100,000 items, an i
 
 An item's time grows with:
 - its terms, and for each, the live stories and the items of theirs that have it. So a digest that names 40,000 alerts took 0.1 s, though it was equally near to them all.
-- the other stories that it draws its own story toward, which are those that it's at least `merge_similarity` times as like. Checking them for a merge goes through their terms, or through its own story's terms and the stories that have those, whichever is quicker. Short replies to 8,000 tickets with a footer took up to three times as long as longer ones.
+- the other stories that it draws its own story toward, which are those that it's at least `merge_similarity` times as like. Checking them for a merge goes through their terms, or through its own story's terms and the stories that have those, whichever is quicker. Short replies to 8,000 tickets with a footer took two to three times as long as longer ones.
 - the stories that it causes to merge. Each costs about as much as an item with all of the absorbed story's terms. A ticket that merged 16,000 others took 5 s, where adding them had taken 3 s. That's the same when a correction sets off the merges.
 - the terms of the stories that retire as it arrives, and once in every 200 half-lives those of its own story.
 

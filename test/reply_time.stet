@@ -12,26 +12,47 @@ fn add(edit stream: Stream, terms: [Text]) -> Arrival {
   stream.add((stream.now() else Moment.epoch()) + gap, terms)
 }
 
-// `is_right` is whether each reply was a repeat in its ticket's story, and nothing merged.
-data Outcome { spent: Duration, is_right: Bool, last: Arrival? }
+// A reply has the footer, `quoted` of its ticket's terms, and one new term for every six in the
+// footer. `is_right` is whether each was a repeat in its ticket's story, and nothing merged.
+type Trial {
+  stream: Stream,
+  footer_size: Int,
+  quoted: Int,
+  spent: Duration = 0s,
+  is_right: Bool = true,
+  last: Arrival? = none,
+}
 
-// Replies to each ticket but the first two, newest first. A reply has the footer, `quoted` of its
-// ticket's terms, and one new term for every six in the footer.
-fn reply(tickets: Stream, footer_size: Int, quoted: Int) -> Outcome {
-  var stream = copy tickets, outcome = Outcome { spent: 0s, is_right: true, last: none }
-  for n in reverse 2..tickets.item_count() {
-    terms = words("footer", footer_size) + words("t{n}", quoted) + words("r{n}", footer_size / 6)
-    began = Clock.monotonic()
-    arrival = add(edit stream, terms)
-    outcome.spent += Clock.monotonic() - began
-    if arrival.verdict != :repeat or arrival.story != StoryId(n) or not arrival.merged.is_empty() {
-      outcome.is_right = false
-    }
-
-    outcome.last = arrival
+fn Trial.reply(edit self, n: Int) {
+  terms = words("footer", @footer_size) + words("t{n}", @quoted) + words("r{n}", @footer_size / 6)
+  began = Clock.monotonic()
+  arrival = add(edit @stream, terms)
+  @spent += Clock.monotonic() - began
+  if arrival.verdict != :repeat or arrival.story != StoryId(n) or not arrival.merged.is_empty() {
+    @is_right = false
   }
 
-  outcome
+  @last = arrival
+}
+
+// Replies to each ticket but the first two, newest first. Returns the last short reply's arrival,
+// or none if the check fails.
+fn compare_replies(tickets: Stream, footer_size: Int) -> Arrival? {
+  var short = Trial { stream: copy tickets, footer_size, quoted: footer_size / 3 }
+  var long = Trial { stream: copy tickets, footer_size, quoted: footer_size }
+
+  // They take turns, so that other work on the machine doesn't decide the answer.
+  for n in reverse 2..tickets.item_count() {
+    short.reply(n)
+    long.reply(n)
+  }
+
+  Console.print(
+    "{tickets.item_count()} tickets, footer of {footer_size}: "
+      + "short replies in {short.spent}, longer ones in {long.spent}"
+  )
+
+  if short.is_right and long.is_right and short.spent <= 5 * long.spent { short.last } else { none }
 }
 
 fn even_tickets_are_quick() -> Bool {
@@ -40,14 +61,9 @@ fn even_tickets_are_quick() -> Bool {
     _ = add(edit stream, words("footer", 30) + words("t{n}", 75))
   }
 
-  (short, long) = (reply(stream, 30, 10), reply(stream, 30, 30))
-  Console.print("8000 tickets: short replies in {short.spent}, longer ones in {long.spent}")
-  short.is_right
-    and long.is_right
-    and short.last is some(last)
+  compare_replies(stream, 30) is some(last)
     and last.novelty == 0.222220162
     and last.nearest == Resemblance { item: 2, similarity: 0.45277834 }
-    and short.spent <= 5 * long.spent
 }
 
 // Each ticket has from 2.5 to 3.5 times as many terms of its own as its footer has. It also has a
@@ -59,24 +75,7 @@ fn uneven_tickets_are_quick(edit rng: random.Rng, ticket_count: Int, footer_size
     _ = add(edit stream, words("footer", footer_size) + own + ["product{rng.below(100)}"])
   }
 
-  // They take turns, and the best of three counts, so that other work on the machine doesn't decide
-  // the answer.
-  var shorts = List<Outcome>(), longs = List<Outcome>()
-  for _ in 0..3 {
-    shorts.push(reply(stream, footer_size, footer_size / 3))
-    longs.push(reply(stream, footer_size, footer_size))
-  }
-
-  (short, long) = (least_time(shorts), least_time(longs))
-  Console.print(
-    "{ticket_count} tickets, footer of {footer_size}: short replies in {short}, longer ones in {long}"
-  )
-
-  (shorts + longs).all(outcome => outcome.is_right) and short <= 5 * long
-}
-
-fn least_time(outcomes: [Outcome]) -> Duration {
-  outcomes.map(outcome => outcome.spent).sorted()[0]
+  compare_replies(stream, footer_size) is not none
 }
 
 fn main() -> u8 {
