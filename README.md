@@ -61,7 +61,11 @@ A term weighs more the more often the item has it, and up to half less the more 
 | `max_leap` | 720h | An item that's dated more than this after `now()` is refused. With none, there's no limit. See below. |
 | `status_terms` | `[]` | An item that changes its story's status is a `:development`, however low its novelty. See below. |
 
-A near copy, such as a piece that's sent again with a byline, follows its nearest item even if that story has moved on or another is more similar. Its new terms are those that its nearest item lacks and the story doesn't remember, and their share makes it a development or a repeat as usual. One word counts for more in a short item: four words with a fifth added are at 0.89, so by default that's no near copy, and can be a first report. A longer item can fall short too, if other stories have taken up its words.
+An exact copy has the same terms as an item in a live story, each as many times, in any order and with any timestamp.
+
+When stories converge, the closest pair merges first, and one item can cause several merges. The story with more items keeps its identifier, or the older if they have as many.
+
+A near copy, such as a piece that's sent again with a byline, follows its nearest item even if that story has moved on or another is more similar. Its new terms are those that its nearest item lacks and the story doesn't remember, and their share makes it a development or a repeat as usual. Like any item, it adds its weight, keeps its story live, can cause merges and can be a later item's nearest. One word counts for more in a short item: four words with a fifth added are at 0.89, so by default that's no near copy, and can be a first report. A longer item can fall short too, if other stories have taken up its words.
 
 It counts terms and doesn't read them, so an item that changes one decisive word is a repeat, unless that's a status term. The word is still in `new_terms`. The defaults were only tried on made-up feeds, so tune them on yours.
 
@@ -92,6 +96,7 @@ Status terms are compared exactly, and may be listed in any order, or twice.
 - A story's status is that of its latest-dated item that has any, and a tie goes to the later arrival. It doesn't fade, and isn't forgotten. After a merge or a correction, it comes from the items that the story then has.
 - An item that changes the status of the story that it joins is a development. That includes giving the story its first status, and going back to an earlier one. It's judged before any merge that the item causes.
 - Any other item is judged as usual, including one that's dated before the item that the status comes from. So an item that's misdated ahead holds the status until the dates catch up, or an editor takes it out.
+- A merge or a correction can change a status with no development to show it. So can a repeat, by a merge that it causes.
 
 **An exact copy is always a repeat, and never counts toward a status,** whatever its date and whatever merges or corrections follow. Its original counts, by its own date. So a re-run of "issued" doesn't hide an all-clear that arrives after it with an earlier date.
 
@@ -138,7 +143,7 @@ The `Correction` has the `story` that the items end up in, the `items` that it t
 ## Misdated items
 The stream's clock is the latest time that it has been given, and never goes back. So an item that's dated in the future retires stories early, and then none retires, or frees its memory, until the real time catches up. If it's more than `forget_after` ahead, other stories' `vocabulary` is empty too.
 
-The default `max_leap` of 30 days refuses an item that's dated a year or more ahead. One that's dated in the past is accepted as late. The package can't tell a misdated item from a real gap, and `max_leap` only limits how far one item can move a clock that's already set:
+The default `max_leap` of 30 days refuses an item that's dated a year or more ahead. One that's dated in the past is accepted as late. Its terms fade and are forgotten by its own timestamp, but it keeps its story live from when it arrived. The package can't tell a misdated item from a real gap, and `max_leap` only limits how far one item can move a clock that's already set:
 - An item that's less far ahead is accepted, and can still retire every story. With the defaults, any that's from 48h to 30 days ahead does.
 - It doesn't cover a first item, or the time that you give to `advance`. A first item that's dated years ahead is accepted, and no story retires for years.
 - After a real gap that's longer than `max_leap`, every item is refused until you call `advance`.
