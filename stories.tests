@@ -1,21 +1,12 @@
 import random
 import sim
 import tasks
-
-const start = Moment.epoch()
-
-fn Stream.hear(edit self, text: Str, after: Duration = 0s) -> Arrival {
-  @add(start + after, text.words().map(word => Text(word)))
-}
-
-fn Stream.weights(self, story: StoryId) -> List<(Text, F64)> {
-  @vocabulary(story).map(entry => (entry.term, entry.weight.round_to(9)))
-}
+import ./tests/helpers { hear, start, weights }
 
 test "unrelated items begin their own stories" {
   var stream = Stream.new()
-  quake = stream.hear("quake hits coast")
-  vote = stream.hear("council passes budget")
+  quake = hear(edit stream, "quake hits coast")
+  vote = hear(edit stream, "council passes budget")
   expect quake.verdict == :first_report and vote.verdict == :first_report
   expect stream.story_of(quake.item) == quake.story and stream.story_of(vote.item) == vote.story
   expect stream.members(quake.story) == [quake.item] and stream.members(vote.story) == [vote.item]
@@ -23,15 +14,15 @@ test "unrelated items begin their own stories" {
 
 test "a copy is a repeat, whatever the order of its terms" {
   var stream = Stream.new()
-  first = stream.hear("quake hits coast quake")
-  again = stream.hear("coast quake quake hits")
+  first = hear(edit stream, "quake hits coast quake")
+  again = hear(edit stream, "coast quake quake hits")
   expect again.verdict == :repeat and again.story == first.story
   expect stream.members(first.story) == [first.item, again.item]
 }
 
 test "an item with no terms is refused" {
   var stream = Stream.new()
-  expect stream.hear("") fails :no_terms
+  expect hear(edit stream, "") fails :no_terms
   expect stream.item_count() == 0
 }
 
@@ -43,39 +34,39 @@ test "identifiers that were never given out find nothing" {
 
 test "a first report is all new" {
   var stream = Stream.new()
-  first = stream.hear("quake hits coast quake")
+  first = hear(edit stream, "quake hits coast quake")
   expect first.new_terms == ["coast", "hits", "quake"] and first.novelty == 1.0
 }
 
 test "a similar item with enough new terms is a development" {
   var stream = Stream.new()
-  first = stream.hear("quake hits coast")
-  second = stream.hear("quake coast tsunami warning")
+  first = hear(edit stream, "quake hits coast")
+  second = hear(edit stream, "quake coast tsunami warning")
   expect second.verdict == :development and second.story == first.story
   expect second.new_terms == ["tsunami", "warning"] and second.novelty == 0.5
 }
 
 test "a rewording is a repeat, and still lists its new terms" {
   var stream = Stream.new()
-  first = stream.hear("strong quake hits north coast")
-  second = stream.hear("strong quake strikes north coast")
+  first = hear(edit stream, "strong quake hits north coast")
+  second = hear(edit stream, "strong quake strikes north coast")
   expect second.verdict == :repeat and second.story == first.story
   expect second.new_terms == ["strikes"] and second.novelty == 0.2
 }
 
 test "an item that only combines what its story has said is a repeat" {
   var stream = Stream.new()
-  _ = stream.hear("quake hits coast")
-  _ = stream.hear("quake coast tsunami warning")
-  summary = stream.hear("tsunami hits coast")
+  _ = hear(edit stream, "quake hits coast")
+  _ = hear(edit stream, "quake coast tsunami warning")
+  summary = hear(edit stream, "tsunami hits coast")
   expect summary.verdict == :repeat and summary.new_terms.is_empty()
 }
 
 test "reaching a threshold exactly is enough" {
   var stream =
     Stream.new(Options { join_similarity: 0.5, merge_similarity: 0.5, development_novelty: 0.5 })
-  _ = stream.hear("a b c d")
-  expect stream.hear("a b x y").verdict == :development
+  _ = hear(edit stream, "a b c d")
+  expect hear(edit stream, "a b x y").verdict == :development
 }
 
 test "development_novelty decides between a development and a repeat" {
@@ -87,8 +78,8 @@ test "development_novelty decides between a development and a repeat" {
   )
 
   var stream = Stream.new(Options { development_novelty })
-  _ = stream.hear("a b c d e")
-  expect stream.hear(text).verdict == verdict
+  _ = hear(edit stream, "a b c d e")
+  expect hear(edit stream, text).verdict == verdict
 }
 
 test "the defaults are those in the README" {
@@ -122,11 +113,11 @@ test "join_similarity can't be more than merge_similarity" {
 
 test "by default, weights halve in 12h, terms last 72h, and a quiet story lasts 48h" {
   var stream = Stream.new()
-  story = stream.hear("a b c d").story
+  story = hear(edit stream, "a b c d").story
   _ = stream.advance(start + 12h)
-  expect stream.weights(story) == [("a", 0.25), ("b", 0.25), ("c", 0.25), ("d", 0.25)]
+  expect weights(stream, story) == [("a", 0.25), ("b", 0.25), ("c", 0.25), ("d", 0.25)]
 
-  _ = stream.hear("a b c", 36h)
+  _ = hear(edit stream, "a b c", 36h)
   _ = stream.advance(start + 72h - 1us)
   expect stream.vocabulary(story).map(entry => entry.term) == ["a", "b", "c", "d"]
   _ = stream.advance(start + 72h)
@@ -138,16 +129,19 @@ test "by default, weights halve in 12h, terms last 72h, and a quiet story lasts 
 
 test "an item that's as close to two stories joins the older" {
   var stream = Stream.new()
-  older = stream.hear("x y")
-  _ = stream.hear("a b")
-  expect stream.hear("a x").story == older.story
+  older = hear(edit stream, "x y")
+  _ = hear(edit stream, "a b")
+  expect hear(edit stream, "a x").story == older.story
 }
 
 test "terms that many stories have don't tie items together" {
   var stream = Stream.new()
-  for n in 0..20 { _ = stream.hear("the of a{n} b{n} c{n} d{n} e{n} f{n} g{n}") }
-  _ = stream.hear("the of quake coast")
-  expect stream.hear("the of budget vote").verdict == :first_report
+  for n in 0..20 {
+    _ = hear(edit stream, "the of a{n} b{n} c{n} d{n} e{n} f{n} g{n}")
+  }
+
+  _ = hear(edit stream, "the of quake coast")
+  expect hear(edit stream, "the of budget vote").verdict == :first_report
 }
 
 test "but a footer that's left in can fold unrelated tickets into one story" {
@@ -155,7 +149,7 @@ test "but a footer that's left in can fold unrelated tickets into one story" {
   var stream = Stream.new()
   for n in 0..20 {
     own = List.filled_by(if n % 2 == 0 { 30 } else { 5 }, i => "t{n}w{i}")
-    _ = stream.hear("{own.join(" ")} {footer}")
+    _ = hear(edit stream, "{own.join(" ")} {footer}")
   }
 
   expect stream.live_stories().size == story_count
@@ -164,73 +158,77 @@ test "but a footer that's left in can fold unrelated tickets into one story" {
 test "a subject that has split into many stories can still gather items" {
   var stream = Stream.new()
   for n in 0..100 {
-    _ = stream.hear("login fails after update a{n} b{n} c{n} d{n} e{n} f{n} g{n} h{n} i{n} j{n}")
+    _ = hear(
+      edit stream,
+      "login fails after update a{n} b{n} c{n} d{n} e{n} f{n} g{n} h{n} i{n} j{n}",
+    )
   }
 
   expect stream.live_stories().size == 100
-  first = stream.hear("login fails after update today")
-  expect stream.hear("login fails after update again").story == first.story
+  first = hear(edit stream, "login fails after update today")
+  expect hear(edit stream, "login fails after update again").story == first.story
 }
 
 test "a term's weight halves in each half-life" {
   half_life = each(1us, 1h)
   var stream = Stream.new(Options { half_life })
-  story = stream.hear("a b c d").story
-  _ = stream.hear("c d e f", 2 * half_life)
-  expect stream.weights(story)
+  story = hear(edit stream, "a b c d").story
+  _ = hear(edit stream, "c d e f", 2 * half_life)
+  expect weights(stream, story)
     == [("c", 0.625), ("d", 0.625), ("e", 0.5), ("f", 0.5), ("a", 0.125), ("b", 0.125)]
 }
 
 test "terms of equal weight are listed in sorted order, whichever came first" {
   var stream = Stream.new()
-  story = stream.hear("m n y z").story
-  _ = stream.hear("m n a b")
-  expect stream.weights(story)
+  story = hear(edit stream, "m n y z").story
+  _ = hear(edit stream, "m n a b")
+  expect weights(stream, story)
     == [("m", 1.0), ("n", 1.0), ("a", 0.5), ("b", 0.5), ("y", 0.5), ("z", 0.5)]
 }
 
 test "a story that has moved on no longer draws items about its beginning" {
   half_life = each(1h, 1000h)
   var stream = Stream.new(Options { half_life })
-  _ = stream.hear("quake hits coast town")
-  _ = stream.hear("coast town rebuilding funds", 10h)
-  expect (stream.hear("quake hits", 10h).verdict == :first_report) == (half_life == 1h)
+  _ = hear(edit stream, "quake hits coast town")
+  _ = hear(edit stream, "coast town rebuilding funds", 10h)
+  expect (hear(edit stream, "quake hits", 10h).verdict == :first_report) == (half_life == 1h)
 }
 
 test "a term is new again once it's forgotten" {
   after = each(3h - 1us, 3h)
   var stream = Stream.new(Options { forget_after: 3h })
-  story = stream.hear("quake coast tsunami").story
-  _ = stream.hear("quake coast rescue", 2h)
-  _ = stream.hear("unrelated", after)
+  story = hear(edit stream, "quake coast tsunami").story
+  _ = hear(edit stream, "quake coast rescue", 2h)
+  _ = hear(edit stream, "unrelated", after)
   expect stream.vocabulary(story).any(entry => entry.term == "tsunami") == (after < 3h)
-  expect stream.hear("quake tsunami", after).new_terms == if after < 3h { [] } else { ["tsunami"] }
+  expect hear(edit stream, "quake tsunami", after).new_terms
+    == if after < 3h { [] } else { ["tsunami"] }
 }
 
 test "a copy is a repeat even when its story has forgotten all its terms" {
   var stream = Stream.new(Options { half_life: 1ms, forget_after: 1h })
-  first = stream.hear("a b c d")
-  _ = stream.hear("c d e f", 2h)
-  expect stream.hear("e f g h", 4h).story == first.story
-  again = stream.hear("a b c d", 6h)
+  first = hear(edit stream, "a b c d")
+  _ = hear(edit stream, "c d e f", 2h)
+  expect hear(edit stream, "e f g h", 4h).story == first.story
+  again = hear(edit stream, "a b c d", 6h)
   expect again.verdict == :repeat and again.story == first.story
   expect again.new_terms.is_empty() and again.novelty == 0.0
 }
 
 test "a late item's terms start out faded, and the clock doesn't go back" {
   var stream = Stream.new(Options { half_life: 1h })
-  story = stream.hear("a b c d", 2h).story
-  expect stream.hear("c d e f", 1h).new_terms == ["e", "f"]
+  story = hear(edit stream, "a b c d", 2h).story
+  expect hear(edit stream, "c d e f", 1h).new_terms == ["e", "f"]
   expect stream.now() == start + 2h
-  expect stream.weights(story)
+  expect weights(stream, story)
     == [("c", 0.75), ("d", 0.75), ("a", 0.5), ("b", 0.5), ("e", 0.25), ("f", 0.25)]
 }
 
 test "weights stay right over thousands of half-lives" {
   var stream = Stream.new(Options { half_life: 1s, forget_after: 1s })
-  story = stream.hear("a b c first").story
+  story = hear(edit stream, "a b c first").story
   for n in 1..=3000 {
-    expect stream.hear("a b c t{n}", n * 1s).story == story
+    expect hear(edit stream, "a b c t{n}", n * 1s).story == story
     weight = 1.0 - 0.5.powi(n + 1)
     expect stream.vocabulary(story)[0].weight.is_near(weight, 1e-12)
   }
@@ -238,17 +236,20 @@ test "weights stay right over thousands of half-lives" {
 
 test "the nearest item is the most similar, and the earliest of a tie" {
   var stream = Stream.new()
-  first = stream.hear("a b c d")
+  first = hear(edit stream, "a b c d")
   expect first.nearest is none
-  second = stream.hear("a b e f")
-  expect stream.hear("a b g h").nearest == Resemblance { item: first.item, similarity: 0.5 }
-  expect stream.hear("a e f i").nearest == Resemblance { item: second.item, similarity: 0.75 }
-  expect stream.hear("x y").nearest is none
+  second = hear(edit stream, "a b e f")
+  expect hear(edit stream, "a b g h").nearest == Resemblance { item: first.item, similarity: 0.5 }
+  expect hear(edit stream, "a e f i").nearest == Resemblance { item: second.item, similarity: 0.75 }
+  expect hear(edit stream, "x y").nearest is none
 }
 
 test "the earliest of a tie is nearest, even if it has gone to a newer story" {
   var stream = Stream.new(Options { merge_similarity: 1.0 })
-  for text in ["a b c d", "e f g h", "i j k l", "m n o p", "i j k q"] { _ = stream.hear(text) }
+  for text in ["a b c d", "e f g h", "i j k l", "m n o p", "i j k q"] {
+    _ = hear(edit stream, text)
+  }
+
   if each(false, true) {
     _ = stream.merge(0, 2)
   } else {
@@ -257,55 +258,55 @@ test "the earliest of a tie is nearest, even if it has gone to a newer story" {
   }
 
   expect stream.story_of(0) == 2
-  expect stream.hear("a e").nearest?.item == 0
+  expect hear(edit stream, "a e").nearest?.item == 0
 }
 
 test "a first report can still resemble an item, however faded" {
   var stream = Stream.new(Options { half_life: 1ms })
-  first = stream.hear("a b c d")
-  _ = stream.hear("c d e f", 1h)
-  late = stream.hear("a b x y", 1h)
+  first = hear(edit stream, "a b c d")
+  _ = hear(edit stream, "c d e f", 1h)
+  late = hear(edit stream, "a b x y", 1h)
   expect late.verdict == :first_report
   expect late.nearest == Resemblance { item: first.item, similarity: 0.5 }
 }
 
 test "every copy points to the original" {
   var stream = Stream.new()
-  _ = stream.hear("a a b b")
-  first = stream.hear("a b")
+  _ = hear(edit stream, "a a b b")
+  first = hear(edit stream, "a b")
   for _ in 0..3 {
-    expect stream.hear("b a").nearest == Resemblance { item: first.item, similarity: 1.0 }
+    expect hear(edit stream, "b a").nearest == Resemblance { item: first.item, similarity: 1.0 }
   }
 }
 
 test "a story retires exactly when it has been quiet for long enough" {
   var stream = Stream.new(Options { retire_after: 2h })
-  quake = stream.hear("quake hits coast").story
-  vote = stream.hear("council passes budget").story
-  _ = stream.hear("quake hits coast", 1h)
+  quake = hear(edit stream, "quake hits coast").story
+  vote = hear(edit stream, "council passes budget").story
+  _ = hear(edit stream, "quake hits coast", 1h)
   expect stream.advance(start + 2h - 1us).is_empty() and stream.live_stories() == [quake, vote]
   expect stream.advance(start + 2h) == [vote] and stream.live_stories() == [quake]
   expect not stream.is_live(vote) and stream.is_live(quake)
-  expect stream.hear("unrelated", 3h).retired == [quake]
+  expect hear(edit stream, "unrelated", 3h).retired == [quake]
 }
 
 test "a retired story keeps its members, and even a copy doesn't join it" {
   var stream = Stream.new(Options { retire_after: 2h })
-  first = stream.hear("quake hits coast")
-  second = stream.hear("quake hits coast", 2h)
+  first = hear(edit stream, "quake hits coast")
+  second = hear(edit stream, "quake hits coast", 2h)
   expect second.verdict == :first_report and second.nearest is none
   expect stream.members(first.story) == [first.item] and stream.story_of(first.item) == first.story
   expect stream.vocabulary(first.story).is_empty()
 
   // Nor does one whose timestamp is from when that story was live.
-  third = stream.hear("quake hits coast", 0s)
+  third = hear(edit stream, "quake hits coast", 0s)
   expect third.verdict == :repeat and third.story == second.story
 }
 
 test "a late item keeps its story live from when it arrives" {
   var stream = Stream.new(Options { retire_after: 2h })
   _ = stream.advance(start + 10h)
-  story = stream.hear("quake hits coast", 1h).story
+  story = hear(edit stream, "quake hits coast", 1h).story
   expect stream.advance(start + 11h).is_empty()
   expect stream.advance(start + 12h) == [story]
 }
@@ -324,33 +325,33 @@ test "the earliest and latest possible times are handled" {
 test "stories merge when they converge, and the larger survives" {
   // The last three items bring the stories' similarity to 0.26, 0.37 and 0.46.
   var stream = Stream.new()
-  smoke = stream.hear("smoke over harbor district")
-  fire = stream.hear("warehouse fire crews called")
-  expect stream.hear("warehouse fire crews harbor").merged.is_empty()
-  expect stream.hear("warehouse fire smoke harbor").merged.is_empty()
-  expect stream.hear("smoke harbor district warehouse fire").merged.is_empty()
-  bridge = stream.hear("warehouse fire smoke over harbor district")
+  smoke = hear(edit stream, "smoke over harbor district")
+  fire = hear(edit stream, "warehouse fire crews called")
+  expect hear(edit stream, "warehouse fire crews harbor").merged.is_empty()
+  expect hear(edit stream, "warehouse fire smoke harbor").merged.is_empty()
+  expect hear(edit stream, "smoke harbor district warehouse fire").merged.is_empty()
+  bridge = hear(edit stream, "warehouse fire smoke over harbor district")
   expect bridge.story == fire.story and bridge.merged == [smoke.story]
   expect stream.live_stories() == [fire.story] and stream.story_of(smoke.item) == fire.story
 
   // The old identifier works everywhere.
   expect stream.resolve(smoke.story) == fire.story and stream.is_live(smoke.story)
   expect stream.members(smoke.story) == [0, 1, 2, 3, 4, 5]
-  expect stream.weights(smoke.story) == stream.weights(fire.story)
+  expect weights(stream, smoke.story) == weights(stream, fire.story)
 
-  again = stream.hear("smoke over harbor district")
+  again = hear(edit stream, "smoke over harbor district")
   expect again.verdict == :repeat and again.story == fire.story
-  expect stream.hear("smoke over district").nearest?.item == smoke.item
+  expect hear(edit stream, "smoke over district").nearest?.item == smoke.item
 }
 
 test "an identifier leads through a chain of merges, even to a retired story" {
   var stream = Stream.new(Options { join_similarity: 0.2, merge_similarity: 0.2, retire_after: 1h })
-  first = stream.hear("a b").story
-  second = stream.hear("c d").story
-  expect stream.hear("c d a").merged == [first]
-  third = stream.hear("x y").story
-  for _ in 0..3 { _ = stream.hear("x y") }
-  for _ in 0..3 { _ = stream.hear("x y c d") }
+  first = hear(edit stream, "a b").story
+  second = hear(edit stream, "c d").story
+  expect hear(edit stream, "c d a").merged == [first]
+  third = hear(edit stream, "x y").story
+  for _ in 0..3 { _ = hear(edit stream, "x y") }
+  for _ in 0..3 { _ = hear(edit stream, "x y c d") }
   expect stream.resolve(first) == third and stream.resolve(second) == third
 
   expect stream.advance(start + 1h) == [third]
@@ -359,8 +360,8 @@ test "an identifier leads through a chain of merges, even to a retired story" {
 
 test "one item can merge several stories" {
   var stream = Stream.new(Options { join_similarity: 0.2, merge_similarity: 0.2 })
-  for text in ["a", "b", "c"] { _ = stream.hear(text) }
-  bridge = stream.hear("a b c")
+  for text in ["a", "b", "c"] { _ = hear(edit stream, text) }
+  bridge = hear(edit stream, "a b c")
   expect bridge.story == 0 and bridge.merged == [1, 2] and stream.live_stories() == [0]
 }
 
@@ -379,41 +380,41 @@ test "a short ticket merges the tickets that share its footer, closest first" {
 
 test "an item that's more than max_leap ahead is refused, and advance crosses a real gap" {
   var stream = Stream.new(Options { max_leap: 24h })
-  first = stream.hear("quake hits coast", 1000h)
-  expect stream.hear("typo", 1024h + 1us) fails :too_far_ahead(_)
+  first = hear(edit stream, "quake hits coast", 1000h)
+  expect hear(edit stream, "typo", 1024h + 1us) fails :too_far_ahead(_)
   expect stream.now() == start + 1000h and stream.is_live(first.story) and stream.item_count() == 1
-  expect stream.hear("quake hits coast", 1024h).verdict == :repeat
+  expect hear(edit stream, "quake hits coast", 1024h).verdict == :repeat
 
   expect stream.advance(start + 5000h) == [first.story]
-  expect stream.hear("after the outage", 5000h).verdict == :first_report
+  expect hear(edit stream, "after the outage", 5000h).verdict == :first_report
 }
 
 test "an item within max_leap retires only the stories that were that close to retiring" {
   var stream = Stream.new(Options { max_leap: 1h })
-  quake = stream.hear("quake hits coast").story
-  vote = stream.hear("council passes budget", 1us).story
+  quake = hear(edit stream, "quake hits coast").story
+  vote = hear(edit stream, "council passes budget", 1us).story
   _ = stream.advance(start + 47h)
-  expect stream.hear("typo", 48h).retired == [quake] and stream.is_live(vote)
+  expect hear(edit stream, "typo", 48h).retired == [quake] and stream.is_live(vote)
 }
 
 test "a max_leap that reaches retire_after lets one item retire every story" {
   var stream = Stream.new(Options { max_leap: 72h })
-  quake = stream.hear("quake hits coast").story
-  vote = stream.hear("council passes budget").story
-  expect stream.hear("typo", 60h).retired == [quake, vote]
+  quake = hear(edit stream, "quake hits coast").story
+  vote = hear(edit stream, "council passes budget").story
+  expect hear(edit stream, "typo", 60h).retired == [quake, vote]
 }
 
 test "leaps add up, since each is measured from the one before" {
   var stream = Stream.new(Options { max_leap: 24h })
-  quake = stream.hear("quake hits coast").story
-  expect stream.hear("typo", 24h).retired.is_empty()
-  expect stream.hear("another slip", 48h).retired == [quake]
+  quake = hear(edit stream, "quake hits coast").story
+  expect hear(edit stream, "typo", 24h).retired.is_empty()
+  expect hear(edit stream, "another slip", 48h).retired == [quake]
 }
 
 test "max_leap doesn't cover the first item, and a misdated one stops stories retiring" {
   var stream = Stream.new(Options { max_leap: 1h })
-  _ = stream.hear("typo", 100_000h)
-  quake = stream.hear("quake hits coast").story
+  _ = hear(edit stream, "typo", 100_000h)
+  quake = hear(edit stream, "quake hits coast").story
   expect stream.advance(start + 1000h).is_empty() and stream.is_live(quake)
 
   // By that clock, its terms were forgotten long ago.
@@ -423,12 +424,12 @@ test "max_leap doesn't cover the first item, and a misdated one stops stories re
 test "with the clock set first, as in the README, max_leap covers the first item too" {
   var stream = Stream.new(Options { max_leap: 1h })
   _ = stream.advance(start)
-  expect stream.hear("typo", 100_000h) fails Refusal.too_far_ahead(100_000h)
-  quake = stream.hear("quake hits coast")
-  expect stream.hear("typo", 60h) fails Refusal.too_far_ahead(60h)
+  expect hear(edit stream, "typo", 100_000h) fails Refusal.too_far_ahead(100_000h)
+  quake = hear(edit stream, "quake hits coast")
+  expect hear(edit stream, "typo", 60h) fails Refusal.too_far_ahead(60h)
 
   _ = stream.advance(start + 2h)
-  warning = stream.hear("quake coast tsunami warning", 2h)
+  warning = hear(edit stream, "quake coast tsunami warning", 2h)
   expect warning.verdict == :development and warning.story == 0
   expect warning.new_terms == ["tsunami", "warning"] and warning.nearest?.item == quake.item
   expect stream.advance(start + 50h) == [quake.story]
@@ -437,9 +438,9 @@ test "with the clock set first, as in the README, max_leap covers the first item
 test "a refusal says how far ahead of the stream the item was" {
   leap = each(24h + 1us, 30h, 100_000h)
   var stream = Stream.new(Options { max_leap: 24h })
-  _ = stream.hear("quake hits coast", 5h)
-  expect stream.hear("typo", 5h + leap) fails Refusal.too_far_ahead(leap)
-  expect stream.hear("", 5h + leap) fails :no_terms
+  _ = hear(edit stream, "quake hits coast", 5h)
+  expect hear(edit stream, "typo", 5h + leap) fails Refusal.too_far_ahead(leap)
+  expect hear(edit stream, "", 5h + leap) fails :no_terms
 }
 
 expect "{Refusal.no_terms}" == "the item has no terms"
@@ -451,23 +452,23 @@ test "a merge can bring in a story that shares nothing with the item" {
   // Each pair starts at 0.5. The late item lifts the first pair to 0.54, and their sum is then as
   // close to the third story.
   var stream = Stream.new(Options { half_life: 1h, join_similarity: 0.52, merge_similarity: 0.52 })
-  for text in ["s u", "s v", "u v"] { _ = stream.hear(text, 3h) }
-  expect stream.hear("s", 0s).merged == [1, 2]
+  for text in ["s u", "s v", "u v"] { _ = hear(edit stream, text, 3h) }
+  expect hear(edit stream, "s", 0s).merged == [1, 2]
 }
 
 test "a story can absorb one that's millions of half-lives newer" {
   var stream = Stream.new(Options { half_life: 1ms, join_similarity: 0.15, merge_similarity: 0.15 })
-  older = stream.hear("a b").story
-  for _ in 0..2 { _ = stream.hear("a b") }
-  newer = stream.hear("c d", 1h).story
-  _ = stream.hear("c d", 0s)
-  expect stream.hear("a b c d", 0s).merged == [newer]
-  expect stream.weights(older) == [("c", 0.707106781), ("d", 0.707106781), ("a", 0.0), ("b", 0.0)]
+  older = hear(edit stream, "a b").story
+  for _ in 0..2 { _ = hear(edit stream, "a b") }
+  newer = hear(edit stream, "c d", 1h).story
+  _ = hear(edit stream, "c d", 0s)
+  expect hear(edit stream, "a b c d", 0s).merged == [newer]
+  expect weights(stream, older) == [("c", 0.707106781), ("d", 0.707106781), ("a", 0.0), ("b", 0.0)]
 }
 
 test "a story that has long been quiet still lists its heaviest term first" {
   var stream = Stream.new(Options { half_life: 1m })
-  story = stream.hear("zebra zebra zebra escapes at").story
+  story = hear(edit stream, "zebra zebra zebra escapes at").story
   _ = stream.advance(start + 18h)
   expect stream.vocabulary(story).map(entry => entry.term) == ["zebra", "at", "escapes"]
 }
@@ -489,9 +490,9 @@ test "time alone never lifts a lighter term above a heavier one" (
   before = copy stream
   _ = stream.advance(start + quiet * 1m)
   for story in stream.live_stories() {
-    weights = Map.of(before.vocabulary(story), entry => (entry.term, entry.weight))
-    listed = stream.vocabulary(story).map(entry => weights[entry.term])
-    expect listed.size == weights.size
+    earlier = Map.of(before.vocabulary(story), entry => (entry.term, entry.weight))
+    listed = stream.vocabulary(story).map(entry => earlier[entry.term])
+    expect listed.size == earlier.size
     for n in 1..listed.size { expect listed[n - 1] > listed[n] * (1.0 - 1e-9) }
   }
 }
@@ -508,7 +509,7 @@ fn harbor_feed(options: Options = Options {}) -> Stream {
     (24h, "northgas pipe gas inquiry opens regulator"),
     (36h, "northgas inquiry regulator chief resigns pipe"),
   ] {
-    expect stream.hear(text, after).story == 0
+    expect hear(edit stream, text, after).story == 0
   }
 
   stream
@@ -516,7 +517,7 @@ fn harbor_feed(options: Options = Options {}) -> Stream {
 
 test "a re-run with a word added is a repeat, though its story has moved on" {
   var stream = harbor_feed()
-  again = stream.hear(rerun, 40h)
+  again = hear(edit stream, rerun, 40h)
   expect again.nearest == Resemblance { item: 0, similarity: 0.9258201 }
   expect again.verdict == :repeat and again.story == 0
   expect again.new_terms == ["wire"] and again.novelty == 0.142857143
@@ -524,20 +525,20 @@ test "a re-run with a word added is a repeat, though its story has moved on" {
 
 test "without near_copy_similarity, such a re-run is a first report" {
   var stream = harbor_feed(Options { near_copy_similarity: none })
-  again = stream.hear(rerun, 40h)
+  again = hear(edit stream, rerun, 40h)
   expect again.verdict == :first_report and again.story == 1
 }
 
 test "a near copy that adds enough is a development" {
   var stream = harbor_feed(Options { development_novelty: 0.1 })
-  again = stream.hear(rerun, 40h)
+  again = hear(edit stream, rerun, 40h)
   expect again.verdict == :development and again.story == 0
 }
 
 test "a near copy follows its original, though another story is more similar" {
   var stream = harbor_feed()
-  expect stream.hear("school wire theft", 38h).story == 1
-  again = stream.hear(rerun, 40h)
+  expect hear(edit stream, "school wire theft", 38h).story == 1
+  again = hear(edit stream, rerun, 40h)
   expect again.verdict == :repeat and again.story == 0 and again.merged.is_empty()
   expect again.new_terms == ["wire"] and again.novelty == 0.154593236
   expect again.nearest == Resemblance { item: 0, similarity: 0.912461549 }
@@ -545,31 +546,31 @@ test "a near copy follows its original, though another story is more similar" {
 
 test "a near copy's original's terms aren't new, though the story has forgotten them" {
   var stream = harbor_feed()
-  _ = stream.hear("northgas chief resigns shares fall", 60h)
+  _ = hear(edit stream, "northgas chief resigns shares fall", 60h)
   _ = stream.advance(start + 80h)
   forgotten: List<Text> = ["explosion", "heard", "near", "street", "school"]
   expect not stream.vocabulary(0).any(entry => forgotten.has(entry.term))
-  again = stream.hear(rerun, 80h)
+  again = hear(edit stream, rerun, 80h)
   expect again.verdict == :repeat and again.story == 0 and again.new_terms == ["wire"]
 }
 
 test "a forgotten term that only another item had is new in a near copy" {
   var stream = harbor_feed()
-  _ = stream.hear("northgas chief resigns shares fall", 60h)
-  again = stream.hear("explosion heard near harbor street school leak", 90h)
+  _ = hear(edit stream, "northgas chief resigns shares fall", 60h)
+  again = hear(edit stream, "explosion heard near harbor street school leak", 90h)
   expect again.story == 0 and again.new_terms == ["leak"]
 }
 
 test "a term that the story remembers isn't new in a near copy" {
   var stream = harbor_feed()
-  again = stream.hear("explosion heard near harbor street school gas", 40h)
+  again = hear(edit stream, "explosion heard near harbor street school gas", 40h)
   expect again.verdict == :repeat and again.story == 0
   expect again.new_terms.is_empty() and again.novelty == 0.0
 }
 
 test "a re-run is a first report once its original's story has retired" {
   var stream = harbor_feed()
-  again = stream.hear(rerun, 84h)
+  again = hear(edit stream, rerun, 84h)
   expect again.retired == [0] and again.nearest is none
   expect again.verdict == :first_report and again.story == 1
 }
@@ -582,8 +583,8 @@ test "reaching near_copy_similarity exactly is enough" {
   )
 
   var stream = Stream.new(options)
-  _ = stream.hear("a b c d e f g h i j")
-  second = stream.hear("a b c d e f g h i k", 1h)
+  _ = hear(edit stream, "a b c d e f g h i j")
+  second = hear(edit stream, "a b c d e f g h i k", 1h)
   expect second.nearest == Resemblance { item: 0, similarity: 0.9 }
   expect second.verdict == verdict and second.story == story
   if verdict == :repeat { expect second.new_terms == ["k"] }
@@ -591,16 +592,16 @@ test "reaching near_copy_similarity exactly is enough" {
 
 test "a near copy adds its weight, keeps its story live, and can be a later item's nearest" {
   var stream = harbor_feed()
-  again = stream.hear(rerun, 40h)
-  expect stream.weights(0).has(("wire", 0.377964473))
+  again = hear(edit stream, rerun, 40h)
+  expect weights(stream, 0).has(("wire", 0.377964473))
   expect stream.advance(start + 87h).is_empty()
-  expect stream.hear("school wire", 87h).nearest?.item == again.item
+  expect hear(edit stream, "school wire", 87h).nearest?.item == again.item
 }
 
 test "a near copy can cause a merge" {
   var stream = harbor_feed(Options { half_life: 1h })
-  expect stream.hear("school", 38h).story == 1
-  again = stream.hear("explosion heard near harbor street school school", 40h)
+  expect hear(edit stream, "school", 38h).story == 1
+  again = hear(edit stream, "explosion heard near harbor street school school", 40h)
   expect again.verdict == :repeat and again.story == 0 and again.merged == [1]
 }
 
@@ -626,27 +627,27 @@ test "no piece of a live story becomes news again by gaining a tag" (seed: u64) 
 
 test "by default, an item with the wrong year is refused, and a later copy is still a repeat" {
   var stream = Stream.new()
-  _ = stream.hear("quake japan")
-  _ = stream.hear("bank rates", 1h)
-  expect stream.hear("typo", 87_600h) fails Refusal.too_far_ahead(87_599h)
+  _ = hear(edit stream, "quake japan")
+  _ = hear(edit stream, "bank rates", 1h)
+  expect hear(edit stream, "typo", 87_600h) fails Refusal.too_far_ahead(87_599h)
   expect stream.live_stories() == [0, 1] and stream.now() == start + 1h
-  again = stream.hear("quake japan", 2h)
+  again = hear(edit stream, "quake japan", 2h)
   expect again.item == 2 and again.verdict == :repeat and again.story == 0
 }
 
 test "without max_leap, an item with the wrong year retires every story" {
   var stream = Stream.new(Options { max_leap: none })
-  _ = stream.hear("quake japan")
-  _ = stream.hear("bank rates", 1h)
-  expect stream.hear("typo", 87_600h).retired == [0, 1]
+  _ = hear(edit stream, "quake japan")
+  _ = hear(edit stream, "bank rates", 1h)
+  expect hear(edit stream, "typo", 87_600h).retired == [0, 1]
 }
 
 test "by default, an item can be 30 days ahead, and advance crosses a longer gap" {
   var stream = Stream.new()
-  _ = stream.hear("quake japan")
-  expect stream.hear("bank rates", 720h + 1us) fails Refusal.too_far_ahead(720h + 1us)
-  expect stream.hear("bank rates", 720h).retired == [0]
-  expect stream.hear("jury verdict", 2000h) fails Refusal.too_far_ahead(1280h)
+  _ = hear(edit stream, "quake japan")
+  expect hear(edit stream, "bank rates", 720h + 1us) fails Refusal.too_far_ahead(720h + 1us)
+  expect hear(edit stream, "bank rates", 720h).retired == [0]
+  expect hear(edit stream, "jury verdict", 2000h) fails Refusal.too_far_ahead(1280h)
   _ = stream.advance(start + 2000h)
-  expect stream.hear("jury verdict", 2000h).item == 2
+  expect hear(edit stream, "jury verdict", 2000h).item == 2
 }

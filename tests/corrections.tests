@@ -1,17 +1,6 @@
 import random
-import stories { Arrival, Correction, CorrectionRefusal, ItemId, Options, StoryId, Stream }
-
-const start = Moment.epoch()
-
-fn hear(edit stream: Stream, text: Str, after: Duration = 0s) -> Arrival {
-  stream.add(start + after, text.words().map(word => Text(word)))
-}
-
-fn stream_of(texts: [Str], options: Options = Options {}) -> Stream {
-  var stream = Stream.new(options)
-  for text in texts { _ = hear(edit stream, text) }
-  stream
-}
+import stories { Correction, CorrectionRefusal, ItemId, Options, StoryId, Stream }
+import ./helpers { hear, start, stream_of, weights }
 
 // Two faults' tickets, which all go to story 0.
 fn desk_feed() -> Stream {
@@ -34,10 +23,6 @@ fn split_desk() -> Stream {
   var stream = desk_feed()
   expect stream.split([3, 2]) == Correction { story: 1, items: [2, 3, 4], merged: [], retired: [] }
   stream
-}
-
-fn weights(stream: Stream, story: StoryId) -> List<(Text, F64)> {
-  stream.vocabulary(story).map(entry => (entry.term, entry.weight.round_to(9)))
 }
 
 // The cosine of two stories that have forgotten nothing, to three places.

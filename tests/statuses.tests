@@ -1,12 +1,8 @@
 import stories { Arrival, ItemId, Options, Resemblance, StoryId, Stream, Verdict }
+import ./helpers { hear, start }
 
-const start = Moment.epoch()
 const warning = "japan coast tsunami warning"
 const status_terms: List<Text> = ["issued", "lifted", "resolved"]
-
-fn hear(edit stream: Stream, text: Str, after: Duration) -> Arrival {
-  stream.add(start + after, text.words().map(word => Text(word)))
-}
 
 // Adds an item about the warning, which has to arrive in story 0.
 fn warn(edit stream: Stream, words: Str, after: Duration) -> Arrival {
