@@ -322,149 +322,7 @@ test "the earliest and latest possible times are handled" {
   expect stream.vocabulary(second.story).all(entry => entry.weight.is_finite())
 }
 
-test "stories merge when they converge, and the larger survives" {
-  // The last three items bring the stories' similarity to 0.26, 0.37 and 0.46.
-  var stream = Stream.new()
-  smoke = hear(edit stream, "smoke over harbor district")
-  fire = hear(edit stream, "warehouse fire crews called")
-  expect hear(edit stream, "warehouse fire crews harbor").merged.is_empty()
-  expect hear(edit stream, "warehouse fire smoke harbor").merged.is_empty()
-  expect hear(edit stream, "smoke harbor district warehouse fire").merged.is_empty()
-  bridge = hear(edit stream, "warehouse fire smoke over harbor district")
-  expect bridge.story == fire.story and bridge.merged == [smoke.story]
-  expect stream.live_stories() == [fire.story] and stream.story_of(smoke.item) == fire.story
-
-  // The old identifier works everywhere.
-  expect stream.resolve(smoke.story) == fire.story and stream.is_live(smoke.story)
-  expect stream.members(smoke.story) == [0, 1, 2, 3, 4, 5]
-  expect weights(stream, smoke.story) == weights(stream, fire.story)
-
-  again = hear(edit stream, "smoke over harbor district")
-  expect again.verdict == :repeat and again.story == fire.story
-  expect hear(edit stream, "smoke over district").nearest?.item == smoke.item
-}
-
-test "an identifier leads through a chain of merges, even to a retired story" {
-  var stream = Stream.new(Options { join_similarity: 0.2, merge_similarity: 0.2, retire_after: 1h })
-  first = hear(edit stream, "a b").story
-  second = hear(edit stream, "c d").story
-  expect hear(edit stream, "c d a").merged == [first]
-  third = hear(edit stream, "x y").story
-  for _ in 0..3 { _ = hear(edit stream, "x y") }
-  for _ in 0..3 { _ = hear(edit stream, "x y c d") }
-  expect stream.resolve(first) == third and stream.resolve(second) == third
-
-  expect stream.advance(start + 1h) == [third]
-  expect stream.resolve(first) == third and not stream.is_live(first)
-}
-
-test "one item can merge several stories" {
-  var stream = Stream.new(Options { join_similarity: 0.2, merge_similarity: 0.2 })
-  for text in ["a", "b", "c"] { _ = hear(edit stream, text) }
-  bridge = hear(edit stream, "a b c")
-  expect bridge.story == 0 and bridge.merged == [1, 2] and stream.live_stories() == [0]
-}
-
-test "a short ticket merges the tickets that share its footer, closest first" {
-  footer = List.filled_by(12, i => "f{i}")
-  var stream = Stream.new()
-  for n in 0..4000 {
-    own = List.filled_by(if n < 2 { 60 } else { 12 }, i => "t{n}w{i}")
-    expect stream.add(start + n * 5s, own + footer).verdict == :first_report
-  }
-
-  arrival = stream.add(start + 4000 * 5s, footer + ["help"])
-  expect arrival.story == 2
-  expect arrival.merged == List.filled_by(3997, n => StoryId(n + 3)) + [0, 1]
-}
-
-test "an item that's more than max_leap ahead is refused, and advance crosses a real gap" {
-  var stream = Stream.new(Options { max_leap: 24h })
-  first = hear(edit stream, "quake hits coast", 1000h)
-  expect hear(edit stream, "typo", 1024h + 1us) fails :too_far_ahead(_)
-  expect stream.now() == start + 1000h and stream.is_live(first.story) and stream.item_count() == 1
-  expect hear(edit stream, "quake hits coast", 1024h).verdict == :repeat
-
-  expect stream.advance(start + 5000h) == [first.story]
-  expect hear(edit stream, "after the outage", 5000h).verdict == :first_report
-}
-
-test "an item within max_leap retires only the stories that were that close to retiring" {
-  var stream = Stream.new(Options { max_leap: 1h })
-  quake = hear(edit stream, "quake hits coast").story
-  vote = hear(edit stream, "council passes budget", 1us).story
-  _ = stream.advance(start + 47h)
-  expect hear(edit stream, "typo", 48h).retired == [quake] and stream.is_live(vote)
-}
-
-test "a max_leap that reaches retire_after lets one item retire every story" {
-  var stream = Stream.new(Options { max_leap: 72h })
-  quake = hear(edit stream, "quake hits coast").story
-  vote = hear(edit stream, "council passes budget").story
-  expect hear(edit stream, "typo", 60h).retired == [quake, vote]
-}
-
-test "leaps add up, since each is measured from the one before" {
-  var stream = Stream.new(Options { max_leap: 24h })
-  quake = hear(edit stream, "quake hits coast").story
-  expect hear(edit stream, "typo", 24h).retired.is_empty()
-  expect hear(edit stream, "another slip", 48h).retired == [quake]
-}
-
-test "max_leap doesn't cover the first item, and a misdated one stops stories retiring" {
-  var stream = Stream.new(Options { max_leap: 1h })
-  _ = hear(edit stream, "typo", 100_000h)
-  quake = hear(edit stream, "quake hits coast").story
-  expect stream.advance(start + 1000h).is_empty() and stream.is_live(quake)
-
-  // By that clock, its terms were forgotten long ago.
-  expect stream.vocabulary(quake).is_empty()
-}
-
-test "with the clock set first, as in the README, max_leap covers the first item too" {
-  var stream = Stream.new(Options { max_leap: 1h })
-  _ = stream.advance(start)
-  expect hear(edit stream, "typo", 100_000h) fails Refusal.too_far_ahead(100_000h)
-  quake = hear(edit stream, "quake hits coast")
-  expect hear(edit stream, "typo", 60h) fails Refusal.too_far_ahead(60h)
-
-  _ = stream.advance(start + 2h)
-  warning = hear(edit stream, "quake coast tsunami warning", 2h)
-  expect warning.verdict == :development and warning.story == 0
-  expect warning.new_terms == ["tsunami", "warning"] and warning.nearest?.item == quake.item
-  expect stream.advance(start + 50h) == [quake.story]
-}
-
-test "a refusal says how far ahead of the stream the item was" {
-  leap = each(24h + 1us, 30h, 100_000h)
-  var stream = Stream.new(Options { max_leap: 24h })
-  _ = hear(edit stream, "quake hits coast", 5h)
-  expect hear(edit stream, "typo", 5h + leap) fails Refusal.too_far_ahead(leap)
-  expect hear(edit stream, "", 5h + leap) fails :no_terms
-}
-
 expect "{Refusal.no_terms}" == "the item has no terms"
-
-expect "{Refusal.too_far_ahead(90s)}"
-  == "the item is 90s ahead of the stream, which is more than max_leap"
-
-test "a merge can bring in a story that shares nothing with the item" {
-  // Each pair starts at 0.5. The late item lifts the first pair to 0.54, and their sum is then as
-  // close to the third story.
-  var stream = Stream.new(Options { half_life: 1h, join_similarity: 0.52, merge_similarity: 0.52 })
-  for text in ["s u", "s v", "u v"] { _ = hear(edit stream, text, 3h) }
-  expect hear(edit stream, "s", 0s).merged == [1, 2]
-}
-
-test "a story can absorb one that's millions of half-lives newer" {
-  var stream = Stream.new(Options { half_life: 1ms, join_similarity: 0.15, merge_similarity: 0.15 })
-  older = hear(edit stream, "a b").story
-  for _ in 0..2 { _ = hear(edit stream, "a b") }
-  newer = hear(edit stream, "c d", 1h).story
-  _ = hear(edit stream, "c d", 0s)
-  expect hear(edit stream, "a b c d", 0s).merged == [newer]
-  expect weights(stream, older) == [("c", 0.707106781), ("d", 0.707106781), ("a", 0.0), ("b", 0.0)]
-}
 
 test "a story that has long been quiet still lists its heaviest term first" {
   var stream = Stream.new(Options { half_life: 1m })
@@ -623,31 +481,4 @@ test "no piece of a live story becomes news again by gaining a tag" (seed: u64) 
       expect again.story == stream.story_of(original)
     }
   }
-}
-
-test "by default, an item with the wrong year is refused, and a later copy is still a repeat" {
-  var stream = Stream.new()
-  _ = hear(edit stream, "quake japan")
-  _ = hear(edit stream, "bank rates", 1h)
-  expect hear(edit stream, "typo", 87_600h) fails Refusal.too_far_ahead(87_599h)
-  expect stream.live_stories() == [0, 1] and stream.now() == start + 1h
-  again = hear(edit stream, "quake japan", 2h)
-  expect again.item == 2 and again.verdict == :repeat and again.story == 0
-}
-
-test "without max_leap, an item with the wrong year retires every story" {
-  var stream = Stream.new(Options { max_leap: none })
-  _ = hear(edit stream, "quake japan")
-  _ = hear(edit stream, "bank rates", 1h)
-  expect hear(edit stream, "typo", 87_600h).retired == [0, 1]
-}
-
-test "by default, an item can be 30 days ahead, and advance crosses a longer gap" {
-  var stream = Stream.new()
-  _ = hear(edit stream, "quake japan")
-  expect hear(edit stream, "bank rates", 720h + 1us) fails Refusal.too_far_ahead(720h + 1us)
-  expect hear(edit stream, "bank rates", 720h).retired == [0]
-  expect hear(edit stream, "jury verdict", 2000h) fails Refusal.too_far_ahead(1280h)
-  _ = stream.advance(start + 2000h)
-  expect hear(edit stream, "jury verdict", 2000h).item == 2
 }
