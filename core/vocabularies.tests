@@ -84,7 +84,7 @@ test "a story doesn't keep more products than it has terms" {
   expect index.slots.all((_, slot) => index.overlaps.partner_count(slot) == 3)
 }
 
-test "one pass gives the same similarities, and only keeps the products of large stories" {
+test "a pass gives the similarities that lookups do, and only keeps large stories' products" {
   var index = Vocabularies.new(1h, 1h)
   for n in 0..10 {
     terms = List.filled_by(if n < 5 { 200 } else { 20 }, i => "w{i * (n + 1)}")

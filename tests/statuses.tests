@@ -1,3 +1,4 @@
+// Status terms.
 import stories { Arrival, ItemId, Options, Resemblance, StoryId, Stream, Verdict }
 import ./helpers { hear, start }
 
@@ -18,6 +19,8 @@ fn warning_feed() -> Stream {
   stream
 }
 
+// Arrivals.
+
 test "a change of status is a development, however low its novelty" {
   var stream = Stream.new(Options { status_terms })
   expect warn(edit stream, "issued", 0h).verdict == :first_report
@@ -28,7 +31,7 @@ test "a change of status is a development, however low its novelty" {
   expect stream.status(0) == ["lifted"] and stream.status(7).is_empty()
 }
 
-test "with no status terms, the same item is a repeat" {
+test "with no status terms, an all-clear that changes one word is a repeat" {
   var stream = Stream.new()
   _ = warn(edit stream, "issued", 0h)
   lifted = warn(edit stream, "lifted", 2h)
@@ -71,13 +74,11 @@ test "a status is a set of terms, and a story's first is a change" {
   expect stream.status(0) == ["resolved"] and stream.members(0) == [0, 1, 2, 3]
 }
 
-test "a split gives each story its own items' status, and a merge gives both the later" {
-  var stream = warning_feed()
-  _ = stream.split([1])
-  expect stream.status(0) == ["issued"] and stream.status(1) == ["lifted"]
-  _ = stream.merge(0, 1)
-  expect stream.status(0) == ["lifted"] and stream.status(1) == ["lifted"]
-  expect warn(edit stream, "lifted today", 3h).verdict == :repeat
+test "status terms are compared exactly, and may be listed in any order, or twice" {
+  var stream = Stream.new(Options { status_terms: ["lifted", "issued", "lifted"] })
+  _ = warn(edit stream, "lifted issued", 0h)
+  expect warn(edit stream, "Lifted", 1h).verdict == :repeat
+  expect stream.status(0) == ["issued", "lifted"]
 }
 
 test "a status isn't forgotten until its story retires" {
@@ -91,12 +92,56 @@ test "a status isn't forgotten until its story retires" {
   expect stream.status(0).is_empty()
 }
 
-test "status terms are compared exactly, and may be listed in any order, or twice" {
-  var stream = Stream.new(Options { status_terms: ["lifted", "issued", "lifted"] })
-  _ = warn(edit stream, "lifted issued", 0h)
-  expect warn(edit stream, "Lifted", 1h).verdict == :repeat
-  expect stream.status(0) == ["issued", "lifted"]
+// Merges and corrections.
+
+test "an item is judged by the story that it joins, before any merge that it causes" {
+  (term, verdict) = each(("issued", Verdict.repeat), ("lifted", Verdict.development))
+  var stream = Stream.new(Options {
+    status_terms,
+    development_novelty: 1.0,
+    join_similarity: 0.2,
+    merge_similarity: 0.2,
+  })
+
+  _ = hear(edit stream, "a b c d e issued", 0h)
+  _ = hear(edit stream, "x y z lifted", 2h)
+  bridge = hear(edit stream, "a b c d e x y z {term}", 1h)
+  expect bridge.verdict == verdict and bridge.merged == [1]
+  expect stream.status(0) == ["lifted"]
 }
+
+test "in a merge, a tie goes to the later arrival, though its story is absorbed" {
+  var stream = warning_feed()
+  _ = hear(edit stream, "ferry delays resolved", 2h)
+  expect stream.merge(0, 1).merged == [1]
+  expect stream.status(0) == ["resolved"]
+}
+
+test "a split gives each story its own items' status, and a merge gives both the later" {
+  var stream = warning_feed()
+  _ = stream.split([1])
+  expect stream.status(0) == ["issued"] and stream.status(1) == ["lifted"]
+  _ = stream.merge(0, 1)
+  expect stream.status(0) == ["lifted"] and stream.status(1) == ["lifted"]
+  expect warn(edit stream, "lifted today", 3h).verdict == :repeat
+}
+
+test "a moved item gives its new story a status only if it's the latest there" {
+  (item, left, joined) = each((ItemId(0), "lifted", "resolved"), (ItemId(1), "issued", "lifted"))
+  var stream = warning_feed()
+  _ = hear(edit stream, "ferry delays resolved", 1h)
+  _ = stream.move([item], 1)
+  expect stream.status(0) == [left] and stream.status(1) == [joined]
+}
+
+test "a story that retires in a split has no status" {
+  var stream = warning_feed()
+  _ = stream.advance(start + 49h)
+  expect stream.split([1]).retired == [0]
+  expect stream.status(0).is_empty() and stream.status(1) == ["lifted"]
+}
+
+// Exact copies.
 
 test "an exact copy of an earlier status is still a repeat, and leaves the status alone" {
   (words, verdict) = each(("lifted today", Verdict.repeat), ("issued again", Verdict.development))
@@ -106,11 +151,11 @@ test "an exact copy of an earlier status is still a repeat, and leaves the statu
   expect warn(edit stream, words, 4h).verdict == verdict
 }
 
-test "a correction doesn't bring such a copy's status back" {
+test "an exact copy of the current status makes no item late" {
   var stream = warning_feed()
-  _ = warn(edit stream, "issued", 3h)
-  _ = stream.split([warn(edit stream, "sirens", 4h).item])
-  expect stream.status(0) == ["lifted"] and stream.status(1).is_empty()
+  expect warn(edit stream, "lifted", 5h).verdict == :repeat
+  expect warn(edit stream, "issued agency", 4h).verdict == :development
+  expect stream.status(0) == ["issued"]
 }
 
 test "a re-run doesn't hide an all-clear that's dated before it" {
@@ -122,11 +167,11 @@ test "a re-run doesn't hide an all-clear that's dated before it" {
   expect stream.status(0) == ["lifted"]
 }
 
-test "an exact copy of the current status makes no item late" {
+test "a split doesn't let an exact copy of an earlier status give the status" {
   var stream = warning_feed()
-  expect warn(edit stream, "lifted", 5h).verdict == :repeat
-  expect warn(edit stream, "issued agency", 4h).verdict == :development
-  expect stream.status(0) == ["issued"]
+  _ = warn(edit stream, "issued", 3h)
+  _ = stream.split([warn(edit stream, "sirens", 4h).item])
+  expect stream.status(0) == ["lifted"] and stream.status(1).is_empty()
 }
 
 test "a late copy doesn't give the status once the later items have left" {
@@ -152,49 +197,11 @@ test "a warning that's issued again in the same words is a repeat" {
   expect stream.status(0) == ["lifted"]
 }
 
-test "with a bulletin number, it's a development" {
+test "a warning that's issued again with a new bulletin number is a development" {
   var stream = Stream.new(Options { status_terms })
   _ = warn(edit stream, "issued b1", 0h)
   _ = warn(edit stream, "lifted b2", 2h)
   again = warn(edit stream, "issued b3", 6h)
   expect again.verdict == :development and again.new_terms == ["b3"]
   expect stream.status(0) == ["issued"]
-}
-
-test "a moved item gives its new story a status only if it's the latest there" {
-  (item, left, joined) = each((ItemId(0), "lifted", "resolved"), (ItemId(1), "issued", "lifted"))
-  var stream = warning_feed()
-  _ = hear(edit stream, "ferry delays resolved", 1h)
-  _ = stream.move([item], 1)
-  expect stream.status(0) == [left] and stream.status(1) == [joined]
-}
-
-test "in a merge, a tie goes to the later arrival, though its story is absorbed" {
-  var stream = warning_feed()
-  _ = hear(edit stream, "ferry delays resolved", 2h)
-  expect stream.merge(0, 1).merged == [1]
-  expect stream.status(0) == ["resolved"]
-}
-
-test "a story that retires in a split has no status" {
-  var stream = warning_feed()
-  _ = stream.advance(start + 49h)
-  expect stream.split([1]).retired == [0]
-  expect stream.status(0).is_empty() and stream.status(1) == ["lifted"]
-}
-
-test "an item is judged by the story that it joins, before any merge that it causes" {
-  (term, verdict) = each(("issued", Verdict.repeat), ("lifted", Verdict.development))
-  var stream = Stream.new(Options {
-    status_terms,
-    development_novelty: 1.0,
-    join_similarity: 0.2,
-    merge_similarity: 0.2,
-  })
-
-  _ = hear(edit stream, "a b c d e issued", 0h)
-  _ = hear(edit stream, "x y z lifted", 2h)
-  bridge = hear(edit stream, "a b c d e x y z {term}", 1h)
-  expect bridge.verdict == verdict and bridge.merged == [1]
-  expect stream.status(0) == ["lifted"]
 }
