@@ -1,7 +1,7 @@
 // Exact copies and near copies. statuses.tests has what they mean for a status.
 import random
 import stories { ItemId, Options, Resemblance, StoryId, Stream, Verdict }
-import ./helpers { hear, start, weights }
+import ./helpers { hear, start, status_terms, stream_of, weights }
 
 test "a copy is a repeat, whatever the order of its terms" {
   var stream = Stream.new()
@@ -28,6 +28,15 @@ test "every copy points to the original" {
   for _ in 0..3 {
     expect hear(edit stream, "b a").nearest == Resemblance { item: first.item, similarity: 1.0 }
   }
+}
+
+test "a copy's weight can cause a merge" {
+  var stream = stream_of(["quake coast", "quake coast", "quake tsunami"], Options { status_terms })
+  alone = hear(edit stream, "tsunami")
+  expect alone.verdict == :first_report and alone.story == 1
+  again = hear(edit stream, "quake tsunami", 24h)
+  expect again.verdict == :repeat and again.story == 0 and again.new_terms.is_empty()
+  expect again.nearest == Resemblance { item: 2, similarity: 1.0 } and again.merged == [1]
 }
 
 const rerun = "explosion heard near harbor street school wire"
@@ -121,6 +130,30 @@ test "reaching near_copy_similarity exactly is enough" {
   expect second.nearest == Resemblance { item: 0, similarity: 0.9 }
   expect second.verdict == verdict and second.story == story
   if verdict == :repeat { expect second.new_terms == ["k"] }
+}
+
+// One story, which moves on until it has none of its first item's terms.
+fn drifting_feed(first: Str) -> Stream {
+  var stream = Stream.new(Options { status_terms })
+  for n, text in [first, "c d e f", "e f g h", "g h i j"] {
+    expect hear(edit stream, text, n * 12h).story == 0
+  }
+
+  stream
+}
+
+test "four words with a tag added are no near copy, and can be a first report" {
+  var stream = drifting_feed("a b c d")
+  again = hear(edit stream, "a b c d wire", 40h)
+  expect again.verdict == :first_report and again.story == 1
+  expect again.nearest == Resemblance { item: 0, similarity: 0.894427191 }
+}
+
+test "five words with a tag added are a near copy" {
+  var stream = drifting_feed("a b c d z")
+  again = hear(edit stream, "a b c d z wire", 40h)
+  expect again.verdict == :repeat and again.story == 0 and again.new_terms == ["wire"]
+  expect again.nearest == Resemblance { item: 0, similarity: 0.912870929 }
 }
 
 test "a near copy adds its weight, keeps its story live, and can be a later item's nearest" {

@@ -1,6 +1,6 @@
 import random
 import stories { Correction, CorrectionRefusal, ItemId, Options, StoryId, Stream }
-import ./helpers { hear, start, stream_of, weights }
+import ./helpers { hear, start, status_terms, stream_of, weights }
 
 // Two faults' tickets, which all go to story 0.
 fn desk_feed() -> Stream {
@@ -125,6 +125,14 @@ test "both sides of a split can merge, and the closer pair goes first" {
 test "of two pairs that are as close, the one with the lowest number merges first" {
   var stream = two_sided(["c", "b"])
   expect stream.split([1]) == Correction { story: 1, items: [1], merged: [2, 3], retired: [] }
+}
+
+test "of two pairs that are as close, 0 with 3 merges before 1 with 2" {
+  texts = ["c c1 x x1 x2", "a a1 m m1", "c c1 m m1", "a a1 y y1 y2"]
+  var stream = stream_of(texts, Options { status_terms })
+  expect List.filled_by(3, n => stream.members(StoryId(n))) == [[0], [1, 2], [3]]
+  expect stream.split([2]) == Correction { story: 0, items: [2], merged: [3, 2], retired: [] }
+  expect stream.kept_apart_from(0) == [1] and stream.kept_apart_from(1) == [0]
 }
 
 test "a near copy doesn't go with its original, and nor does an item with other counts" {

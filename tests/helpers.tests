@@ -2,6 +2,7 @@
 import stories { Arrival, Options, StoryId, Stream }
 
 pub const start = Moment.epoch()
+pub const status_terms: List<Text> = ["issued", "lifted", "resolved"]
 
 // Adds an item whose terms are these words, and which is dated this long after `start`.
 pub fn hear(edit stream: Stream, text: Str, after: Duration = 0s) -> Arrival {

@@ -1,9 +1,8 @@
 // Status terms.
 import stories { Arrival, ItemId, Options, Resemblance, StoryId, Stream, Verdict }
-import ./helpers { hear, start }
+import ./helpers { hear, start, status_terms }
 
 const warning = "japan coast tsunami warning"
-const status_terms: List<Text> = ["issued", "lifted", "resolved"]
 
 // Adds an item about the warning, which has to arrive in story 0.
 fn warn(edit stream: Stream, words: Str, after: Duration) -> Arrival {
@@ -204,4 +203,53 @@ test "a warning that's issued again with a new bulletin number is a development"
   again = warn(edit stream, "issued b3", 6h)
   expect again.verdict == :development and again.new_terms == ["b3"]
   expect stream.status(0) == ["issued"]
+}
+
+// The limits that README.md lists.
+
+test "a status term that's negated sets the status, so the real all-clear is a repeat" {
+  var stream = Stream.new(Options { status_terms })
+  _ = warn(edit stream, "issued", 0h)
+  expect warn(edit stream, "not lifted", 1h).verdict == :development
+  expect stream.status(0) == ["lifted"]
+  lifted = warn(edit stream, "lifted", 2h)
+  expect lifted.verdict == :repeat and lifted.new_terms.is_empty()
+  expect lifted.nearest == Resemblance { item: 1, similarity: 0.912870929 }
+}
+
+test "an all-clear can be a repeat in a similar story, even after a split, until it's moved" {
+  chile = "chile coast tsunami warning"
+  var stream = Stream.new(Options { status_terms })
+  _ = warn(edit stream, "issued", 0h)
+  _ = hear(edit stream, "{chile} issued", 1h)
+  expect stream.split([1]).story == 1
+  _ = warn(edit stream, "lifted officials say", 2h)
+  lifted = hear(edit stream, "{chile} lifted officials say", 4h)
+  expect lifted.verdict == :repeat and lifted.story == 0
+  expect lifted.new_terms == ["chile"] and lifted.novelty == 0.184987694
+  expect stream.status(1) == ["issued"]
+
+  _ = stream.move([3], 1)
+  expect stream.status(0) == ["lifted"] and stream.status(1) == ["lifted"]
+}
+
+test "an item that's misdated ahead holds the status until it's split off" {
+  var stream = Stream.new(Options { status_terms })
+  _ = warn(edit stream, "issued", 0h)
+  _ = warn(edit stream, "issued officials", 24h)
+  lifted = warn(edit stream, "lifted", 2h)
+  expect lifted.verdict == :repeat and lifted.new_terms == ["lifted"]
+  expect stream.status(0) == ["issued"]
+
+  _ = stream.split([1])
+  expect stream.status(0) == ["lifted"] and stream.status(1) == ["issued"]
+}
+
+test "an old piece with a tag passes as a return to its status, unless it has its first date" {
+  (date, verdict, status) =
+    each((5h, Verdict.development, "issued"), (0h, Verdict.repeat, "lifted"))
+  var stream = warning_feed()
+  _ = stream.advance(start + 5h)
+  expect warn(edit stream, "issued wire", date).verdict == verdict
+  expect stream.status(0) == [status]
 }
