@@ -3,6 +3,7 @@
 // in the largest story. It exits with 1 if either check fails.
 import random
 import stories { ItemId, Options, Stream, StoryId }
+import ./common/helpers { best_of_three, median }
 
 table Ballast     | title: Str {
   live_stories    | "other live stories"
@@ -60,11 +61,6 @@ fn Trial.correct(edit self, round: Int) {
   @times.get_or_insert(:split, []).push(after_split - began)
 }
 
-fn Trial.median_time(self, action: Action) -> Duration {
-  times = @times[action].sorted()
-  times[times.size / 2]
-}
-
 // The two streams take turns, and their median times are compared, so that other work on the
 // machine doesn't decide the answer.
 fn is_steady(ballast: Ballast) -> Bool {
@@ -74,7 +70,7 @@ fn is_steady(ballast: Ballast) -> Bool {
     many.correct(round)
   }
 
-  times = Action.all.map(action => (few.median_time(action), many.median_time(action)))
+  times = Action.all.map(action => (median(few.times[action]), median(many.times[action])))
   Console.print("beside 60 and 60,000 {ballast.title}: {times}")
 
   // The clock only counts microseconds.
@@ -95,18 +91,14 @@ fn time_large_split(item_count: Int, half_life: Duration) -> Duration {
     if stream.resolve(0) != story { _ = stream.merge(0, story) }
   }
 
-  // It takes the best of three, so that other work on the machine doesn't decide the answer.
-  var splits = List<Duration>(), merges = List<Duration>()
-  for _ in 0..3 {
+  (split, merge) = best_of_three(() => {
     began = Clock.monotonic()
     story = stream.split(List.filled_by(item_count / 2, n => ItemId(2 * n))).story
     after_split = Clock.monotonic()
     _ = stream.merge(0, story)
-    merges.push(Clock.monotonic() - after_split)
-    splits.push(after_split - began)
-  }
+    (after_split - began, Clock.monotonic() - after_split)
+  })
 
-  (split, merge) = (splits.sorted()[0], merges.sorted()[0])
   Console.print("{item_count} items, half-life {half_life}: split in {split}, merged in {merge}")
   split
 }

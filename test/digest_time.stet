@@ -1,22 +1,19 @@
 // Checks that an item that's about as near to thousands of others is still quick. It exits with 1
 // if one is slow, or gets the wrong answer.
 import random
-import stories { Arrival, Resemblance, StoryId, Stream }
+import stories { Resemblance, StoryId, Stream }
+import ./common/helpers { add, best_of_three, median, words }
 
-fn words(prefix: Str, count: Int) -> List<Text> { List.filled_by(count, n => "{prefix}w{n}") }
-
-fn add(edit stream: Stream, terms: [Text], gap: Duration = 2s) -> Arrival {
-  stream.add((stream.now() else Moment.epoch()) + gap, terms)
-}
+const gap = 2s
 
 // The digest names every alert, and has `extra` as well.
 fn digest_is_quick(alert_count: Int, extra: [Text], similarity: F64, limit: Duration) -> Bool {
   var stream = Stream.new()
   names = words("name", alert_count)
-  for name in names { _ = add(edit stream, [name] + words(name, 9)) }
+  for name in names { _ = add(edit stream, [name] + words(name, 9), gap) }
   terms = names + extra
   began = Clock.monotonic()
-  digest = add(edit stream, terms)
+  digest = add(edit stream, terms, gap)
   spent = Clock.monotonic() - began
   Console.print("a digest of {alert_count} alerts, with {extra.size} more terms: {spent}")
   digest.verdict == :first_report
@@ -33,23 +30,19 @@ fn drawn_digest_is_quick(edit rng: random.Rng, most_items: Int, longest: Int) ->
   for story in 0..4000 + rng.below(4000) {
     length = 5 + rng.below(longest - 4)
     for name in words("name{story}", 1 + rng.below(most_items)) {
-      _ = add(edit stream, [name] + words("subject{story}", length))
+      _ = add(edit stream, [name] + words("subject{story}", length), gap)
       names.push(name)
     }
   }
 
   adding = Clock.monotonic() - began
-
-  // It takes the best of three, so that other work on the machine doesn't decide the answer.
-  var times = List<Duration>()
-  for _ in 0..3 {
+  (spent, _) = best_of_three(() => {
     var trial = copy stream
     trial_began = Clock.monotonic()
-    _ = add(edit trial, names)
-    times.push(Clock.monotonic() - trial_began)
-  }
+    digest = add(edit trial, names, gap)
+    (Clock.monotonic() - trial_began, digest)
+  })
 
-  spent = times.sorted()[0]
   Console.print("{names.size} drawn alerts: added in {adding}, and their digest in {spent}")
   spent <= 5 * adding
 }
@@ -70,7 +63,7 @@ fn steady_feed_is_quick(has_replies: Bool) -> Bool {
       times.push(Clock.monotonic() - began)
     }
 
-    days.push(times.sorted()[times.size / 2])
+    days.push(median(times))
   }
 
   Console.print("a ticket's median time on each day of a steady feed: {days}")

@@ -3,6 +3,7 @@
 // with 1 if they're much slower in the second.
 import random
 import stories { Options, Stream, StoryId }
+import ./common/helpers { median }
 
 table Ballast      | gap: Duration | title: Str {
   live_stories     | 1m            | "other live stories"
@@ -89,11 +90,6 @@ fn Trial.add(edit self, event: Event, items: [List<Text>], gap: Duration) {
   @times.get_or_insert(event, []).push(Clock.monotonic() - began)
 }
 
-fn Trial.median_time(self, event: Event) -> Duration {
-  times = @times[event].sorted()
-  times[times.size / 2]
-}
-
 // Whether the items caused merges, and each subject still has a live story of its own.
 fn Trial.went_as_planned(self) -> Bool {
   live = @homes.filter(home => @stream.is_live(home)).filter_map(home => @stream.resolve(home))
@@ -112,7 +108,7 @@ fn is_steady(ballast: Ballast) -> Bool {
     }
   }
 
-  times = Event.all.map(event => (few.median_time(event), many.median_time(event)))
+  times = Event.all.map(event => (median(few.times[event]), median(many.times[event])))
   Console.print("beside 60 and 60,000 {ballast.title}: {times}")
   few.went_as_planned()
     and many.went_as_planned()

@@ -1,7 +1,8 @@
 // Checks that a call that sets off many merges takes no more than five times as long as adding the
 // tickets that it merges. It exits with 1 if one takes longer, or gives the wrong answer.
 import random
-import stories { Arrival, Resemblance, Stream }
+import stories { Resemblance, Stream }
+import ./common/helpers { add, best_of_three, words }
 
 table Cause     | title: Str {
   short_tickets | "short tickets"
@@ -12,23 +13,17 @@ table Cause     | title: Str {
 
 const gap = 5s
 
-fn words(prefix: Str, count: Int) -> List<Text> { List.filled_by(count, n => "{prefix}w{n}") }
-
-fn add(edit stream: Stream, terms: [Text]) -> Arrival {
-  stream.add((stream.now() else Moment.epoch()) + gap, terms)
-}
-
 fn one_ticket_merges_all(ticket_count: Int) -> Bool {
   footer = words("footer", 12)
   var stream = Stream.new()
   began = Clock.monotonic()
   for n in 0..ticket_count {
-    _ = add(edit stream, words("t{n}", if n < 2 { 60 } else { 12 }) + copy footer)
+    _ = add(edit stream, words("t{n}", if n < 2 { 60 } else { 12 }) + copy footer, gap)
   }
 
   added = Clock.monotonic()
   story_count = stream.live_stories().size
-  arrival = add(edit stream, footer + ["help"])
+  arrival = add(edit stream, footer + ["help"], gap)
   (adding, merging) = (added - began, Clock.monotonic() - added)
   Console.print("{ticket_count} tickets: added in {adding}, merged in {merging}")
   story_count == ticket_count
@@ -41,8 +36,8 @@ fn one_ticket_merges_all(ticket_count: Int) -> Bool {
 
 // Puts the bare footer in story 0, as item 0 and its copies, among enough else to hide it.
 fn misfile(edit stream: Stream, footer: [Text]) {
-  for _ in 0..5 { _ = add(edit stream, footer) }
-  for _ in 0..50 { _ = add(edit stream, ["other"]) }
+  for _ in 0..5 { _ = add(edit stream, footer, gap) }
+  for _ in 0..50 { _ = add(edit stream, ["other"], gap) }
   _ = stream.merge(0, 1)
 }
 
@@ -50,7 +45,7 @@ fn misfile(edit stream: Stream, footer: [Text]) {
 fn set_off(edit stream: Stream, cause: Cause, footer: [Text]) -> Int {
   live = stream.live_stories().reversed()
   match cause {
-    :short_tickets => for n in 0..3 { _ = add(edit stream, ["help{n}"] + copy footer) }
+    :short_tickets => for n in 0..3 { _ = add(edit stream, ["help{n}"] + copy footer, gap) }
     :split => _ = stream.split([0])
     :move => _ = stream.move([0], live[0])
     :merges => for story in live[1..100] {
@@ -72,21 +67,17 @@ fn drawn_feed_is_quick(edit rng: random.Rng, cause: Cause, spread: Int) -> Bool 
     // Until a few stories have the footer, it weighs enough to join tickets of the usual length.
     extra = if n < 10 { 4 * footer.size } else { rng.below((spread - 1) * footer.size + 1) }
     own = words("t{n}", footer.size + extra) + ["product{rng.below(100)}"]
-    _ = add(edit stream, own + copy footer)
+    _ = add(edit stream, own + copy footer, gap)
   }
 
   adding = Clock.monotonic() - began
-
-  // It takes the best of three, so that other work on the machine doesn't decide the answer.
-  var times = List<Duration>(), merge_count = 0
-  for _ in 0..3 {
+  (merging, merge_count) = best_of_three(() => {
     var trial = copy stream
     trial_began = Clock.monotonic()
-    merge_count = set_off(edit trial, cause, footer)
-    times.push(Clock.monotonic() - trial_began)
-  }
+    count = set_off(edit trial, cause, footer)
+    (Clock.monotonic() - trial_began, count)
+  })
 
-  merging = times.sorted()[0]
   Console.print(
     "{ticket_count} drawn tickets: added in {adding}, {merge_count} merged by {cause.title} in {merging}"
   )

@@ -3,14 +3,9 @@
 // nothing merges. It exits with 1 if they take longer, or get the wrong answers.
 import random
 import stories { Arrival, Resemblance, StoryId, Stream }
+import ./common/helpers { add, words }
 
 const gap = 5s
-
-fn words(prefix: Str, count: Int) -> List<Text> { List.filled_by(count, n => "{prefix}w{n}") }
-
-fn add(edit stream: Stream, terms: [Text]) -> Arrival {
-  stream.add((stream.now() else Moment.epoch()) + gap, terms)
-}
 
 // A reply has the footer, `quoted` of its ticket's terms, and one new term for every six in the
 // footer. `is_right` is whether each was a repeat in its ticket's story, and nothing merged.
@@ -26,7 +21,7 @@ type Trial {
 fn Trial.reply(edit self, n: Int) {
   terms = words("footer", @footer_size) + words("t{n}", @quoted) + words("r{n}", @footer_size / 6)
   began = Clock.monotonic()
-  arrival = add(edit @stream, terms)
+  arrival = add(edit @stream, terms, gap)
   @spent += Clock.monotonic() - began
   if arrival.verdict != :repeat or arrival.story != StoryId(n) or not arrival.merged.is_empty() {
     @is_right = false
@@ -58,7 +53,7 @@ fn compare_replies(tickets: Stream, footer_size: Int) -> Arrival? {
 fn even_tickets_are_quick() -> Bool {
   var stream = Stream.new()
   for n in 0..8000 {
-    _ = add(edit stream, words("footer", 30) + words("t{n}", 75))
+    _ = add(edit stream, words("footer", 30) + words("t{n}", 75), gap)
   }
 
   compare_replies(stream, 30) is some(last)
@@ -72,7 +67,7 @@ fn uneven_tickets_are_quick(edit rng: random.Rng, ticket_count: Int, footer_size
   var stream = Stream.new()
   for n in 0..ticket_count {
     own = words("t{n}", footer_size * 5 / 2 + rng.below(footer_size))
-    _ = add(edit stream, words("footer", footer_size) + own + ["product{rng.below(100)}"])
+    _ = add(edit stream, words("footer", footer_size) + own + ["product{rng.below(100)}"], gap)
   }
 
   compare_replies(stream, footer_size) is not none
