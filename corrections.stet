@@ -151,7 +151,7 @@ fn Stream.source_of(self, items: [ItemId], named: [StoryId]) -> StoryId fails Co
   claim if @listing_refusal(items, named) is some(reason) { fails reason } else { succeeds }
   claim if succeeds {
     not items.is_empty()
-      and @ledger.status(result) == :live
+      and @ledger.phase(result) == :live
       and (every item in items { @story_of(item) == result })
       and every story in named { @is_live(story) }
   }
@@ -174,8 +174,8 @@ fn Stream.takes_all(self, taken: Set<ItemId>, source: StoryId) -> Bool {
 
 // Moves some of a live story's items to another, or to a new one if that's none.
 fn Stream.transfer(edit self, taken: Set<ItemId>, source: StoryId, chosen: StoryId?) -> Correction {
-  proved require @ledger.status(source) == :live, @ledger.can_part(taken, source)
-  proved require if chosen is some(story) { story != source and @ledger.status(story) == :live }
+  proved require @ledger.phase(source) == :live, @ledger.can_part(taken, source)
+  proved require if chosen is some(story) { story != source and @ledger.phase(story) == :live }
   claim @is_corrected(old self, result)
   claim every item: ItemId { result.items.has(item) == taken.has(item) }
   claim @keeps_items(old self, result.items) and @has_parted(old self, result.items)
@@ -207,8 +207,8 @@ fn Stream.hand_over(
   source: StoryId,
   chosen: StoryId?,
 ) -> (StoryId, List<StoryId>) {
-  proved require @ledger.status(source) == :live, @ledger.can_part(taken, source)
-  proved require if chosen is some(story) { story != source and @ledger.status(story) == :live }
+  proved require @ledger.phase(source) == :live, @ledger.can_part(taken, source)
+  proved require if chosen is some(story) { story != source and @ledger.phase(story) == :live }
   claim @now() == (old self).now() and @item_count() == (old self).item_count()
   claim result.0 == (chosen else (old self).ledger.next_story())
   claim every item: ItemId {
@@ -239,7 +239,7 @@ fn Stream.hand_over(
   @statuses.transfer(taken, source, target)
   prove every item: ItemId {
     if (old self).ledger.story_of(item) == source {
-      @ledger.first_copy(item) is some(first)
+      @ledger.original_of(item) is some(first)
         and (old @vocabularies).lists(source, first)
         and taken.has(first) == taken.has(item)
     }
@@ -253,14 +253,14 @@ fn Stream.hand_over(
     moved.has(story, notice)
       == (@notices.has(notice)
         and @ledger.story_of(notice.item) == story
-        and (story == target or (old self).ledger.status(story) == :live))
+        and (story == target or (old self).ledger.phase(story) == :live))
   }
 
-  retired = [source, target].filter(story => @ledger.status(story) == :retired)
+  retired = [source, target].filter(story => @ledger.phase(story) == :retired)
   prove ledger.is_distinct(retired)
   prove every story: StoryId {
     retired.has(story)
-      == ((story == source or story == target) and @ledger.status(story) == :retired)
+      == ((story == source or story == target) and @ledger.phase(story) == :retired)
   }
 
   for n, story in retired {
@@ -313,25 +313,25 @@ fn Stream.hand_over(
   prove every one: StoryId, another: StoryId {
     if divided.has(one, another) {
       @separations.has(one, another)
-        or @ledger.status(one) == :retired
-        or @ledger.status(another) == :retired
+        or @ledger.phase(one) == :retired
+        or @ledger.phase(another) == :retired
     }
   }
 
   prove every story: StoryId {
-    (@ledger.status(story) == :live)
-      == ((story == target or (old self).ledger.status(story) == :live) and not retired.has(story))
+    (@ledger.phase(story) == :live)
+      == ((story == target or (old self).ledger.phase(story) == :live) and not retired.has(story))
   }
 
   prove every one: StoryId, another: StoryId {
     if @separations.has(one, another) {
-      @ledger.status(one) == :live and @ledger.status(another) == :live
+      @ledger.phase(one) == :live and @ledger.phase(another) == :live
     }
   }
 
   prove every item: ItemId {
-    if @ledger.story_of(item) is some(story) and @ledger.status(story) == :live {
-      @ledger.first_copy(item) is some(first) and learned.lists(story, first)
+    if @ledger.story_of(item) is some(story) and @ledger.phase(story) == :live {
+      @ledger.original_of(item) is some(first) and learned.lists(story, first)
     }
   }
 
@@ -340,7 +340,7 @@ fn Stream.hand_over(
 
 // Returns the suspects for a story that may have changed in any way.
 fn Stream.close_to(self, story: StoryId) -> Suspects {
-  if @ledger.status(story) != :live { return Suspects { story, others: [] } }
+  if @ledger.phase(story) != :live { return Suspects { story, others: [] } }
   Suspects { story, others: @vocabularies.close_to(story, @options.merge_similarity) }
 }
 

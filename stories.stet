@@ -108,30 +108,30 @@ pub type Stream {
 }
   claim @ledger.retire_after == @options.retire_after
   // The stories that an item is compared with are exactly the live ones.
-  claim every story: StoryId { @vocabularies.has(story) == (@ledger.status(story) == :live) }
+  claim every story: StoryId { @vocabularies.has(story) == (@ledger.phase(story) == :live) }
   claim every story: StoryId {
     every original in @vocabularies.originals(story) { @ledger.story_of(original.item) == story }
   }
   // Each item of a live story has its weights there, with those of its copies.
   claim every item: ItemId {
-    if @ledger.story_of(item) is some(story) and @ledger.status(story) == :live {
-      @ledger.first_copy(item) is some(first) and @vocabularies.lists(story, first)
+    if @ledger.story_of(item) is some(story) and @ledger.phase(story) == :live {
+      @ledger.original_of(item) is some(first) and @vocabularies.lists(story, first)
     }
   }
   // Only live stories are kept apart.
   claim every a: StoryId, b: StoryId {
-    if @separations.has(a, b) { @ledger.status(a) == :live and @ledger.status(b) == :live }
+    if @separations.has(a, b) { @ledger.phase(a) == :live and @ledger.phase(b) == :live }
   }
   claim every term: Text { @status_terms.has(term) == @options.status_terms.has(term) }
   // No exact copy has a notice, so none gives a story its status or makes another item late.
-  claim every notice in @notices { @ledger.first_copy(notice.item) == notice.item }
+  claim every notice in @notices { @ledger.original_of(notice.item) == notice.item }
   // A live story has the notices of exactly the items that it has now, and any other has none.
   claim every notice in @notices { Int(notice.item) < @ledger.item_count() }
   claim every story: StoryId, notice: Notice {
     @statuses.has(story, notice)
       == (@notices.has(notice)
         and @ledger.story_of(notice.item) == story
-        and @ledger.status(story) == :live)
+        and @ledger.phase(story) == :live)
   }
   claim every method except [add, admit] { identical(@notices, (old self).notices) }
   // An identifier goes on leading where the story that it led to does.
@@ -274,7 +274,7 @@ pub fn Stream.add(edit self, at: Moment, terms: [Text]) -> Arrival fails Refusal
   // If merges follow, that's judged by one of the stories that they unite, as it was before.
   claim if succeeds and result.verdict != :first_report {
     any joined: StoryId {
-      (old self).ledger.status(joined) == :live
+      (old self).ledger.phase(joined) == :live
         and @resolve(joined) == result.story
         and (result.verdict == :development)
           == (result.novelty >= @options.development_novelty
@@ -320,7 +320,7 @@ pub fn Stream.add(edit self, at: Moment, terms: [Text]) -> Arrival fails Refusal
   bag = Bag { terms: terms.sorted() }
   vector = @vocabularies.weigh(bag)
   neighbors = @vocabularies.neighbors(vector)
-  original = @ledger.original_of(bag)
+  original = @ledger.find_original(bag)
   Judgment { joins, verdict, new_terms, novelty, nearest } = if original is some(first) {
     judge_copy(first)
   } else {
@@ -332,7 +332,7 @@ pub fn Stream.add(edit self, at: Moment, terms: [Text]) -> Arrival fails Refusal
   (joined, changes_status) = @admit(at, bag, vector, original, joins)
   spec admitted = self
   prove if verdict != :first_report {
-    before.ledger.status(joined) == :live and (old self).ledger.status(joined) == :live
+    before.ledger.phase(joined) == :live and (old self).ledger.phase(joined) == :live
   }
 
   // A first report is less similar than `join_similarity` to every story, so it can't merge.
@@ -340,7 +340,7 @@ pub fn Stream.add(edit self, at: Moment, terms: [Text]) -> Arrival fails Refusal
   story = @ledger.successor(joined)
   prove @ledger.has_merged(admitted.ledger, merged)
   prove @ledger.keeps_together(admitted.ledger)
-  prove if merged.is_empty() { @ledger.status(joined) == :live }
+  prove if merged.is_empty() { @ledger.phase(joined) == :live }
   prove if verdict == :first_report {
     joined == advanced.next_story() and story == joined
   } else {
@@ -348,25 +348,25 @@ pub fn Stream.add(edit self, at: Moment, terms: [Text]) -> Arrival fails Refusal
   }
 
   prove every other in merged {
-    @ledger.status(other) == :merged
-      and advanced.status(other) == :live
-      and (old self).ledger.status(other) == :live
+    @ledger.phase(other) == :merged
+      and advanced.phase(other) == :live
+      and (old self).ledger.phase(other) == :live
   }
 
   prove every other: StoryId {
-    other == joined or admitted.ledger.status(other) == advanced.status(other)
+    other == joined or admitted.ledger.phase(other) == advanced.phase(other)
   }
 
   prove every other: StoryId {
-    (@ledger.status(other) == :retired) == (advanced.status(other) == :retired)
+    (@ledger.phase(other) == :retired) == (advanced.phase(other) == :retired)
   }
 
   prove every other: StoryId {
-    (@ledger.status(other) == :merged) == (merged.has(other) or advanced.status(other) == :merged)
+    (@ledger.phase(other) == :merged) == (merged.has(other) or advanced.phase(other) == :merged)
   }
 
-  prove @ledger.status(story) == :live and admitted.ledger.status(story) == :live
-  prove if verdict != :first_report { (old self).ledger.status(story) == :live }
+  prove @ledger.phase(story) == :live and admitted.ledger.phase(story) == :live
+  prove if verdict != :first_report { (old self).ledger.phase(story) == :live }
   prove if merged.is_empty() {
     story == joined and @status(story) == admitted.status(joined)
   }
@@ -375,7 +375,7 @@ pub fn Stream.add(edit self, at: Moment, terms: [Text]) -> Arrival fails Refusal
   prove @ledger.keeps_together(advanced)
   prove every earlier: ItemId {
     if advanced.story_of(earlier) is some(was) {
-      (advanced.status(was) == :live or advanced.status(was) == :retired)
+      (advanced.phase(was) == :live or advanced.phase(was) == :retired)
         and @ledger.story_of(earlier) == @ledger.successor(was)
     }
   }
@@ -384,7 +384,7 @@ pub fn Stream.add(edit self, at: Moment, terms: [Text]) -> Arrival fails Refusal
     if advanced.story_of(earlier) is some(was)
         and @story_of(earlier) is some(home)
         and @is_live(home) {
-      advanced.status(was) == :live
+      advanced.phase(was) == :live
     }
   }
 
@@ -393,8 +393,8 @@ pub fn Stream.add(edit self, at: Moment, terms: [Text]) -> Arrival fails Refusal
 
   // Nor has anything retired since, so the nearest item's story is still live.
   prove every earlier: ItemId {
-    if advanced.story_of(earlier) is some(was) and advanced.status(was) == :live {
-      @story_of(earlier) is some(home) and @ledger.status(home) == :live
+    if advanced.story_of(earlier) is some(was) and advanced.phase(was) == :live {
+      @story_of(earlier) is some(home) and @ledger.phase(home) == :live
     }
   }
 
@@ -420,8 +420,8 @@ fn Stream.admit(
   original: ItemId?,
   chosen: StoryId?,
 ) -> (StoryId, Bool) {
-  proved require @ledger.clock is not none, original == @ledger.original_of(bag)
-  proved require if chosen is some(story) { @ledger.status(story) == :live }
+  proved require @ledger.clock is not none, original == @ledger.find_original(bag)
+  proved require if chosen is some(story) { @ledger.phase(story) == :live }
   proved require ledger.is_ascending(vocabularies.terms_of(vector))
   proved require every term: Text {
     vocabularies.terms_of(vector).has(term) == bag.terms.has(term)
@@ -574,10 +574,7 @@ fn Stream.closest_pair(self, contests: [Contenders]) -> (Size, StoryId)? {
 }
 
 fn Stream.may_merge(self, a: StoryId, b: StoryId) -> Bool {
-  a != b
-    and @ledger.status(a) == :live
-    and @ledger.status(b) == :live
-    and not @separations.has(a, b)
+  a != b and @ledger.phase(a) == :live and @ledger.phase(b) == :live and not @separations.has(a, b)
 }
 
 // What came of a merge. The neighbors are those that the absorbed story had.
@@ -585,15 +582,15 @@ type Union { survivor: StoryId, absorbed: StoryId, neighbors: List<Neighbor>, sh
 
 // Merges two live stories.
 fn Stream.unite(edit self, a: StoryId, b: StoryId) -> Union {
-  proved require a != b, @ledger.status(a) == :live, @ledger.status(b) == :live
+  proved require a != b, @ledger.phase(a) == :live, @ledger.phase(b) == :live
   claim (result.survivor == a and result.absorbed == b)
     or (result.survivor == b and result.absorbed == a)
   claim @now() == (old self).now() and @item_count() == (old self).item_count()
   claim @ledger.keeps_together((old self).ledger)
   claim @vocabularies.story_count() == (old self).vocabularies.story_count() - 1
   claim every story: StoryId {
-    @ledger.status(story)
-      == if story == result.absorbed { :merged } else { (old self).ledger.status(story) }
+    @ledger.phase(story)
+      == if story == result.absorbed { :merged } else { (old self).ledger.phase(story) }
   }
 
   claim every story: StoryId {
@@ -663,11 +660,11 @@ pub fn Stream.advance(edit self, time: Moment) -> List<StoryId> {
 
   // Nor does a live story's status fade.
   claim every story: StoryId {
-    if @ledger.status(story) == :live { @status(story) == (old self).status(story) }
+    if @ledger.phase(story) == :live { @status(story) == (old self).status(story) }
   }
 
   claim every story: StoryId, notice: Notice {
-    if @ledger.status(story) == :live {
+    if @ledger.phase(story) == :live {
       @statuses.would_change(story, notice) == (old @statuses).would_change(story, notice)
     }
   }
@@ -739,9 +736,9 @@ fn Stream.judge(self, at: Moment, vector: Vector, neighbors: [Neighbor]) -> Judg
     (result.verdict == :development) == (result.novelty >= @options.development_novelty)
   }
 
-  claim if result.joins is some(story) { @ledger.status(story) == :live }
+  claim if result.joins is some(story) { @ledger.phase(story) == :live }
   claim if result.nearest is some(nearest) {
-    @ledger.story_of(nearest.item) is some(story) and @ledger.status(story) == :live
+    @ledger.story_of(nearest.item) is some(story) and @ledger.phase(story) == :live
   }
 
   claim if result.nearest is some(nearest) and @options.is_near_copy(nearest) {
@@ -796,7 +793,7 @@ pub fn Stream.is_live(self, story: StoryId) -> Bool {
       and now - arrived < @options.retire_after
   }
 
-  @resolve(story) is some(current) and @ledger.status(current) == :live
+  @resolve(story) is some(current) and @ledger.phase(current) == :live
 }
 
 // Returns the live stories, oldest first.
@@ -858,7 +855,7 @@ spec fn Stream.has_noted(self, before: Stream, at: Moment, terms: [Text]) -> Boo
   item = ItemId(before.item_count())
   if identical(@notices, before.notices) {
     (every term in terms { not @options.status_terms.has(term) })
-      or @ledger.first_copy(item) != item
+      or @ledger.original_of(item) != item
   } else {
     @notices.last() is some(added)
       and @notices == before.notices + [added]
@@ -894,8 +891,8 @@ pub spec fn Stream.are_parted(self, a: ItemId, b: ItemId) -> Bool {
     and @ledger.story_of(b) is some(other)
     and one != other
     and (@separations.has(one, other)
-      or @ledger.status(one) == :retired
-      or @ledger.status(other) == :retired)
+      or @ledger.phase(one) == :retired
+      or @ledger.phase(other) == :retired)
 }
 
 pub spec fn Stream.keeps_parted(self, before: Stream) -> Bool {

@@ -14,13 +14,13 @@ pub data Bag { terms: List<Text> }
 
 pub type Period = Duration where it > 0s
 
-pub type Status = live | merged | retired
+pub type Phase = live | merged | retired
 
 // `arrived` is the clock's time when the item was accepted, which for a late item is after its own.
 // `original` is the first item of its story that had the same bag, which may be itself.
 type Item { story: StoryId, arrived: Moment, original: ItemId, bag: ProofOnly<Bag> }
 
-type Story { status: Status, members: List<ItemId>, latest: ItemId }
+type Story { phase: Phase, members: List<ItemId>, latest: ItemId }
 
 pub type Ledger {
   pub readonly retire_after: Period,
@@ -54,7 +54,7 @@ pub type Ledger {
   // A story keeps its latest item until it's merged, and then has none.
   claim every n, story in @stories {
     Int(story.latest) < @items.size
-      and if story.status == :merged {
+      and if story.phase == :merged {
         story.members.is_empty()
       } else {
         Int(@items[Int(story.latest)].story) == n
@@ -62,8 +62,8 @@ pub type Ledger {
   }
   // A merged story's identifier leads to a story that isn't merged, and any other's to itself.
   claim every story: StoryId {
-    if @status(story) == :merged {
-      @status(@successors.resolve(story)) is some(status) and status != :merged
+    if @phase(story) == :merged {
+      @phase(@successors.resolve(story)) is some(phase) and phase != :merged
     } else {
       @successors.resolve(story) == story
     }
@@ -73,7 +73,7 @@ pub type Ledger {
   }
   // A story is retired exactly when its latest item is no longer recent.
   claim every story in @stories {
-    story.status == :merged or (story.status == :retired) == (Int(story.latest) < @first_recent)
+    story.phase == :merged or (story.phase == :retired) == (Int(story.latest) < @first_recent)
   }
   claim @first_recent <= @items.size
   // The items that are waiting to be swept are in retired stories, so their count can't overflow.
@@ -92,7 +92,7 @@ pub type Ledger {
     Int(original) < @items.size and @items[Int(original)].bag == bag
   }
   claim every item in @items {
-    if @stories.get(Int(item.story)) is some(story) and story.status == :live {
+    if @stories.get(Int(item.story)) is some(story) and story.phase == :live {
       @originals.get(item.bag) == item.original
     }
   }
@@ -109,7 +109,7 @@ pub fn Ledger.item_count(self) -> Size { @items.size }
 
 pub fn Ledger.story_of(self, item: ItemId) -> StoryId? { @items.get(Int(item))?.story }
 
-pub fn Ledger.status(self, story: StoryId) -> Status? { @stories.get(Int(story))?.status }
+pub fn Ledger.phase(self, story: StoryId) -> Phase? { @stories.get(Int(story))?.phase }
 
 // Returns the story that this one has been merged into, or else this one.
 pub fn Ledger.successor(self, story: StoryId) -> StoryId { @successors.resolve(story) }
@@ -125,24 +125,24 @@ pub fn Ledger.members(self, story: StoryId) -> [ItemId] {
 }
 
 // Returns the first item of a live story that had exactly this bag.
-pub fn Ledger.original_of(self, bag: Bag) -> ItemId? {
+pub fn Ledger.find_original(self, bag: Bag) -> ItemId? {
   claim every item in @items {
-    if item.bag == bag and @status(item.story) == :live {
+    if item.bag == bag and @phase(item.story) == :live {
       result is some(original) and @story_of(original) == item.story
     }
   }
 
   claim if result is some(original) {
-    @items.get(Int(original)) is some(found) and found.bag == bag and @status(found.story) == :live
+    @items.get(Int(original)) is some(found) and found.bag == bag and @phase(found.story) == :live
   }
 
   item = try @originals.get(bag)
-  if @status(try @story_of(item)) == :live { item } else { none }
+  if @phase(try @story_of(item)) == :live { item } else { none }
 }
 
 // Returns those of a live story's items that have exactly the same bag as one of these.
 pub fn Ledger.with_copies(self, story: StoryId, listed: [ItemId]) -> Set<ItemId> {
-  proved require @status(story) == :live, every item in listed { @story_of(item) == story }
+  proved require @phase(story) == :live, every item in listed { @story_of(item) == story }
   proved require not listed.is_empty()
   claim every item: ItemId {
     result.has(item) == any other in listed { @are_copies(item, other) }
@@ -161,7 +161,7 @@ pub fn Ledger.advance(edit self, time: Moment) -> List<StoryId> {
   claim @clock == max(old @clock else time, time)
   claim is_distinct(result)
   claim every story: StoryId {
-    result.has(story) == ((old self).status(story) == :live and @status(story) == :retired)
+    result.has(story) == ((old self).phase(story) == :live and @phase(story) == :retired)
   }
 
   now = max(@clock else time, time)
@@ -170,7 +170,7 @@ pub fn Ledger.advance(edit self, time: Moment) -> List<StoryId> {
   while @items.get(@first_recent) is some(item) and now - item.arrived >= @retire_after {
     edit story = @stories[Int(item.story)]
     if Int(story.latest) == @first_recent {
-      story.status = :retired
+      story.phase = :retired
       @unswept += story.members.size
       retired.push(item.story)
     }
@@ -183,7 +183,7 @@ pub fn Ledger.advance(edit self, time: Moment) -> List<StoryId> {
 }
 
 fn Ledger.sweep(edit self) {
-  @originals.retain((_, item) => @stories[Int(@items[Int(item)].story)].status == :live)
+  @originals.retain((_, item) => @stories[Int(@items[Int(item)].story)].phase == :live)
   @unswept = 0
 }
 
@@ -192,16 +192,16 @@ fn Ledger.sweep(edit self) {
 pub fn Ledger.admit(edit self, bag: Bag, chosen: StoryId?) -> StoryId {
   proved require @clock is not none
   claim never panics
-  proved require if chosen is some(story) { @status(story) == :live }
+  proved require if chosen is some(story) { @phase(story) == :live }
   claim @has_admitted(old self, bag, chosen, result)
 
   arrived = @clock else panic("the clock is set before an item is admitted")
   item = ItemId(@items.size)
-  original = @original_of(bag)
+  original = @find_original(bag)
   existing = if original is some(first) { @story_of(first) } else { chosen }
   story = existing else StoryId(@stories.size)
   if existing is none {
-    @stories.push(Story { status: :live, members: [], latest: item })
+    @stories.push(Story { phase: :live, members: [], latest: item })
   }
 
   if original is none { @originals[bag] = item }
@@ -213,9 +213,9 @@ pub fn Ledger.admit(edit self, bag: Bag, chosen: StoryId?) -> StoryId {
 
 // Moves all of one live story's items to another.
 pub fn Ledger.merge(edit self, absorbed: StoryId, survivor: StoryId) {
-  proved require absorbed != survivor, @status(absorbed) == :live, @status(survivor) == :live
+  proved require absorbed != survivor, @phase(absorbed) == :live, @phase(survivor) == :live
   claim @keeps_together(old self) and @clock == old @clock and @items.size == old @items.size
-  claim @resolve(absorbed) == survivor and @status(survivor) == :live
+  claim @resolve(absorbed) == survivor and @phase(survivor) == :live
   claim every story: StoryId {
     @successor(story)
       == if (old self).successor(story) == absorbed {
@@ -230,11 +230,11 @@ pub fn Ledger.merge(edit self, absorbed: StoryId, survivor: StoryId) {
   }
 
   claim every story: StoryId {
-    @status(story) == if story == absorbed { :merged } else { (old self).status(story) }
+    @phase(story) == if story == absorbed { :merged } else { (old self).phase(story) }
   }
 
   moved = replace(edit @stories[Int(absorbed)].members, [])
-  @stories[Int(absorbed)].status = :merged
+  @stories[Int(absorbed)].phase = :merged
   for item in moved { @items[Int(item)].story = survivor }
   latest = max(@stories[Int(absorbed)].latest, @stories[Int(survivor)].latest)
   @stories[Int(survivor)].members.extend(moved)
@@ -250,8 +250,8 @@ pub fn Ledger.transfer(
   source: StoryId,
   chosen: StoryId?,
 ) -> StoryId {
-  proved require @status(source) == :live, @can_part(taken, source)
-  proved require if chosen is some(story) { story != source and @status(story) == :live }
+  proved require @phase(source) == :live, @can_part(taken, source)
+  proved require if chosen is some(story) { story != source and @phase(story) == :live }
   claim @continues(old self) and @clock == old @clock and @items.size == old @items.size
   claim result == (chosen else (old self).next_story())
   claim @stories.size == max(old @stories.size, Int(result) + 1)
@@ -262,9 +262,9 @@ pub fn Ledger.transfer(
   claim every story: StoryId { @successor(story) == (old self).successor(story) }
   claim every story: StoryId {
     if story == source or story == result {
-      @status(story) == :live or @status(story) == :retired
+      @phase(story) == :live or @phase(story) == :retired
     } else {
-      @status(story) == (old self).status(story)
+      @phase(story) == (old self).phase(story)
     }
   }
 
@@ -274,10 +274,10 @@ pub fn Ledger.transfer(
   latest_kept = kept.max() else panic("a transfer leaves an item")
   target = chosen else StoryId(@stories.size)
   if chosen is none {
-    @stories.push(Story { status: :live, members: [], latest: latest_moved })
+    @stories.push(Story { phase: :live, members: [], latest: latest_moved })
   }
 
-  prove @stories[Int(source)].status == :live and @stories[Int(target)].status == :live
+  prove @stories[Int(source)].phase == :live and @stories[Int(target)].phase == :live
   prove every item: ItemId { moved.has(item) == taken.has(item) }
   prove every item: ItemId {
     kept.has(item) == ((old self).story_of(item) == source and not taken.has(item))
@@ -303,10 +303,10 @@ pub fn Ledger.transfer(
   @stories[Int(target)].members.extend(moved)
   @stories[Int(target)].latest = max(@stories[Int(target)].latest, latest_moved)
 
-  prove @stories[Int(source)].status == :live and @stories[Int(target)].status == :live
+  prove @stories[Int(source)].phase == :live and @stories[Int(target)].phase == :live
   retiring = @stories[Int(source)].retire_if_quiet(@first_recent)
     + @stories[Int(target)].retire_if_quiet(@first_recent)
-  prove @stories[Int(target)].status
+  prove @stories[Int(target)].phase
     == if Int(@stories[Int(target)].latest) < @first_recent { :retired } else { :live }
   prove @unswept + retiring <= @stories.sum(story => retired_size(story))
   prove @stories.sum(story => retired_size(story)) <= @stories.sum(story => story.members.size)
@@ -352,9 +352,9 @@ pub fn Ledger.transfer(
   prove every item in moved { not (old self).members(target).has(item) }
   prove is_distinct((old self).members(target) + moved)
   prove is_distinct(@stories[Int(target)].members)
-  prove @stories[Int(source)].status != :merged and @stories[Int(target)].status != :merged
+  prove @stories[Int(source)].phase != :merged and @stories[Int(target)].phase != :merged
   prove every story in @stories {
-    if story.status == :merged { story.members.is_empty() }
+    if story.phase == :merged { story.members.is_empty() }
   }
 
   target
@@ -363,7 +363,7 @@ pub fn Ledger.transfer(
 // Returns the number of items that retire.
 fn Story.retire_if_quiet(edit self, first_recent: Size) -> Size {
   if Int(@latest) >= first_recent { return 0 }
-  @status = :retired
+  @phase = :retired
   @members.size
 }
 
@@ -383,7 +383,7 @@ pub spec fn Ledger.continues(self, before: Ledger) -> Bool {
         and @items[n].original == item.original
     })
     and every n, story in before.stories {
-      if story.status == :retired { identical(@stories[n], story) }
+      if story.phase == :retired { identical(@stories[n], story) }
     }
 }
 
@@ -400,11 +400,11 @@ pub spec fn Ledger.has_admitted(
   chosen: StoryId?,
   joined: StoryId,
 ) -> Bool {
-  original = before.original_of(bag)
+  original = before.find_original(bag)
   @keeps_together(before)
     and @clock == before.clock
     and @items.size == before.items.size + 1
-    and @status(joined) == :live
+    and @phase(joined) == :live
     and @items.last() is some(added)
     and added.story == joined
     and added.bag == bag
@@ -418,7 +418,7 @@ pub spec fn Ledger.has_admitted(
     and @stories.size == max(before.stories.size, Int(joined) + 1)
     and (every n, item in before.items { @items[n].story == item.story })
     and every story: StoryId {
-      if Int(story) < before.stories.size { @status(story) == before.status(story) }
+      if Int(story) < before.stories.size { @phase(story) == before.phase(story) }
     }
 }
 
@@ -442,17 +442,17 @@ pub spec fn Ledger.are_copies(self, a: ItemId, b: ItemId) -> Bool {
 }
 
 // The first item of an item's story that had the same terms.
-pub spec fn Ledger.first_copy(self, item: ItemId) -> ItemId? { @items.get(Int(item))?.original }
+pub spec fn Ledger.original_of(self, item: ItemId) -> ItemId? { @items.get(Int(item))?.original }
 
 // The number that the next story will have.
 pub spec fn Ledger.next_story(self) -> StoryId { StoryId(@stories.size) }
 
-// Whether these stories were live `before` and are now merged, and no other's status has changed.
+// Whether these stories were live `before` and are now merged, and no other's phase has changed.
 pub spec fn Ledger.has_merged(self, before: Ledger, merged: [StoryId]) -> Bool {
   is_distinct(merged)
-    and (every story in merged { before.status(story) == :live })
+    and (every story in merged { before.phase(story) == :live })
     and every story: StoryId {
-      @status(story) == if merged.has(story) { :merged } else { before.status(story) }
+      @phase(story) == if merged.has(story) { :merged } else { before.phase(story) }
     }
 }
 
@@ -477,5 +477,5 @@ pub spec fn Ledger.had_terms(self, item: ItemId, terms: [Text]) -> Bool {
 pub spec fn Ledger.arrival_time(self, item: ItemId) -> Moment? { @items.get(Int(item))?.arrived }
 
 spec fn retired_size(story: Story) -> Int {
-  if story.status == :retired { story.members.size } else { 0 }
+  if story.phase == :retired { story.members.size } else { 0 }
 }

@@ -45,7 +45,7 @@ test "a transfer retires whichever story has no recent item, and the other by it
   var ledger = one_story(["a", "b"])
   _ = ledger.advance(Moment.epoch() + 10s)
   _ = ledger.transfer(Set.of([taken]), 0, none)
-  expect ledger.status(quiet) == :retired and ledger.status(other) == :live
-  expect ledger.original_of(Bag { terms: ["a"] }) is none and ledger.unswept == 1
+  expect ledger.phase(quiet) == :retired and ledger.phase(other) == :live
+  expect ledger.find_original(Bag { terms: ["a"] }) is none and ledger.unswept == 1
   expect ledger.advance(Moment.epoch() + 11s) == [other]
 }
