@@ -115,7 +115,7 @@ pub type Stream {
   // Each item of a live story has its weights there, with those of its copies.
   claim every item: ItemId {
     if @ledger.story_of(item) is some(story) and @ledger.phase(story) == :live {
-      @ledger.original_of(item) is some(first) and @vocabularies.lists(story, first)
+      @ledger.original_of(item) is some(original) and @vocabularies.lists(story, original)
     }
   }
   // Only live stories are kept apart.
@@ -124,7 +124,7 @@ pub type Stream {
   }
   claim every term: Text { @status_terms.has(term) == @options.status_terms.has(term) }
   // No exact copy has a notice, so none gives a story its status or makes another item late.
-  claim every notice in @notices { @ledger.original_of(notice.item) == notice.item }
+  claim every notice in @notices { not @ledger.is_copy(notice.item) }
   // A live story has the notices of exactly the items that it has now, and any other has none.
   claim every notice in @notices { Int(notice.item) < @ledger.item_count() }
   claim every story: StoryId, notice: Notice {
@@ -854,8 +854,7 @@ spec fn Stream.has_notice(self, story: StoryId, notice: Notice) -> Bool {
 spec fn Stream.has_noted(self, before: Stream, at: Moment, terms: [Text]) -> Bool {
   item = ItemId(before.item_count())
   if identical(@notices, before.notices) {
-    (every term in terms { not @options.status_terms.has(term) })
-      or @ledger.original_of(item) != item
+    (every term in terms { not @options.status_terms.has(term) }) or @ledger.is_copy(item)
   } else {
     @notices.last() is some(added)
       and @notices == before.notices + [added]

@@ -441,8 +441,13 @@ pub spec fn Ledger.are_copies(self, a: ItemId, b: ItemId) -> Bool {
     and one.bag == other.bag
 }
 
-// The first item of an item's story that had the same terms.
+// The first item of an item's story that had the same terms, which may be the item itself.
 pub spec fn Ledger.original_of(self, item: ItemId) -> ItemId? { @items.get(Int(item))?.original }
+
+// Whether an item is an exact copy of another in its story.
+pub spec fn Ledger.is_copy(self, item: ItemId) -> Bool {
+  @original_of(item) is some(original) and original != item
+}
 
 // The number that the next story will have.
 pub spec fn Ledger.next_story(self) -> StoryId { StoryId(@stories.size) }

@@ -68,11 +68,13 @@ type SharedTerm { weight: F64, uses: [Use] }
 // An item that's no exact copy, and its timestamp.
 pub data Original { item: ItemId, at: Moment }
 
-// The sum of some items' weights, as they are at the latest of their timestamps.
-type Contribution { vector: Vector, latest: Moment }
+// The sum of the weights of an original's exact copies, as they are at the latest of their
+// timestamps.
+type Copies { vector: Vector, latest: Moment }
 
-// An original and its exact copies, which are never parted.
-type Piece { item: ItemId, own: Contribution, latest: Moment }
+// An original, with the weights that it arrived with. Its exact copies go wherever it does, and
+// `latest` is the latest of its timestamp and theirs.
+type Piece { original: Original, vector: Vector, latest: Moment }
 
 type Profile {
   story: StoryId,
@@ -109,7 +111,7 @@ pub type Vocabularies {
   vacant: List<Slot> = [],
   overlaps: Overlaps = Overlaps.new(),
   // What each original's exact copies have added to its story, so that it can go where they go.
-  copies: Map<ItemId, Contribution> = Map(),
+  copies: Map<ItemId, Copies> = Map(),
 }
   // Each story has a slot of its own, and a vacant slot is no story's.
   claim every story, slot in @slots { slot < @profiles.size and @profiles[slot].story == story }
@@ -540,7 +542,7 @@ pub fn Vocabularies.learn_copy(
   latest = max(earlier, at)
   scale = @doublings(latest, at).exp2()
   earlier_scale = @doublings(latest, earlier).exp2()
-  edit sum = @copies.get_or_insert(original, Contribution { vector: [], latest })
+  edit sum = @copies.get_or_insert(original, Copies { vector: [], latest })
   sum.latest = latest
 
   // Each copy has the same terms, in the same order, as the first.
@@ -580,12 +582,15 @@ pub fn Vocabularies.transfer(edit self, items: Set<ItemId>, source: StoryId, tar
       @lists(other, item)
         == (emptied.lists(other, item)
           or (other == (if items.has(item) { target } else { source })
-            and any done in pieces[n..] { done.item == item }))
+            and any done in pieces[n..] { done.original.item == item }))
     }
 
-    story = if items.has(piece.item) { target } else { source }
-    @learn(story, piece.item, piece.own.vector, piece.own.latest)
-    if @copies.get(piece.item) is some(copies) { @learn(story, none, copies.vector, copies.latest) }
+    original = piece.original
+    story = if items.has(original.item) { target } else { source }
+    @learn(story, original.item, piece.vector, original.at)
+    if @copies.get(original.item) is some(copies) {
+      @learn(story, none, copies.vector, copies.latest)
+    }
   }
 }
 
@@ -597,22 +602,19 @@ fn Vocabularies.take_apart(edit self, story: StoryId) -> List<Piece> {
     other == story or @originals(other) == (old self).originals(other)
   }
 
-  claim result.map(piece => piece.item)
+  claim result.map(piece => piece.original.item)
     == (old self).originals(story).map(original => original.item)
 
   (profile, mentions) = @vacate(story)
   var pieces = profile.originals.map(original => Piece {
-    item: original.item,
-    own: Contribution { vector: [], latest: original.at },
+    original,
+    vector: [],
     latest: max(original.at, @copies.get(original.item)?.latest else original.at),
   })
 
   for n, mention in mentions {
     for use in mention.uses {
-      pieces[use.position].own.vector.push(WeightedTerm {
-        term: profile.terms[n],
-        weight: use.weight,
-      })
+      pieces[use.position].vector.push(WeightedTerm { term: profile.terms[n], weight: use.weight })
     }
   }
 
