@@ -444,7 +444,7 @@ fn Stream.admit(
     return (story, false)
   }
 
-  @vocabularies.learn(story, item, vector, at)
+  @vocabularies.learn_original(story, item, vector, at)
   notice = Notice { item, at, status: @status_in(vector) }
   prove if notice.status.first() is some(term) { notice.status.has(term) }
   spec heard = notice

@@ -8,7 +8,12 @@ test "two stories that are exactly as similar as the threshold reach it" {
   var index = Vocabularies.new(1h, 1h)
   for n in 0..2 {
     terms = List.filled_by(size, i => if i < shared { "shared{i}" } else { "own{n}_{i}" })
-    index.learn(StoryId(n), ItemId(n), index.weigh(Bag { terms: terms.sorted() }), Moment.epoch())
+    index.learn_original(
+      StoryId(n),
+      ItemId(n),
+      index.weigh(Bag { terms: terms.sorted() }),
+      Moment.epoch(),
+    )
   }
 
   threshold = F64(shared) / F64(size)
@@ -33,7 +38,7 @@ test "similarities stay equal to those that are worked out afresh, through many 
   var index = Vocabularies.new(1s, 1h), contenders = Contenders.new(0)
   for n in 0..12 {
     vector = index.weigh(Bag { terms: ["a{n}", "b{n % 3}", "c{n / 4}"] })
-    index.learn(StoryId(n), ItemId(n), vector, Moment.epoch() + n * gap)
+    index.learn_original(StoryId(n), ItemId(n), vector, Moment.epoch() + n * gap)
   }
 
   for n in 1..12 {

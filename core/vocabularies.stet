@@ -494,39 +494,31 @@ pub fn Vocabularies.terms(self, story: StoryId, now: Moment) -> List<WeightedTer
   terms
 }
 
-// Adds an item's terms to a story's vocabulary, which is begun if the story has none. `original` is
-// the item, or none if it's an exact copy, which `nearest_item` should never find.
-pub fn Vocabularies.learn(
+// Adds an item that's no exact copy to a story's vocabulary, which is begun if the story has none.
+pub fn Vocabularies.learn_original(
   edit self,
   story: StoryId,
-  original: ItemId?,
+  item: ItemId,
   vector: Vector,
   at: Moment,
 ) {
   claim every other: StoryId { @has(other) == (other == story or (old self).has(other)) }
   claim every other: StoryId {
     @originals(other)
-      == (old self).originals(other)
-        + if other == story and original is some(item) { [Original { item, at }] } else { [] }
+      == (old self).originals(other) + if other == story { [Original { item, at }] } else { [] }
   }
 
-  slot = @slots.get(story) else { @begin(story, at) }
-  @extend_to(slot, at)
-  scale = @doublings(@profiles[slot].origin, at).exp2()
+  (slot, scale) = @make_ready(story, at)
   position = @profiles[slot].originals.size
-  if original is some(item) { @profiles[slot].add_originals([Original { item, at }]) }
+  @profiles[slot].add_originals([Original { item, at }])
   for entry in vector {
-    var mention = Mention { weight: entry.weight * scale, latest: at, uses: [], peak: 0.0 }
-    if original is not none {
-      mention.uses.push(Use { position, weight: entry.weight })
-      mention.peak = entry.weight
-    }
-
+    var mention = Mention { weight: entry.weight * scale, latest: at, uses: [], peak: entry.weight }
+    mention.uses.push(Use { position, weight: entry.weight })
     @add_mention(slot, entry.term, mention)
   }
 }
 
-// Adds the terms of an exact copy of one of a story's items.
+// Adds an exact copy of one of a story's items.
 pub fn Vocabularies.learn_copy(
   edit self,
   story: StoryId,
@@ -537,7 +529,7 @@ pub fn Vocabularies.learn_copy(
   claim every other: StoryId { @has(other) == (other == story or (old self).has(other)) }
   claim every other: StoryId { @originals(other) == (old self).originals(other) }
 
-  @learn(story, none, vector, at)
+  @add_copied_weights(story, vector, at)
   earlier = @copies.get(original)?.latest else at
   latest = max(earlier, at)
   scale = @doublings(latest, at).exp2()
@@ -552,6 +544,19 @@ pub fn Vocabularies.learn_copy(
     }
 
     sum.vector[n].weight = sum.vector[n].weight * earlier_scale + entry.weight * scale
+  }
+}
+
+// The weights of copies count toward their story, but aren't uses, so that `nearest_item` never
+// finds a copy.
+fn Vocabularies.add_copied_weights(edit self, story: StoryId, vector: Vector, at: Moment) {
+  claim every other: StoryId { @has(other) == (other == story or (old self).has(other)) }
+  claim every other: StoryId { @originals(other) == (old self).originals(other) }
+
+  (slot, scale) = @make_ready(story, at)
+  for entry in vector {
+    mention = Mention { weight: entry.weight * scale, latest: at, uses: [], peak: 0.0 }
+    @add_mention(slot, entry.term, mention)
   }
 }
 
@@ -587,9 +592,9 @@ pub fn Vocabularies.transfer(edit self, items: Set<ItemId>, source: StoryId, tar
 
     original = piece.original
     story = if items.has(original.item) { target } else { source }
-    @learn(story, original.item, piece.vector, original.at)
+    @learn_original(story, original.item, piece.vector, original.at)
     if @copies.get(original.item) is some(copies) {
-      @learn(story, none, copies.vector, copies.latest)
+      @add_copied_weights(story, copies.vector, copies.latest)
     }
   }
 }
@@ -667,6 +672,14 @@ pub fn Vocabularies.remove(edit self, story: StoryId) {
 
   (profile, _) = @vacate(story)
   for original in profile.originals { @copies.swap_remove(original.item) }
+}
+
+// Begins a story's vocabulary if it has none. Returns its slot, and what to scale weights with this
+// timestamp by.
+fn Vocabularies.make_ready(edit self, story: StoryId, at: Moment) -> (Slot, F64) {
+  slot = @slots.get(story) else { @begin(story, at) }
+  @extend_to(slot, at)
+  (slot, @doublings(@profiles[slot].origin, at).exp2())
 }
 
 fn Vocabularies.begin(edit self, story: StoryId, at: Moment) -> Slot {

@@ -4,7 +4,7 @@ test "a removed story leaves no terms behind, and its slot is used again" {
   var index = Vocabularies.new(1h, 1h)
   for n in 0..100 {
     vector = index.weigh(Bag { terms: ["shared", "term{n}"] })
-    index.learn(StoryId(n), ItemId(n), vector, Moment.epoch())
+    index.learn_original(StoryId(n), ItemId(n), vector, Moment.epoch())
     if n > 0 { index.remove(StoryId(n - 1)) }
   }
 
@@ -18,7 +18,7 @@ test "weights don't overflow when a story is merged into older and older ones" {
   var index = Vocabularies.new(1s, 1h)
   vector = index.weigh(Bag { terms: ["quake"] })
   for n in 0..10 {
-    index.learn(StoryId(n), ItemId(n), vector, Moment.epoch() + n * gap)
+    index.learn_original(StoryId(n), ItemId(n), vector, Moment.epoch() + n * gap)
   }
 
   for n in reverse 0..9 { _ = index.merge(StoryId(n + 1), StoryId(n)) }
@@ -52,7 +52,7 @@ test "a product that's kept stays equal to one that's worked out afresh" (steps:
       :learn(story, gap, first, rest) => {
         at += gap.length
         terms = ([first] + rest).map(word => Text(word.name)).sorted()
-        index.learn(StoryId(story), ItemId(n), index.weigh(Bag { terms }), at)
+        index.learn_original(StoryId(story), ItemId(n), index.weigh(Bag { terms }), at)
       }
       :merge(a, b) => if a != b and live.has(a) and live.has(b) {
         _ = index.merge(StoryId(a), StoryId(b))
@@ -77,7 +77,7 @@ test "a story doesn't keep more products than it has terms" {
   var index = Vocabularies.new(1h, 1h)
   for n in 0..20 {
     vector = index.weigh(Bag { terms: ["own{n}", "shared", "too"] })
-    index.learn(StoryId(n), ItemId(n), vector, Moment.epoch())
+    index.learn_original(StoryId(n), ItemId(n), vector, Moment.epoch())
     for other in 0..n { _ = index.similarity(StoryId(other), StoryId(n)) }
   }
 
@@ -89,7 +89,7 @@ test "a pass gives the similarities that lookups do, and only keeps large storie
   for n in 0..10 {
     terms = List.filled_by(if n < 5 { 200 } else { 20 }, i => "w{i * (n + 1)}")
     vector = index.weigh(Bag { terms: terms.sorted() })
-    index.learn(StoryId(n), ItemId(n), vector, Moment.epoch() + n * 1h)
+    index.learn_original(StoryId(n), ItemId(n), vector, Moment.epoch() + n * 1h)
   }
 
   others = index.stories()[1..]
@@ -116,8 +116,8 @@ fn even(terms: [Text]) -> Vector {
 test "an item that leaves takes all of its weight, though it dwarfed the rest" {
   later = Moment.epoch() + each(60s, 150s, 5000s)
   var index = Vocabularies.new(1s, 24h)
-  index.learn(0, ItemId(0), even(["a", "b", "c", "d"]), Moment.epoch())
-  index.learn(0, ItemId(1), even(["c", "d", "e", "f"]), later)
+  index.learn_original(0, ItemId(0), even(["a", "b", "c", "d"]), Moment.epoch())
+  index.learn_original(0, ItemId(1), even(["c", "d", "e", "f"]), later)
   index.transfer(Set.of([ItemId(1)]), 0, 1)
   expect index.terms(0, Moment.epoch()) == even(["a", "b", "c", "d"])
   expect index.terms(1, later) == even(["c", "d", "e", "f"])
@@ -127,8 +127,8 @@ test "an item that leaves takes all of its weight, though it dwarfed the rest" {
 test "copies go with their original, with their own weights and timestamps" {
   start = Moment.epoch()
   var index = Vocabularies.new(1h, 1h)
-  index.learn(0, ItemId(0), even(["z"]), start)
-  index.learn(0, ItemId(1), [WeightedTerm { term: "a", weight: 1.0 }], start)
+  index.learn_original(0, ItemId(0), even(["z"]), start)
+  index.learn_original(0, ItemId(1), [WeightedTerm { term: "a", weight: 1.0 }], start)
   index.learn_copy(0, 1, [WeightedTerm { term: "a", weight: 0.5 }], start + 2h)
   index.learn_copy(0, 1, [WeightedTerm { term: "a", weight: 0.25 }], start + 1h)
   for n in 0..3 {
