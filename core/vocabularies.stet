@@ -5,6 +5,8 @@
 // alone, and a newer item is scaled up instead: it doubles for each half-life since the story's
 // origin. The origin moves forward before that could overflow.
 
+part vocabularies/weighing, vocabularies/nearest
+
 import ./ledger { Bag, ItemId, Period, StoryId, is_ascending, is_distinct }
 import ./overlaps { Overlaps, Slot }
 import ./tally { Tally }
@@ -22,11 +24,6 @@ const rounding_margin = 1e-8
 // Looking up a story's weight for a term takes about as long as visiting this many in a row.
 const lookup_cost = 16.0
 
-// An item's distinct terms. The squares of their weights add up to 1.
-pub type Vector = List<WeightedTerm>
-
-pub data WeightedTerm { term: Text, weight: F64 }
-
 // A story that shares a term with an item. Its figures aren't rounded.
 pub data Neighbor {
   story: StoryId,
@@ -40,16 +37,6 @@ pub data Neighbor {
 // with any other story is the sum of theirs, weighted by these.
 pub data Shares { survivor: F64, absorbed: F64 }
 
-pub data Resemblance {
-  item: ItemId,
-  // The cosine of the two items' weights, from 0 to 1.
-  similarity: F64,
-}
-
-// An earlier item that a search found, and where it's kept. The position is in the story's
-// `originals`, and only holds until the next merge.
-pub data Match { resemblance: Resemblance, story: StoryId, position: Size }
-
 // What one story knows of one term.
 type Mention {
   weight: F64,
@@ -61,9 +48,6 @@ type Mention {
 
 // A term's weight in one item, which doesn't fade. The position is in the Profile's `originals`.
 type Use { position: Size, weight: F64 }
-
-// A term that an item shares with a story: its weight in the item, and its uses in the story.
-type SharedTerm { weight: F64, uses: [Use] }
 
 // An item that's no exact copy, and its timestamp.
 pub data Original { item: ItemId, at: Moment }
@@ -147,42 +131,6 @@ pub fn Vocabularies.new(half_life: Period, forget_after: Period) -> Vocabularies
 
 // Rounds a share to nine places, so that the order of a sum doesn't decide a tie or a threshold.
 pub fn rounded(share: F64) -> F64 { share.round_to(9) }
-
-// Falls from 1, for a term that a single story has, toward a half for one that they all have. It
-// mustn't fall further: when one subject floods the feed and splits in two, its own terms look
-// common, and discounting them in full would split it again and again.
-fn rarity(holder_count: Size, story_count: Size) -> F64 {
-  // A term that no story has is no rarer than that, or an item's new terms would push it away from
-  // the story that it develops.
-  if holder_count <= 1 { return 1.0 }
-  1.0 - 0.5 * F64(holder_count).ln() / F64(story_count).log1p()
-}
-
-// Weighs each term by how often the item has it, and by how few stories do.
-pub fn Vocabularies.weigh(self, bag: Bag) -> Vector {
-  claim every term: Text { terms_of(result).has(term) == bag.terms.has(term) }
-  claim if bag.terms.is_sorted() { is_ascending(terms_of(result)) }
-
-  var vector = Vector(), squared_length = 0.0
-  runs = bag.terms.chunks_by(term => term.bytes)
-  spec heads = run_heads(bag.terms)
-  prove heads.size == runs.size
-  for n, run in runs {
-    invariant vector.size == n
-
-    holder_count = @mentions.get(run[0])?.size else 0
-    weight = (1.0 + F64(run.size).ln()) * rarity(holder_count, @slots.size)
-    vector.push(WeightedTerm { term: run[0], weight })
-    squared_length += weight * weight
-  }
-
-  length = squared_length.sqrt()
-  for edit entry in vector { entry.weight /= length }
-
-  prove terms_of(vector) == heads
-  proof heads_are_the_terms(bag.terms)
-  vector
-}
 
 // Returns the stories that share a term with the item, in no particular order.
 pub fn Vocabularies.neighbors(self, vector: Vector) -> List<Neighbor> {
@@ -336,146 +284,6 @@ pub fn closest(neighbors: [Neighbor], threshold: F64) -> Neighbor? {
     .filter(neighbor => neighbor.similarity >= threshold - rounding_margin)
     .min_by(neighbor => (-rounded(neighbor.similarity), neighbor.story))
   if rounded(best.similarity) >= threshold { best } else { none }
-}
-
-// Returns the item that's most similar to this one, among those that share a term with it. A tie
-// goes to the earlier one.
-pub fn Vocabularies.nearest_item(self, vector: Vector, neighbors: [Neighbor]) -> Match? {
-  proved require every neighbor in neighbors { @has(neighbor.story) }
-  claim if result is some(nearest) {
-    @has(nearest.story) and @lists(nearest.story, nearest.resemblance.item)
-  }
-
-  // Searching the likeliest story first lets most of the others be skipped.
-  likeliest = try neighbors.min_by(neighbor => (-neighbor.item_bound, neighbor.story))
-  var best =
-    @nearest_in(likeliest.story, @shared_terms([likeliest], vector)[@slots[likeliest.story]])
-  rivals = neighbors.filter(neighbor => {
-    neighbor.story != likeliest.story and @may_be_nearer(neighbor, best.resemblance)
-  })
-
-  if rivals.is_empty() { return best }
-  shared = @shared_terms(rivals, vector)
-  for rival in rivals {
-    if not @may_be_nearer(rival, best.resemblance) { continue }
-    found = @nearest_in(rival.story, shared[@slots[rival.story]])
-    if is_nearer(found.resemblance, best.resemblance) { best = found }
-  }
-
-  best
-}
-
-// Whether a story might have an item that's nearer than this one. Thousands can tie, and then only
-// one with an earlier item might.
-fn Vocabularies.may_be_nearer(self, neighbor: Neighbor, best: Resemblance) -> Bool {
-  proved require @has(neighbor.story)
-
-  neighbor.item_bound >= best.similarity - rounding_margin
-    and @profiles[@slots[neighbor.story]].earliest is some(item)
-    and is_nearer(Resemblance { item, similarity: rounded(neighbor.item_bound) }, best)
-}
-
-// Returns the terms that an item shares with each of these stories, by slot. It goes through the
-// item once for them all, since an item that's long can have a term from each of thousands.
-fn Vocabularies.shared_terms(
-  self,
-  neighbors: [Neighbor],
-  vector: Vector,
-) -> Map<Slot, List<SharedTerm>> {
-  proved require every neighbor in neighbors { @has(neighbor.story) }
-  claim every neighbor in neighbors { result.has(@slots[neighbor.story]) }
-  claim every slot, terms in result {
-    every term in terms {
-      slot < @profiles.size
-        and every use in term.uses { use.position < @profiles[slot].originals.size }
-    }
-  }
-
-  var shared = Map.of(neighbors, neighbor => (@slots[neighbor.story], List<SharedTerm>()))
-  for entry in vector {
-    holders = @mentions.get(entry.term) else continue
-    if holders.size < shared.size {
-      for slot, mention in holders {
-        edit terms = shared.get(slot) else continue
-        terms.push(SharedTerm { weight: entry.weight, uses: mention.uses })
-      }
-    } else {
-      for slot, edit terms in shared {
-        mention = holders.get(slot) else continue
-        terms.push(SharedTerm { weight: entry.weight, uses: mention.uses })
-      }
-    }
-  }
-
-  shared
-}
-
-fn Vocabularies.nearest_in(self, story: StoryId, shared: [SharedTerm]) -> Match {
-  proved require @has(story)
-  proved require every term in shared {
-    every use in term.uses { use.position < @originals(story).size }
-  }
-
-  claim result.story == story and @lists(story, result.resemblance.item)
-
-  originals = @profiles[@slots[story]].originals
-  var products = Tally.new(originals.size, shared.sum(term => F64(term.uses.size)))
-  for term in shared {
-    for use in term.uses { products.add(use.position, term.weight * use.weight) }
-  }
-
-  // Only the few that could round to the greatest are worth rounding.
-  least = products.max() - rounding_margin
-  var best: Match? = none
-  for position in products.keys_above(if least > 0.0 { least } else { 0.0 }) {
-    found = Resemblance {
-      item: originals[position].item,
-      similarity: rounded(products.get(position)),
-    }
-
-    if best is some(so_far) and not is_nearer(found, so_far.resemblance) { continue }
-    best = Match { resemblance: found, story, position }
-  }
-
-  best else panic("a neighbor has an item that shares a term")
-}
-
-fn is_nearer(a: Resemblance, b: Resemblance) -> Bool {
-  a.similarity > b.similarity or (a.similarity == b.similarity and a.item < b.item)
-}
-
-// What an item adds to a story: the terms that it lacks or has forgotten, and their share of the
-// item.
-pub data Addition { new_terms: List<Text>, novelty: F64 }
-
-// For a near copy, `followed` is its nearest item's position in the story. None of that item's
-// terms is new, even if the story has forgotten it.
-pub fn Vocabularies.addition(
-  self,
-  story: StoryId,
-  followed: Size?,
-  vector: Vector,
-  at: Moment,
-) -> Addition {
-  proved require @has(story)
-  claim every term in result.new_terms { terms_of(vector).has(term) }
-  claim if is_ascending(terms_of(vector)) { is_ascending(result.new_terms) }
-
-  slot = @slots[story]
-  var new_terms = List<Text>(), novelty = 0.0
-  for entry in vector {
-    if @mention(entry.term, slot) is some(mention) {
-      if @is_remembered(mention, at) { continue }
-      if followed is some(position) and mention.uses.any(use => use.position == position) {
-        continue
-      }
-    }
-
-    new_terms.push(entry.term)
-    novelty += entry.weight * entry.weight
-  }
-
-  Addition { new_terms, novelty: rounded(novelty) }
 }
 
 // Returns the terms that a story remembers, heaviest first, with their weights as they are now.
@@ -793,10 +601,6 @@ fn Vocabularies.is_remembered(self, mention: Mention, at: Moment) -> Bool {
   at - mention.latest < @forget_after
 }
 
-fn Vocabularies.mention(self, term: Str, slot: Slot) -> read Mention? {
-  (try @mentions.get(term)).get(slot)
-}
-
 // The claims here and in stories.stet are written in these terms.
 
 // Whether a story has a vocabulary.
@@ -819,30 +623,4 @@ spec fn Vocabularies.is_taken(self, slot: Int) -> Bool {
 
 spec fn is_used_within(mention: Mention, item_count: Int) -> Bool {
   every use in mention.uses { use.position < item_count }
-}
-
-pub spec fn terms_of(vector: [WeightedTerm]) -> [Text] { vector.map(entry => entry.term) }
-
-// The first term of each run of equal ones.
-spec fn run_heads(terms: [Text]) -> [Text] {
-  terms.chunks_by(term => term.bytes).map(run => run[0])
-}
-
-// So a vector has each of its bag's terms, and has them once each and in order if the bag is
-// sorted.
-proof fn heads_are_the_terms(terms: [Text]) {
-  decreases terms.size
-  claim every term: Text { run_heads(terms).has(term) == terms.has(term) }
-  claim every head in run_heads(terms) { terms.has(head) }
-  claim if terms.is_sorted() { is_ascending(run_heads(terms)) }
-
-  if terms.is_empty() { return }
-  end = terms.chunks_by(term => term.bytes)[0].size
-  heads_are_the_terms(terms[end..])
-  prove run_heads(terms) == [terms[0]] + run_heads(terms[end..])
-  prove every n in 0..end { terms[n] == terms[0] }
-  prove end == terms.size or terms[end] != terms[0]
-  prove if terms.is_sorted() {
-    every term in terms[end..] { terms[0] < term }
-  }
 }
