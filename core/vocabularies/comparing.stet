@@ -103,43 +103,37 @@ pub fn Vocabularies.similarities(edit self, story: StoryId, others: [StoryId]) -
 
   own = @slots[story]
   slots = others.map(other => @slots[other])
-  lookups = slots.sum(slot => if @overlaps.get(own, slot) is none {
-    F64(@fewer_terms(own, slot))
-  } else {
-    0.0
+  pass = @pass_if_quicker(own, slots)
+  slots.map(slot => {
+    product = @overlaps.get(own, slot) else { @fresh_product(own, slot, pass) }
+    product / (@profiles[own].squared_length * @profiles[slot].squared_length).sqrt()
   })
+}
 
-  all = @all_products(own, lookups)
+// Works out a product that isn't being kept, and keeps it from now on if that's worth it.
+fn Vocabularies.fresh_product(edit self, own: Slot, other: Slot, pass: Pass?) -> F64 {
+  proved require own != other, @is_taken(own), @is_taken(other)
+
+  product = pass?.products.get(other) else @product_by_lookups(own, other)
+  if @is_worth_keeping(own, other, pass) { @overlaps.keep(own, other, product) }
+  product
+}
+
+fn Vocabularies.is_worth_keeping(self, a: Slot, b: Slot, pass: Pass?) -> Bool {
+  proved require @is_taken(a), @is_taken(b)
 
   // Keeping a product with each of a crowd would slow a story's items by more than the pass takes.
   // So after a pass, a product is only kept if both stories are large for the size of the crowd.
-  least_terms = if all is none { 0.0 } else { lookup_cost * F64(slots.size) }
-  slots.map(slot => {
-    lengths = (@profiles[own].squared_length * @profiles[slot].squared_length).sqrt()
-    if @overlaps.get(own, slot) is some(kept) { return kept / lengths }
-    product = all?.get(slot) else @product(own, slot)
+  size = @fewer_terms(a, b)
+  if pass is some(made) and F64(size) <= lookup_cost * F64(made.crowd_size) { return false }
 
-    // Each kept product costs memory, and time whenever either story gains a term. So no story gets
-    // more partners than it has terms, and one that has many only takes on large ones.
-    size = @fewer_terms(own, slot)
-    if F64(size) > least_terms
-        and size > max(@overlaps.partner_count(own), @overlaps.partner_count(slot)) {
-      @overlaps.keep(own, slot, product)
-    }
-
-    product / lengths
-  })
-}
-
-// The number of terms in the smaller of two stories.
-fn Vocabularies.fewer_terms(self, a: Slot, b: Slot) -> Size {
-  proved require @is_taken(a), @is_taken(b)
-
-  min(@profiles[a].terms.size, @profiles[b].terms.size)
+  // Each kept product costs memory, and time whenever either story gains a term. So no story gets
+  // more partners than it has terms, and one that has many only takes on large ones.
+  size > max(@overlaps.partner_count(a), @overlaps.partner_count(b))
 }
 
 // Returns the product of two stories' weights, by looking up each term of the smaller.
-fn Vocabularies.product(self, a: Slot, b: Slot) -> F64 {
+fn Vocabularies.product_by_lookups(self, a: Slot, b: Slot) -> F64 {
   proved require @is_taken(a), @is_taken(b)
 
   (small, large) = if @profiles[a].terms.size > @profiles[b].terms.size { (b, a) } else { (a, b) }
@@ -152,13 +146,22 @@ fn Vocabularies.product(self, a: Slot, b: Slot) -> F64 {
   product
 }
 
-// Returns a story's product with every story, by slot, from one pass over the holders of its terms.
-// Returns none if that would take longer than this many lookups.
-fn Vocabularies.all_products(self, slot: Slot, lookups: F64) -> Tally? {
-  proved require @is_taken(slot)
+// A story's product with every story, by slot, from one pass over the holders of its terms. The
+// crowd is the stories that it's being compared with.
+type Pass { products: Tally, crowd_size: Size }
 
-  // Each term is looked up twice.
-  terms = @profiles[slot].terms
+// Returns none if lookups would be the quicker way to the products that aren't being kept.
+fn Vocabularies.pass_if_quicker(self, own: Slot, crowd: [Slot]) -> Pass? {
+  proved require @is_taken(own), every slot in crowd { @is_taken(slot) }
+
+  lookups = crowd.sum(slot => if @overlaps.get(own, slot) is none {
+    F64(@fewer_terms(own, slot))
+  } else {
+    0.0
+  })
+
+  // A pass looks up each term twice.
+  terms = @profiles[own].terms
   spare = lookups - 2.0 * F64(terms.size)
   if spare <= 0.0 { return none }
   mention_count = terms.sum(term => F64(@mentions[term].size))
@@ -167,9 +170,16 @@ fn Vocabularies.all_products(self, slot: Slot, lookups: F64) -> Tally? {
   var products = Tally.new(@profiles.size, mention_count)
   for term in terms {
     holders = @mentions[term]
-    weight = holders[slot].weight
+    weight = holders[own].weight
     for other, mention in holders { products.add(other, weight * mention.weight) }
   }
 
-  products
+  Pass { products, crowd_size: crowd.size }
+}
+
+// The number of terms in the smaller of two stories.
+fn Vocabularies.fewer_terms(self, a: Slot, b: Slot) -> Size {
+  proved require @is_taken(a), @is_taken(b)
+
+  min(@profiles[a].terms.size, @profiles[b].terms.size)
 }
