@@ -338,12 +338,6 @@ fn Stream.hand_over(
   (target, retired)
 }
 
-// Returns the suspects for a story that may have changed in any way.
-fn Stream.close_to(self, story: StoryId) -> Suspects {
-  if @ledger.phase(story) != :live { return Suspects { story, others: [] } }
-  Suspects { story, others: @vocabularies.close_to(story, @options.merge_similarity) }
-}
-
 fn in_order(items: Set<ItemId>) -> List<ItemId> {
   claim every item: ItemId { result.has(item) == items.has(item) }
   claim every n in 1..result.size { result[n - 1] < result[n] }
