@@ -118,7 +118,7 @@ pub fn Stream.merge(edit self, a: StoryId, b: StoryId) -> Correction fails Corre
   if first == second { fail :same_story }
 
   Union { survivor, absorbed, neighbors, .. } = @unite(first, second)
-  merged = [absorbed] + @converge([@drawn_to(survivor, neighbors)])
+  merged = [absorbed] + @converge_after_gain(survivor, neighbors)
   prove every story: StoryId {
     merged.has(story) == (story == absorbed or merged[1..].has(story))
   }
@@ -189,7 +189,7 @@ fn Stream.transfer(edit self, taken: Set<ItemId>, source: StoryId, chosen: Story
 
   (target, retired) = @hand_over(taken, source, chosen)
   spec handed = self
-  merged = @converge([@close_to(source), @close_to(target)])
+  merged = @converge_after_transfer(source, target)
 
   // The merges retire nothing, and keep the taken items together.
   prove every story: StoryId { @is_live(story) == handed.is_live(story) }

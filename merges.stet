@@ -2,113 +2,98 @@
 
 part of stories
 
-// A story that has changed, and the others whose similarity to it may now reach `merge_similarity`.
-type Suspects { story: StoryId, others: List<StoryId> }
+// Makes the merges that follow when a story gains weights that have these neighbors. Returns the
+// stories that were merged into others.
+fn Stream.converge_after_gain(edit self, story: StoryId, neighbors: [Neighbor]) -> List<StoryId> {
+  claim @has_only_merged(old self, result)
+  claim every other in result { @ledger.successor(other) == @ledger.successor(story) }
 
-// Returns the suspects when a story gains weights that have these neighbors.
-fn Stream.drawn_to(self, story: StoryId, neighbors: [Neighbor]) -> Suspects {
-  Suspects { story, others: vocabularies.drawn_closer(neighbors, story, @options.merge_similarity) }
+  var contenders = Contenders.new()
+  @add_contenders(edit contenders, story, @drawn_to(story, neighbors))
+  @converge(contenders)
 }
 
-// Returns the suspects for a story that may have changed in any way.
-fn Stream.close_to(self, story: StoryId) -> Suspects {
-  if @ledger.phase(story) != :live { return Suspects { story, others: [] } }
-  Suspects { story, others: @vocabularies.close_to(story, @options.merge_similarity) }
+// Makes the merges that follow when items go from one story to another, which may change either in
+// any way. Returns the stories that were merged into others.
+fn Stream.converge_after_transfer(edit self, source: StoryId, target: StoryId) -> List<StoryId> {
+  claim @has_only_merged(old self, result)
+
+  var contenders = Contenders.new()
+  for story in [source, target] { @add_contenders(edit contenders, story, @close_to(story)) }
+  @converge(contenders)
 }
 
 // Merges the stories that have converged, closest pair first, so that again no two that may merge
-// reach `merge_similarity`. `suspects` has to include each pair that reaches it now. Returns the
-// stories that were merged into others.
+// reach `merge_similarity`. `contenders` has to include each pair that reaches it now.
 //
 // If several stories have changed, they have to be kept apart from each other. Then whatever one of
 // them merges with is out of the others' reach, so their contenders stay right.
-fn Stream.converge(edit self, suspects: [Suspects]) -> List<StoryId> {
-  claim @now() == (old self).now() and @item_count() == (old self).item_count()
-  claim @ledger.has_merged((old self).ledger, result)
-  claim @ledger.keeps_together((old self).ledger)
-  claim every story: StoryId {
-    if (old self).is_live(story) { @is_live(story) }
-  }
-
-  claim if result.is_empty() { identical(@statuses, old @statuses) }
+fn Stream.converge(edit self, take contenders: Contenders) -> List<StoryId> {
+  claim @has_only_merged(old self, result)
 
   // If only one story has changed, every merge is with that story.
-  claim if suspects is [only] {
-    every story in result { @ledger.successor(story) == @ledger.successor(only.story) }
+  claim every only: StoryId {
+    if (old contenders).covers_only(only) {
+      every story in result { @ledger.successor(story) == @ledger.successor(only) }
+    }
   }
 
   var merged = List<StoryId>()
-  var contests = suspects.map(each => Contenders.new(each.story))
-  for n, each in suspects { @measure(edit contests[n], each.others) }
   loop {
     // Only stories that aren't kept apart are merged here.
     invariant @keeps_parted(old self)
-    invariant @ledger.keeps_together((old self).ledger)
-    invariant every story: StoryId {
-      if (old self).is_live(story) { @is_live(story) }
+    invariant @has_only_merged(old self, merged)
+    invariant every only: StoryId, story: StoryId {
+      if (old contenders).covers_only(only) and (merged.has(story) or contenders.covers(story)) {
+        @ledger.successor(story) == @ledger.successor(only)
+      }
     }
 
-    invariant contests.size == suspects.size
-    invariant if suspects is [only] {
-      (every story in merged { @ledger.successor(story) == @ledger.successor(only.story) })
-        and @ledger.successor(contests[0].story) == @ledger.successor(only.story)
-    }
-
-    invariant @ledger.has_merged((old self).ledger, merged)
     decreases @vocabularies.story_count()
 
-    (n, other) = @closest_pair(contests) else return merged
-    story = contests[n].story
-    prove @may_merge(story, other)
-    spec before = self
-    Union { survivor, absorbed, neighbors, shares } = @unite(story, other)
-    prove before.ledger.successor(story) == story and before.ledger.successor(other) == other
-    prove @ledger.successor(absorbed) == @ledger.successor(story)
+    closest = contenders.closest_pair(@options.merge_similarity, (a, b) => @may_merge(a, b))
+    pair = closest else return merged
+    Union { survivor, absorbed, neighbors, shares } = @unite(pair.story, pair.contender)
     merged.push(absorbed)
 
-    // Starting over is rare, since a story at least doubles its items when it's absorbed.
-    if survivor == story {
-      contests[n].absorb(absorbed, neighbors, shares)
-    } else {
-      contests[n] = Contenders.new(survivor)
-    }
-
-    @measure(edit contests[n], @drawn_to(survivor, neighbors).others)
+    // If the contender survives, its own contenders are found afresh. That's rare, since a story at
+    // least doubles its items when it's absorbed.
+    contenders.merge(absorbed, survivor, neighbors, shares)
+    @add_contenders(edit contenders, survivor, @drawn_to(survivor, neighbors))
   }
 }
 
-// Adds these to a story's contenders, apart from those that it has or may not merge with.
-fn Stream.measure(edit self, edit contenders: Contenders, others: [StoryId]) {
-  claim contenders.story == (old contenders).story
+// Returns the stories that may reach `merge_similarity` with one that has gained weights with these
+// neighbors.
+fn Stream.drawn_to(self, story: StoryId, neighbors: [Neighbor]) -> List<StoryId> {
+  vocabularies.drawn_closer(neighbors, story, @options.merge_similarity)
+}
+
+// Returns the stories that may reach `merge_similarity` with one that may have changed in any way.
+fn Stream.close_to(self, story: StoryId) -> List<StoryId> {
+  if @ledger.phase(story) != :live { return [] }
+  @vocabularies.close_to(story, @options.merge_similarity)
+}
+
+// Makes these a story's contenders, apart from those that it has or may not merge with.
+fn Stream.add_contenders(
+  edit self,
+  edit contenders: Contenders,
+  story: StoryId,
+  others: [StoryId],
+) {
+  claim every other: StoryId {
+    if contenders.covers(other) { other == story or (old contenders).covers(other) }
+  }
+
   claim identical(self, Stream { ..old self, vocabularies: @vocabularies })
   claim @vocabularies.story_count() == (old @vocabularies).story_count()
 
-  story = contenders.story
-  added = others.filter(other => not contenders.has(other) and @may_merge(story, other))
+  added = others.filter(other => not contenders.has(story, other) and @may_merge(story, other))
   if added.is_empty() { return }
   for n, similarity in @vocabularies.similarities(story, added) {
-    contenders.add(added[n], similarity)
+    contenders.add(story, added[n], similarity)
   }
-}
-
-// Returns the most similar pair that may merge, if it reaches `merge_similarity`, as a position in
-// the list and one of the contenders there. A tie goes to the pair with the oldest story, and then
-// by the other.
-fn Stream.closest_pair(self, contests: [Contenders]) -> (Size, StoryId)? {
-  claim if result is some((n, other)) { n < contests.size and @may_merge(contests[n].story, other) }
-
-  var pairs = List<(Size, StoryId, Contender)>()
-  for n, contest in contests {
-    story = contest.story
-    closest = contest.closest(@options.merge_similarity, other => @may_merge(story, other))
-    if closest is some(other) { pairs.push((n, story, other)) }
-  }
-
-  (n, _, best) = try pairs.min_by(((_, story, other)) => {
-    (-other.similarity, min(story, other.story), max(story, other.story))
-  })
-
-  (n, best.story)
 }
 
 fn Stream.may_merge(self, a: StoryId, b: StoryId) -> Bool {
@@ -183,4 +168,16 @@ fn Stream.larger_first(self, a: StoryId, b: StoryId) -> (StoryId, StoryId) {
   a_size = @ledger.members(a).size
   b_size = @ledger.members(b).size
   if a_size > b_size or (a_size == b_size and a < b) { (a, b) } else { (b, a) }
+}
+
+// Whether all that has happened since `before` is that these stories have been merged into others.
+spec fn Stream.has_only_merged(self, before: Stream, merged: [StoryId]) -> Bool {
+  @now() == before.now()
+    and @item_count() == before.item_count()
+    and @ledger.has_merged(before.ledger, merged)
+    and @ledger.keeps_together(before.ledger)
+    and (every story: StoryId {
+      if before.is_live(story) { @is_live(story) }
+    })
+    and (not merged.is_empty() or identical(@statuses, before.statuses))
 }

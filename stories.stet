@@ -7,7 +7,7 @@ must only panic explicitly
 
 part corrections, merges
 
-import ./core/contenders { Contender, Contenders }
+import ./core/contenders { Contenders }
 import ./core/ledger { Bag, Ledger }
 import ./core/separations { Separations }
 import ./core/statuses { Notice, Statuses }
@@ -336,7 +336,7 @@ pub fn Stream.add(edit self, at: Moment, terms: [Text]) -> Arrival fails Refusal
   }
 
   // A first report is less similar than `join_similarity` to every story, so it can't merge.
-  merged = if verdict == :first_report { [] } else { @converge([@drawn_to(joined, neighbors)]) }
+  merged = if verdict == :first_report { [] } else { @converge_after_gain(joined, neighbors) }
   story = @ledger.successor(joined)
   prove @ledger.has_merged(admitted.ledger, merged)
   prove @ledger.keeps_together(admitted.ledger)

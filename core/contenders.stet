@@ -1,56 +1,99 @@
-// The stories that one story might merge with, and how similar each is to it.
+// A story's contenders are the other stories that it might merge with. This keeps them, and how
+// similar each is, for the stories that one call has changed.
 //
-// One call can set off thousands of merges. Each changes every similarity here, and they're brought
-// up to date from the absorbed story's neighbors, without going through the contenders' terms
-// again.
+// One call can set off thousands of merges. Each changes every similarity of its survivor, and
+// they're brought up to date from the absorbed story's neighbors, without going through the
+// contenders' terms again.
 
 import ./ledger { StoryId }
 import ./vocabularies { Neighbor, Shares, rounded }
 
 // The similarities aren't rounded, since the errors would add up.
-pub type Contenders { pub readonly story: StoryId, similarities: Map<StoryId, F64> = Map() }
+pub type Contenders { similarities: Map<StoryId, Map<StoryId, F64>> = Map() }
 
-pub data Contender { story: StoryId, similarity: F64 }
+// A story, one of its contenders, and their rounded similarity.
+pub data Pair { story: StoryId, contender: StoryId, similarity: F64 }
 
-pub fn Contenders.new(story: StoryId) -> Contenders { Contenders { story } }
+pub fn Contenders.new() -> Contenders { Contenders {} }
 
-pub fn Contenders.has(self, other: StoryId) -> Bool { @similarities.has(other) }
-
-pub fn Contenders.add(edit self, other: StoryId, similarity: F64) {
-  @similarities[other] = similarity
+pub fn Contenders.has(self, story: StoryId, contender: StoryId) -> Bool {
+  @similarities.get(story) is some(row) and row.has(contender)
 }
 
-// Records that the story has absorbed another, which had these neighbors.
-pub fn Contenders.absorb(edit self, absorbed: StoryId, neighbors: [Neighbor], shares: Shares) {
+pub fn Contenders.add(edit self, story: StoryId, contender: StoryId, similarity: F64) {
+  claim every other: StoryId {
+    @covers(other) == (other == story or (old self).covers(other))
+  }
+
+  @similarities.get_or_insert(story, Map())[contender] = similarity
+}
+
+// Records that a story has absorbed another, which had these neighbors. The absorbed story's own
+// contenders are dropped.
+pub fn Contenders.merge(
+  edit self,
+  absorbed: StoryId,
+  survivor: StoryId,
+  neighbors: [Neighbor],
+  shares: Shares,
+) {
+  claim every story: StoryId {
+    @covers(story) == (story != absorbed and (old self).covers(story))
+  }
+
   @similarities.swap_remove(absorbed)
-  for _, edit similarity in @similarities { similarity *= shares.survivor }
+  edit row = @similarities.get(survivor) else return
+  row.swap_remove(absorbed)
+  for _, edit similarity in row { similarity *= shares.survivor }
   for neighbor in neighbors {
-    if edit @similarities.get(neighbor.story) is some(similarity) {
+    if edit row.get(neighbor.story) is some(similarity) {
       similarity += shares.absorbed * neighbor.similarity
     }
   }
 }
 
-// Returns the most similar one that's eligible and reaches the threshold, with its similarity
-// rounded. A tie goes to the older one.
-pub fn Contenders.closest(
+// Returns the most similar pair that may merge, if it reaches the threshold.
+pub fn Contenders.closest_pair(
   self,
   threshold: F64,
-  is_eligible: pure fn(StoryId) -> Bool,
-) -> Contender? {
-  claim if result is some(best) { is_eligible(best.story) }
+  may_merge: pure fn(StoryId, StoryId) -> Bool,
+) -> Pair? {
+  claim if result is some(pair) {
+    @covers(pair.story) and may_merge(pair.story, pair.contender)
+  }
 
-  var best: Contender? = none
-  for story, exact in @similarities {
-    similarity = rounded(exact)
-    is_closer = if best is some(so_far) {
-      similarity > so_far.similarity or (similarity == so_far.similarity and story < so_far.story)
-    } else {
-      similarity >= threshold
+  var best: Pair? = none
+  for story, row in @similarities {
+    for contender, exact in row {
+      pair = Pair { story, contender, similarity: rounded(exact) }
+      is_best = if best is some(so_far) {
+        pair.goes_before(so_far)
+      } else {
+        pair.similarity >= threshold
+      }
+
+      if is_best and may_merge(story, contender) { best = pair }
     }
-
-    if is_closer and is_eligible(story) { best = Contender { story, similarity } }
   }
 
   best
+}
+
+// The more similar pair goes first. A tie goes to the pair with the oldest story, and then by the
+// other.
+fn Pair.goes_before(self, other: Pair) -> Bool {
+  if @similarity != other.similarity { return @similarity > other.similarity }
+  @oldest_first() < other.oldest_first()
+}
+
+fn Pair.oldest_first(self) -> (StoryId, StoryId) {
+  (min(@story, @contender), max(@story, @contender))
+}
+
+// Whether a story's contenders are kept here.
+pub spec fn Contenders.covers(self, story: StoryId) -> Bool { @similarities.has(story) }
+
+// Whether no other story's are.
+pub spec fn Contenders.covers_only(self, story: StoryId) -> Bool {
+  every other: StoryId { other == story or not @covers(other) }
 }

@@ -17,38 +17,39 @@ test "two stories that are exactly as similar as the threshold reach it" {
   }
 
   threshold = F64(shared) / F64(size)
-  var contenders = Contenders.new(0)
-  contenders.add(1, index.similarities(0, [1])[0])
-  expect contenders.closest(threshold, _ => true)?.story == 1
-  expect contenders.closest(threshold + 1e-9, _ => true) is none
+  var contenders = Contenders.new()
+  contenders.add(0, 1, index.similarities(0, [1])[0])
+  expect contenders.closest_pair(threshold, (_, _) => true)?.contender == 1
+  expect contenders.closest_pair(threshold + 1e-9, (_, _) => true) is none
 }
 
-test "the closest is the oldest that ties once rounded, of those that are eligible" {
-  var contenders = Contenders.new(0)
+test "the closest is the oldest that ties once rounded, of those that may merge" {
+  var contenders = Contenders.new()
   for (story, similarity) in [(4, 0.5000000001), (1, 0.4), (2, 0.4999999999), (3, 0.9)] {
-    contenders.add(StoryId(story), similarity)
+    contenders.add(0, StoryId(story), similarity)
   }
 
-  expect contenders.closest(0.3, story => story != 3) == Contender { story: 2, similarity: 0.5 }
+  expect contenders.closest_pair(0.3, (_, other) => other != 3)
+    == Pair { story: 0, contender: 2, similarity: 0.5 }
 }
 
 // With a half-life of 1s, the longer gap moves the survivor's origin.
 test "similarities stay equal to those that are worked out afresh, through many merges" {
   gap = each(0s, 1s, -1s, 150s, -150s)
-  var index = Vocabularies.new(1s, 1h), contenders = Contenders.new(0)
+  var index = Vocabularies.new(1s, 1h), contenders = Contenders.new()
   for n in 0..12 {
     vector = index.weigh(Bag { terms: ["a{n}", "b{n % 3}", "c{n / 4}"] })
     index.learn_original(StoryId(n), ItemId(n), vector, Moment.epoch() + n * gap)
   }
 
   for n in 1..12 {
-    contenders.add(StoryId(n), index.similarities(0, [StoryId(n)])[0])
+    contenders.add(0, StoryId(n), index.similarities(0, [StoryId(n)])[0])
   }
 
   for n in 1..12 {
     neighbors = index.neighbors(index.vector_of(StoryId(n)))
-    contenders.absorb(StoryId(n), neighbors, index.merge(StoryId(n), 0))
-    for other, similarity in contenders.similarities {
+    contenders.merge(StoryId(n), 0, neighbors, index.merge(StoryId(n), 0))
+    for other, similarity in contenders.similarities[0] {
       expect (similarity - index.similarities(0, [other])[0]).abs() < 1e-14
     }
   }
