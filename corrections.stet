@@ -137,12 +137,13 @@ pub fn Stream.kept_apart_from(self, story: StoryId) -> List<StoryId> {
   }
 
   claim every other: StoryId {
-    result.has(other) == (@resolve(story) is some(current) and @separations.has(other, current))
+    result.has(other)
+      == (@resolve(story) is some(current) and @live.separations.has(other, current))
   }
 
   claim every n in 1..result.size { result[n - 1] < result[n] }
 
-  @separations.others(@resolve(story) else return []).sorted()
+  @live.separations.others(@resolve(story) else return []).sorted()
 }
 
 // Returns the live story that has all of these items. Any other story that the correction names is
@@ -234,21 +235,19 @@ fn Stream.hand_over(
   }
 
   target = @ledger.transfer(taken, source, chosen)
-  @vocabularies.transfer(taken, source, target)
-  @separations.divide(source, target)
-  @statuses.transfer(taken, source, target)
+  @live.transfer(taken, source, target)
   prove every item: ItemId {
     if (old self).ledger.story_of(item) == source {
       @ledger.original_of(item) is some(first)
-        and (old @vocabularies).lists(source, first)
+        and (old @live.vocabularies).lists(source, first)
         and taken.has(first) == taken.has(item)
     }
   }
 
-  prove @vocabularies.has(source) and @vocabularies.has(target)
-  spec divided = @separations
-  spec learned = @vocabularies
-  spec moved = @statuses
+  prove @live.vocabularies.has(source) and @live.vocabularies.has(target)
+  spec divided = @live.separations
+  spec learned = @live.vocabularies
+  spec moved = @live.statuses
   prove every story: StoryId, notice: Notice {
     moved.has(story, notice)
       == (@notices.has(notice)
@@ -263,31 +262,9 @@ fn Stream.hand_over(
       == ((story == source or story == target) and @ledger.phase(story) == :retired)
   }
 
-  for n, story in retired {
-    invariant every other: StoryId {
-      @vocabularies.has(other) == (learned.has(other) and not retired[..n].has(other))
-    }
-
-    invariant every other: StoryId {
-      retired[..n].has(other) or @vocabularies.originals(other) == learned.originals(other)
-    }
-
-    invariant every a: StoryId, b: StoryId {
-      @separations.has(a, b)
-        == (divided.has(a, b) and not retired[..n].has(a) and not retired[..n].has(b))
-    }
-
-    invariant every other: StoryId, notice: Notice {
-      @statuses.has(other, notice) == (moved.has(other, notice) and not retired[..n].has(other))
-    }
-
-    @vocabularies.remove(story)
-    @separations.remove(story)
-    @statuses.remove(story)
-  }
-
+  @live.retire(retired)
   prove every story: StoryId, item: ItemId {
-    @vocabularies.lists(story, item) == (learned.lists(story, item) and not retired.has(story))
+    @live.vocabularies.lists(story, item) == (learned.lists(story, item) and not retired.has(story))
   }
 
   prove every story: StoryId, item: ItemId {
@@ -295,24 +272,26 @@ fn Stream.hand_over(
   }
 
   prove every story: StoryId {
-    every original in @vocabularies.originals(story) { @vocabularies.lists(story, original.item) }
+    every original in @live.vocabularies.originals(story) {
+      @live.vocabularies.lists(story, original.item)
+    }
   }
 
   prove every one: StoryId, another: StoryId {
-    if (old @separations).has(one, another) {
-      one != another and (old @separations).has(another, one) and divided.has(one, another)
+    if (old @live.separations).has(one, another) {
+      one != another and (old @live.separations).has(another, one) and divided.has(one, another)
     }
   }
 
   prove every one: StoryId {
-    if (old @separations).has(source, one) and one != target {
+    if (old @live.separations).has(source, one) and one != target {
       divided.has(target, one) and divided.has(one, target)
     }
   }
 
   prove every one: StoryId, another: StoryId {
     if divided.has(one, another) {
-      @separations.has(one, another)
+      @live.separations.has(one, another)
         or @ledger.phase(one) == :retired
         or @ledger.phase(another) == :retired
     }
@@ -324,7 +303,7 @@ fn Stream.hand_over(
   }
 
   prove every one: StoryId, another: StoryId {
-    if @separations.has(one, another) {
+    if @live.separations.has(one, another) {
       @ledger.phase(one) == :live and @ledger.phase(another) == :live
     }
   }

@@ -49,7 +49,7 @@ fn Stream.converge(edit self, take contenders: Contenders) -> List<StoryId> {
       }
     }
 
-    decreases @vocabularies.story_count()
+    decreases @live.vocabularies.story_count()
 
     closest = contenders.closest_pair(@options.merge_similarity, (a, b) => @may_merge(a, b))
     pair = closest else return merged
@@ -72,7 +72,7 @@ fn Stream.drawn_to(self, story: StoryId, neighbors: [Neighbor]) -> List<StoryId>
 // Returns the stories that may reach `merge_similarity` with one that may have changed in any way.
 fn Stream.close_to(self, story: StoryId) -> List<StoryId> {
   if @ledger.phase(story) != :live { return [] }
-  @vocabularies.close_to(story, @options.merge_similarity)
+  @live.vocabularies.close_to(story, @options.merge_similarity)
 }
 
 // Makes these a story's contenders, apart from those that it has or may not merge with.
@@ -86,18 +86,22 @@ fn Stream.add_contenders(
     if contenders.covers(other) { other == story or (old contenders).covers(other) }
   }
 
-  claim identical(self, Stream { ..old self, vocabularies: @vocabularies })
-  claim @vocabularies.story_count() == (old @vocabularies).story_count()
+  claim identical(self, Stream { ..old self, live: @live })
+  claim identical(@live, LiveState { ..old @live, vocabularies: @live.vocabularies })
+  claim @live.vocabularies.story_count() == (old @live.vocabularies).story_count()
 
   added = others.filter(other => not contenders.has(story, other) and @may_merge(story, other))
   if added.is_empty() { return }
-  for n, similarity in @vocabularies.similarities(story, added) {
+  for n, similarity in @live.vocabularies.similarities(story, added) {
     contenders.add(story, added[n], similarity)
   }
 }
 
 fn Stream.may_merge(self, a: StoryId, b: StoryId) -> Bool {
-  a != b and @ledger.phase(a) == :live and @ledger.phase(b) == :live and not @separations.has(a, b)
+  a != b
+    and @ledger.phase(a) == :live
+    and @ledger.phase(b) == :live
+    and not @live.separations.has(a, b)
 }
 
 // What came of a merge. The neighbors are those that the absorbed story had.
@@ -110,7 +114,7 @@ fn Stream.unite(edit self, a: StoryId, b: StoryId) -> Union {
     or (result.survivor == b and result.absorbed == a)
   claim @now() == (old self).now() and @item_count() == (old self).item_count()
   claim @ledger.keeps_together((old self).ledger)
-  claim @vocabularies.story_count() == (old self).vocabularies.story_count() - 1
+  claim @live.vocabularies.story_count() == (old self).live.vocabularies.story_count() - 1
   claim every story: StoryId {
     @ledger.phase(story)
       == if story == result.absorbed { :merged } else { (old self).ledger.phase(story) }
@@ -132,11 +136,9 @@ fn Stream.unite(edit self, a: StoryId, b: StoryId) -> Union {
   claim if (old self).may_merge(a, b) { @keeps_parted(old self) }
 
   (survivor, absorbed) = @larger_first(a, b)
-  neighbors = @vocabularies.neighbors(@vocabularies.vector_of(absorbed))
+  neighbors = @live.vocabularies.neighbors(@live.vocabularies.vector_of(absorbed))
   @ledger.merge(absorbed, survivor)
-  shares = @vocabularies.merge(absorbed, survivor)
-  @separations.merge(absorbed, survivor)
-  @statuses.merge(absorbed, survivor)
+  shares = @live.merge(absorbed, survivor)
   prove every item: ItemId {
     @ledger.story_of(item)
       == if (old self).ledger.story_of(item) == absorbed {
@@ -150,10 +152,10 @@ fn Stream.unite(edit self, a: StoryId, b: StoryId) -> Union {
     (old self).holds(a, item) == ((old self).ledger.story_of(item) == a)
   }
 
-  proof separations.is_mutual(old @separations)
+  proof separations.is_mutual(old @live.separations)
   prove every one: StoryId {
-    if (old @separations).has(absorbed, one) and one != survivor {
-      @separations.has(survivor, one) and @separations.has(one, survivor)
+    if (old @live.separations).has(absorbed, one) and one != survivor {
+      @live.separations.has(survivor, one) and @live.separations.has(one, survivor)
     }
   }
 
@@ -179,5 +181,5 @@ spec fn Stream.has_only_merged(self, before: Stream, merged: [StoryId]) -> Bool 
     and (every story: StoryId {
       if before.is_live(story) { @is_live(story) }
     })
-    and (not merged.is_empty() or identical(@statuses, before.statuses))
+    and (not merged.is_empty() or identical(@live.statuses, before.live.statuses))
 }

@@ -9,8 +9,9 @@ part corrections, merges
 
 import ./core/contenders { Contenders }
 import ./core/ledger { Bag, Ledger }
-import ./core/separations { Separations }
-import ./core/statuses { Notice, Statuses }
+import ./core/live_state { LiveState }
+import ./core/separations
+import ./core/statuses { Notice }
 import ./core/vocabularies { Addition, Neighbor, Shares, Vector, Vocabularies }
 
 // Items are numbered from 0, in the order that they were accepted, so `Int(item)` is an index into
@@ -98,29 +99,31 @@ Refusal is Shown {
 pub type Stream {
   options: Options,
   ledger: Ledger,
-  vocabularies: Vocabularies,
-  separations: Separations,
+  live: LiveState,
   // Those of the options, so that an item's time doesn't depend on how many there are.
   status_terms: Set<Text>,
-  statuses: Statuses,
   // The notice of every item that has a status.
   notices: ProofOnly<List<Notice>> = proof_only([]),
 }
   claim @ledger.retire_after == @options.retire_after
   // The stories that an item is compared with are exactly the live ones.
-  claim every story: StoryId { @vocabularies.has(story) == (@ledger.phase(story) == :live) }
   claim every story: StoryId {
-    every original in @vocabularies.originals(story) { @ledger.story_of(original.item) == story }
+    @live.vocabularies.has(story) == (@ledger.phase(story) == :live)
+  }
+  claim every story: StoryId {
+    every original in @live.vocabularies.originals(story) {
+      @ledger.story_of(original.item) == story
+    }
   }
   // Each item of a live story has its weights there, with those of its copies.
   claim every item: ItemId {
     if @ledger.story_of(item) is some(story) and @ledger.phase(story) == :live {
-      @ledger.original_of(item) is some(original) and @vocabularies.lists(story, original)
+      @ledger.original_of(item) is some(original) and @live.vocabularies.lists(story, original)
     }
   }
   // Only live stories are kept apart.
   claim every a: StoryId, b: StoryId {
-    if @separations.has(a, b) { @ledger.phase(a) == :live and @ledger.phase(b) == :live }
+    if @live.separations.has(a, b) { @ledger.phase(a) == :live and @ledger.phase(b) == :live }
   }
   claim every term: Text { @status_terms.has(term) == @options.status_terms.has(term) }
   // No exact copy has a notice, so none gives a story its status or makes another item late.
@@ -128,7 +131,7 @@ pub type Stream {
   // A live story has the notices of exactly the items that it has now, and any other has none.
   claim every notice in @notices { Int(notice.item) < @ledger.item_count() }
   claim every story: StoryId, notice: Notice {
-    @statuses.has(story, notice)
+    @live.statuses.has(story, notice)
       == (@notices.has(notice)
         and @ledger.story_of(notice.item) == story
         and @ledger.phase(story) == :live)
@@ -166,10 +169,8 @@ pub fn Stream.new(options: Options = Options {}) -> Stream {
   Stream {
     options,
     ledger: Ledger.new(options.retire_after),
-    vocabularies: Vocabularies.new(options.half_life, options.forget_after),
-    separations: Separations.new(),
+    live: LiveState.new(options.half_life, options.forget_after),
     status_terms: Set.of(options.status_terms),
-    statuses: Statuses.new(),
   }
 }
 
@@ -318,8 +319,8 @@ pub fn Stream.add(edit self, at: Moment, terms: [Text]) -> Arrival fails Refusal
   retired = @advance(at)
   spec advanced = @ledger
   bag = Bag { terms: terms.sorted() }
-  vector = @vocabularies.weigh(bag)
-  neighbors = @vocabularies.neighbors(vector)
+  vector = @live.vocabularies.weigh(bag)
+  neighbors = @live.vocabularies.neighbors(vector)
   original = @ledger.find_original(bag)
   Judgment { joins, verdict, new_terms, novelty, nearest } = if original is some(first) {
     judge_copy(first)
@@ -440,16 +441,17 @@ fn Stream.admit(
   story = @ledger.admit(bag, chosen)
   if original is some(first) {
     // A copy's date only says when it was sent again, so it has no say in the status.
-    @vocabularies.learn_copy(story, first, vector, at)
+    @live.vocabularies.learn_copy(story, first, vector, at)
     return (story, false)
   }
 
-  @vocabularies.learn_original(story, item, vector, at)
+  @live.vocabularies.learn_original(story, item, vector, at)
   notice = Notice { item, at, status: @status_in(vector) }
   prove if notice.status.first() is some(term) { notice.status.has(term) }
   spec heard = notice
-  changes_status = @statuses.admit(story, notice)
-  @notices = proof_only(if @statuses.has(story, heard) { @notices + [heard] } else { @notices })
+  changes_status = @live.statuses.admit(story, notice)
+  @notices =
+    proof_only(if @live.statuses.has(story, heard) { @notices + [heard] } else { @notices })
   (story, changes_status)
 }
 
@@ -488,44 +490,12 @@ pub fn Stream.advance(edit self, time: Moment) -> List<StoryId> {
 
   claim every story: StoryId, notice: Notice {
     if @ledger.phase(story) == :live {
-      @statuses.would_change(story, notice) == (old @statuses).would_change(story, notice)
+      @live.statuses.would_change(story, notice) == (old @live.statuses).would_change(story, notice)
     }
   }
 
   retired = @ledger.advance(time)
-  for n, story in retired {
-    invariant every other: StoryId {
-      @vocabularies.has(other) == ((old @vocabularies).has(other) and not retired[..n].has(other))
-    }
-
-    invariant every other: StoryId {
-      every original in @vocabularies.originals(other) { @ledger.story_of(original.item) == other }
-    }
-
-    invariant every other: StoryId {
-      retired[..n].has(other)
-        or @vocabularies.originals(other) == (old @vocabularies).originals(other)
-    }
-
-    invariant every a: StoryId, b: StoryId {
-      @separations.has(a, b)
-        == ((old @separations).has(a, b) and not retired[..n].has(a) and not retired[..n].has(b))
-    }
-
-    invariant every other: StoryId, notice: Notice {
-      @statuses.has(other, notice)
-        == ((old @statuses).has(other, notice) and not retired[..n].has(other))
-    }
-
-    invariant every other: StoryId {
-      retired[..n].has(other) or @statuses.current(other) == (old @statuses).current(other)
-    }
-
-    @vocabularies.remove(story)
-    @separations.remove(story)
-    @statuses.remove(story)
-  }
-
+  @live.retire(retired)
   retired
 }
 
@@ -546,7 +516,7 @@ fn judge_copy(original: ItemId) -> Judgment {
 }
 
 fn Stream.judge(self, at: Moment, vector: Vector, neighbors: [Neighbor]) -> Judgment {
-  proved require every neighbor in neighbors { @vocabularies.has(neighbor.story) }
+  proved require every neighbor in neighbors { @live.vocabularies.has(neighbor.story) }
   claim (result.joins is none) == (result.verdict == :first_report)
   claim every term in result.new_terms { vocabularies.terms_of(vector).has(term) }
   claim if ledger.is_ascending(vocabularies.terms_of(vector)) {
@@ -568,7 +538,7 @@ fn Stream.judge(self, at: Moment, vector: Vector, neighbors: [Neighbor]) -> Judg
     result.joins == @ledger.story_of(nearest.item)
   }
 
-  found = @vocabularies.nearest_item(vector, neighbors)
+  found = @live.vocabularies.nearest_item(vector, neighbors)
   nearest = found?.resemblance
 
   // A near copy follows its nearest item, since that item's story may have moved on.
@@ -579,7 +549,8 @@ fn Stream.judge(self, at: Moment, vector: Vector, neighbors: [Neighbor]) -> Judg
     return Judgment { verdict: :first_report, new_terms, novelty: 1.0, nearest }
   }
 
-  Addition { new_terms, novelty } = @vocabularies.addition(story, followed?.position, vector, at)
+  Addition { new_terms, novelty } =
+    @live.vocabularies.addition(story, followed?.position, vector, at)
   verdict: Verdict = if novelty >= @options.development_novelty { :development } else { :repeat }
   Judgment { joins, verdict, new_terms, novelty, nearest }
 }
@@ -628,7 +599,7 @@ pub fn Stream.live_stories(self) -> List<StoryId> {
 
   claim every n in 1..result.size { result[n - 1] < result[n] }
 
-  @vocabularies.stories()
+  @live.vocabularies.stories()
 }
 
 // Returns a story's items, in the order that they arrived.
@@ -644,7 +615,7 @@ pub fn Stream.members(self, story: StoryId) -> List<ItemId> {
 pub fn Stream.vocabulary(self, story: StoryId) -> List<WeightedTerm> {
   claim never panics
 
-  @vocabularies.terms(@resolve(story) else return [], @now() else return [])
+  @live.vocabularies.terms(@resolve(story) else return [], @now() else return [])
 }
 
 // Returns the status terms of a live story's latest-dated item that has any, in sorted order. A tie
@@ -659,7 +630,7 @@ pub fn Stream.status(self, story: StoryId) -> List<Text> {
       }
     }
 
-  @statuses.current(@resolve(story) else return [])
+  @live.statuses.current(@resolve(story) else return [])
 }
 
 // Whether an item is in the story that an identifier leads to.
@@ -690,7 +661,8 @@ spec fn Stream.has_noted(self, before: Stream, at: Moment, terms: [Text]) -> Boo
 
 // Whether that item's notice changes the status that a story had `before`.
 spec fn Stream.has_changed_status(self, before: Stream, story: StoryId) -> Bool {
-  @notices.get(before.notices.size) is some(added) and before.statuses.would_change(story, added)
+  @notices.get(before.notices.size) is some(added)
+    and before.live.statuses.would_change(story, added)
 }
 
 // Whether these are the status terms among an item's terms, each once and in sorted order.
@@ -712,7 +684,7 @@ pub spec fn Stream.are_parted(self, a: ItemId, b: ItemId) -> Bool {
   @ledger.story_of(a) is some(one)
     and @ledger.story_of(b) is some(other)
     and one != other
-    and (@separations.has(one, other)
+    and (@live.separations.has(one, other)
       or @ledger.phase(one) == :retired
       or @ledger.phase(other) == :retired)
 }

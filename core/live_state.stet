@@ -1,0 +1,71 @@
+// All that's kept for a story only while it's live. Anything new of that kind goes here, and in the
+// methods below, which keep the parts in step when stories merge, divide or retire.
+
+import ./ledger { ItemId, Period, StoryId, is_distinct }
+import ./separations { Separations }
+import ./statuses { Notice, Statuses }
+import ./vocabularies { Shares, Vocabularies }
+
+pub data LiveState { vocabularies: Vocabularies, separations: Separations, statuses: Statuses }
+
+pub fn LiveState.new(half_life: Period, forget_after: Period) -> LiveState {
+  LiveState {
+    vocabularies: Vocabularies.new(half_life, forget_after),
+    separations: Separations.new(),
+    statuses: Statuses.new(),
+  }
+}
+
+// Moves all that's kept for one story to another.
+pub fn LiveState.merge(edit self, absorbed: StoryId, survivor: StoryId) -> Shares {
+  proved require absorbed != survivor, @vocabularies.has(absorbed), @vocabularies.has(survivor)
+
+  shares = @vocabularies.merge(absorbed, survivor)
+  @separations.merge(absorbed, survivor)
+  @statuses.merge(absorbed, survivor)
+  shares
+}
+
+// Moves what's kept for these items to another story, and keeps the two stories apart.
+pub fn LiveState.transfer(edit self, items: Set<ItemId>, source: StoryId, target: StoryId) {
+  proved require source != target, @vocabularies.has(source)
+
+  @vocabularies.transfer(items, source, target)
+  @separations.divide(source, target)
+  @statuses.transfer(items, source, target)
+}
+
+// Drops all that's kept for these stories.
+pub fn LiveState.retire(edit self, stories: [StoryId]) {
+  proved require is_distinct(stories), every story in stories { @vocabularies.has(story) }
+  claim @has_dropped(old self, stories)
+
+  for n, story in stories {
+    invariant @has_dropped(old self, stories[..n])
+
+    @vocabularies.remove(story)
+    @separations.remove(story)
+    @statuses.remove(story)
+  }
+}
+
+// Whether nothing is left of these stories, and the others are as they were `before`.
+pub spec fn LiveState.has_dropped(self, before: LiveState, dropped: [StoryId]) -> Bool {
+  (every story: StoryId {
+    @vocabularies.has(story) == (before.vocabularies.has(story) and not dropped.has(story))
+  })
+    and (every story: StoryId {
+      dropped.has(story) or @vocabularies.originals(story) == before.vocabularies.originals(story)
+    })
+    and (every a: StoryId, b: StoryId {
+      @separations.has(a, b)
+        == (before.separations.has(a, b) and not dropped.has(a) and not dropped.has(b))
+    })
+    and (every story: StoryId, notice: Notice {
+      @statuses.has(story, notice)
+        == (before.statuses.has(story, notice) and not dropped.has(story))
+    })
+    and every story: StoryId {
+      dropped.has(story) or @statuses.current(story) == before.statuses.current(story)
+    }
+}
