@@ -5,7 +5,7 @@ pub module
 
 must only panic explicitly
 
-part corrections, merges
+part arrivals, corrections, merges
 
 import ./core/contenders { Contenders }
 import ./core/ledger { Bag, Ledger }
@@ -62,39 +62,6 @@ pub data Options {
 }
   // Otherwise a first report could be merged at once into the story that it was too far from.
   where join_similarity <= merge_similarity, "merge_similarity can't be less than join_similarity"
-
-pub type Verdict = first_report | development | repeat
-
-// What the stream made of one item.
-pub data Arrival {
-  item: ItemId,
-  // The story that it's in, after any merges that it caused.
-  story: StoryId,
-  verdict: Verdict,
-  // The item's terms that its story lacked or had forgotten, in sorted order. An exact copy has
-  // none, and a near copy has none that its nearest item has.
-  new_terms: List<Text>,
-  // The share of the item's weight that's in its new terms, from 0 to 1.
-  novelty: F64,
-  // The most similar earlier item in any live story, or none if none shares a term with this one.
-  // For an exact copy, it's the original.
-  nearest: Resemblance?,
-  // The stories that this item caused to be merged into `story`.
-  merged: List<StoryId>,
-  // The stories that retired in the time up to this item.
-  retired: List<StoryId>,
-}
-
-pub type Refusal = no_terms | too_far_ahead(Duration)
-
-Refusal is Shown {
-  fn text(self) -> Text {
-    match self {
-      :no_terms => "the item has no terms"
-      :too_far_ahead(leap) => "the item is {leap} ahead of the stream, which is more than max_leap"
-    }
-  }
-}
 
 pub type Stream {
   options: Options,
@@ -174,304 +141,6 @@ pub fn Stream.new(options: Options = Options {}) -> Stream {
   }
 }
 
-// Sorts one item into a story. Terms are compared exactly as they're spelled, and their order
-// doesn't matter. An item may be late, and its terms then start out partly faded.
-//
-// Drop footers, signatures and other boilerplate first. They count as a shared subject, and can
-// fold unrelated items into one story.
-pub fn Stream.add(edit self, at: Moment, terms: [Text]) -> Arrival fails Refusal {
-  claim terminates
-
-  // `nearest_in` assumes that a story which shares a term has an item that does. That's only
-  // tested.
-  claim never panics except [Vocabularies.nearest_in]
-  claim fails
-    == (terms.is_empty()
-      or ((old self).now() is some(now) and @options.max_leap is some(limit) and at - now > limit))
-  claim if fails { identical(self, old self) }
-  claim if terms.is_empty() { fails Refusal.no_terms }
-  claim if fails and not terms.is_empty() and (old self).now() is some(now) {
-    fails Refusal.too_far_ahead(at - now)
-  }
-
-  claim if succeeds {
-    Int(result.item) == (old self).item_count()
-      and @item_count() == Int(result.item) + 1
-      and @story_of(result.item) == result.story
-      and @is_live(result.story)
-  }
-
-  claim if succeeds {
-    @now() == max((old self).now() else at, at)
-      and @ledger.arrival_time(result.item) == @now()
-      and @ledger.had_terms(result.item, terms)
-  }
-
-  // `merged` lists each story that was merged, once. They were live, and all went into the item's.
-  claim if succeeds {
-    every story in result.merged { story != result.story and @resolve(story) == result.story }
-  }
-
-  claim if succeeds { @lists_merges(old self, result.merged) }
-  claim if succeeds {
-    every story in result.merged { (old self).is_live(story) }
-  }
-
-  claim if succeeds { @lists_retirements(old self, result.retired) }
-
-  // With the default `max_leap`, no item moves the clock more than 30 days.
-  claim if @options.max_leap == (Options {}).max_leap and (old self).now() is some(before) {
-    @now() is some(after) and after - before <= 30 * 24h
-  }
-
-  // However it's dated, an item can't retire a story more than `max_leap` early.
-  claim if succeeds and (old self).now() is some(now) and @options.max_leap is some(limit) {
-    every item: ItemId {
-      if (old self).ledger.arrival_time(item) is some(arrived)
-          and now + limit - arrived < @options.retire_after {
-        @story_of(item) is some(story) and @is_live(story)
-      }
-    }
-  }
-
-  // A first report begins a story, and is alone in it. Any other item joins one that was live.
-  claim if succeeds {
-    if result.verdict == :first_report {
-      (old self).resolve(result.story) is none
-        and every item: ItemId { @holds(result.story, item) == (item == result.item) }
-    } else {
-      (old self).resolve(result.story) == result.story and (old self).is_live(result.story)
-    }
-  }
-
-  // New terms are the item's own, each once and in sorted order. All of a first report's are new.
-  claim if succeeds {
-    every term in result.new_terms { terms.has(term) }
-  }
-
-  claim if succeeds { ledger.is_ascending(result.new_terms) }
-  claim if succeeds and result.verdict == :first_report {
-    result.novelty == 1.0 and every term in terms { result.new_terms.has(term) }
-  }
-
-  // An item that joins a story is a development if its novelty is high enough, and otherwise only
-  // if it has a status term.
-  claim if succeeds and result.verdict != :first_report {
-    if result.novelty >= @options.development_novelty {
-      result.verdict == :development
-    } else {
-      result.verdict == :repeat or any term in terms { @options.status_terms.has(term) }
-    }
-  }
-
-  // Unless a merge follows, it's a development exactly when its novelty is high enough or the
-  // status that a caller sees has changed.
-  claim if succeeds and result.verdict != :first_report and result.merged.is_empty() {
-    (result.verdict == :development)
-      == (result.novelty >= @options.development_novelty
-        or @status(result.story) != (old self).status(result.story))
-  }
-
-  // If merges follow, that's judged by one of the stories that they unite, as it was before.
-  claim if succeeds and result.verdict != :first_report {
-    any joined: StoryId {
-      (old self).ledger.phase(joined) == :live
-        and @resolve(joined) == result.story
-        and (result.verdict == :development)
-          == (result.novelty >= @options.development_novelty
-            or @has_changed_status(old self, joined))
-    }
-  }
-
-  claim if succeeds { @has_noted(old self, at, terms.sorted()) }
-
-  // The nearest item is an earlier one, in a live story.
-  claim if succeeds and result.nearest is some(nearest) {
-    nearest.item < result.item and @story_of(nearest.item) is some(story) and @is_live(story)
-  }
-
-  // A near copy is never a first report, and ends up with its nearest item.
-  claim if succeeds
-      and result.nearest is some(nearest)
-      and @options.near_copy_similarity is some(least)
-      and nearest.similarity >= least {
-    result.verdict != :first_report and @story_of(nearest.item) == result.story
-  }
-
-  // An exact copy of an item in a live story is a repeat, goes to that story, and has no status.
-  claim if succeeds {
-    every earlier: ItemId {
-      if (old self).ledger.had_terms(earlier, terms)
-          and @story_of(earlier) is some(story)
-          and @is_live(story) {
-        result.verdict == :repeat
-          and result.story == story
-          and result.new_terms.is_empty()
-          and identical(@notices, (old self).notices)
-          and result.nearest is some(original)
-          and @ledger.had_terms(original.item, terms)
-      }
-    }
-  }
-
-  if @refusal(at, terms) is some(reason) { fail reason }
-
-  retired = @advance(at)
-  spec advanced = @ledger
-  bag = Bag { terms: terms.sorted() }
-  vector = @live.vocabularies.weigh(bag)
-  neighbors = @live.vocabularies.neighbors(vector)
-  original = @ledger.find_original(bag)
-  Judgment { joins, verdict, new_terms, novelty, nearest } = if original is some(first) {
-    judge_copy(first)
-  } else {
-    @judge(at, vector, neighbors)
-  }
-
-  item = ItemId(@ledger.item_count())
-  spec before = self
-  (joined, changes_status) = @admit(at, bag, vector, original, joins)
-  spec admitted = self
-  prove if verdict != :first_report {
-    before.ledger.phase(joined) == :live and (old self).ledger.phase(joined) == :live
-  }
-
-  // A first report is less similar than `join_similarity` to every story, so it can't merge.
-  merged = if verdict == :first_report { [] } else { @converge_after_gain(joined, neighbors) }
-  story = @ledger.successor(joined)
-  prove @ledger.has_merged(admitted.ledger, merged)
-  prove @ledger.keeps_together(admitted.ledger)
-  prove if merged.is_empty() { @ledger.phase(joined) == :live }
-  prove if verdict == :first_report {
-    joined == advanced.next_story() and story == joined
-  } else {
-    admitted.ledger.next_story() == advanced.next_story()
-  }
-
-  prove every other in merged {
-    @ledger.phase(other) == :merged
-      and advanced.phase(other) == :live
-      and (old self).ledger.phase(other) == :live
-  }
-
-  prove every other: StoryId {
-    other == joined or admitted.ledger.phase(other) == advanced.phase(other)
-  }
-
-  prove every other: StoryId {
-    (@ledger.phase(other) == :retired) == (advanced.phase(other) == :retired)
-  }
-
-  prove every other: StoryId {
-    (@ledger.phase(other) == :merged) == (merged.has(other) or advanced.phase(other) == :merged)
-  }
-
-  prove @ledger.phase(story) == :live and admitted.ledger.phase(story) == :live
-  prove if verdict != :first_report { (old self).ledger.phase(story) == :live }
-  prove if merged.is_empty() {
-    story == joined and @status(story) == admitted.status(joined)
-  }
-
-  // Nothing has come back to life, so a story that's live now was live when the copy was looked up.
-  prove @ledger.keeps_together(advanced)
-  prove every earlier: ItemId {
-    if advanced.story_of(earlier) is some(was) {
-      (advanced.phase(was) == :live or advanced.phase(was) == :retired)
-        and @ledger.story_of(earlier) == @ledger.successor(was)
-    }
-  }
-
-  prove every earlier: ItemId {
-    if advanced.story_of(earlier) is some(was)
-        and @story_of(earlier) is some(home)
-        and @is_live(home) {
-      advanced.phase(was) == :live
-    }
-  }
-
-  // A copy that was found was given no notice.
-  prove if original is not none { identical(@notices, (old self).notices) }
-
-  // Nor has anything retired since, so the nearest item's story is still live.
-  prove every earlier: ItemId {
-    if advanced.story_of(earlier) is some(was) and advanced.phase(was) == :live {
-      @story_of(earlier) is some(home) and @ledger.phase(home) == :live
-    }
-  }
-
-  Arrival {
-    item,
-    story,
-    verdict: if verdict == :repeat and changes_status { :development } else { verdict },
-    new_terms,
-    novelty,
-    nearest,
-    merged,
-    retired,
-  }
-}
-
-// Puts an item in its original's story, or else in the chosen one, or else in a new one. Returns
-// that story, and whether the item changed its status.
-fn Stream.admit(
-  edit self,
-  at: Moment,
-  bag: Bag,
-  vector: Vector,
-  original: ItemId?,
-  chosen: StoryId?,
-) -> (StoryId, Bool) {
-  proved require @ledger.clock is not none, original == @ledger.find_original(bag)
-  proved require if chosen is some(story) { @ledger.phase(story) == :live }
-  proved require ledger.is_ascending(vocabularies.terms_of(vector))
-  proved require every term: Text {
-    vocabularies.terms_of(vector).has(term) == bag.terms.has(term)
-  }
-
-  claim @ledger.has_admitted(old @ledger, bag, chosen, result.0)
-  claim result.1 == @has_changed_status(old self, result.0)
-  claim result.1 == (@status(result.0) != (old self).status(result.0))
-  claim if result.1 {
-    original is none and any term in bag.terms { @options.status_terms.has(term) }
-  }
-
-  claim @has_noted(old self, at, bag.terms)
-
-  item = ItemId(@ledger.item_count())
-  story = @ledger.admit(bag, chosen)
-  if original is some(first) {
-    // A copy's date only says when it was sent again, so it has no say in the status.
-    @live.vocabularies.learn_copy(story, first, vector, at)
-    return (story, false)
-  }
-
-  @live.vocabularies.learn_original(story, item, vector, at)
-  notice = Notice { item, at, status: @status_in(vector) }
-  prove if notice.status.first() is some(term) { notice.status.has(term) }
-  spec heard = notice
-  changes_status = @live.statuses.admit(story, notice)
-  @notices =
-    proof_only(if @live.statuses.has(story, heard) { @notices + [heard] } else { @notices })
-  (story, changes_status)
-}
-
-fn Stream.status_in(self, vector: Vector) -> List<Text> {
-  claim every term: Text {
-    result.has(term)
-      == (vocabularies.terms_of(vector).has(term) and @options.status_terms.has(term))
-  }
-
-  claim if ledger.is_ascending(vocabularies.terms_of(vector)) { ledger.is_ascending(result) }
-
-  vector.filter(entry => @status_terms.has(entry.term)).map(entry => entry.term)
-}
-
-fn Stream.refusal(self, at: Moment, terms: [Text]) -> Refusal? {
-  if terms.is_empty() { return :no_terms }
-  leap = at - (try @now())
-  if leap > (try @options.max_leap) { :too_far_ahead(leap) } else { none }
-}
-
 // Lets time pass without an item, and returns the stories that retire, in the order that they fell
 // quiet. The stream's clock never goes back, so an earlier time does nothing.
 pub fn Stream.advance(edit self, time: Moment) -> List<StoryId> {
@@ -497,66 +166,6 @@ pub fn Stream.advance(edit self, time: Moment) -> List<StoryId> {
   retired = @ledger.advance(time)
   @live.retire(retired)
   retired
-}
-
-type Judgment {
-  // The story that the item's similarity points to.
-  joins: StoryId? = none,
-  verdict: Verdict,
-  new_terms: List<Text>,
-  novelty: F64,
-  nearest: Resemblance?,
-}
-
-// A copy isn't compared with anything, since its story may have moved on or forgotten its terms.
-// The ledger puts it with its original.
-fn judge_copy(original: ItemId) -> Judgment {
-  nearest = Resemblance { item: original, similarity: 1.0 }
-  Judgment { verdict: :repeat, new_terms: [], novelty: 0.0, nearest }
-}
-
-fn Stream.judge(self, at: Moment, vector: Vector, neighbors: [Neighbor]) -> Judgment {
-  proved require every neighbor in neighbors { @live.vocabularies.has(neighbor.story) }
-  claim (result.joins is none) == (result.verdict == :first_report)
-  claim every term in result.new_terms { vocabularies.terms_of(vector).has(term) }
-  claim if ledger.is_ascending(vocabularies.terms_of(vector)) {
-    ledger.is_ascending(result.new_terms)
-  }
-
-  claim if result.verdict == :first_report {
-    result.novelty == 1.0 and result.new_terms == vocabularies.terms_of(vector)
-  } else {
-    (result.verdict == :development) == (result.novelty >= @options.development_novelty)
-  }
-
-  claim if result.joins is some(story) { @ledger.phase(story) == :live }
-  claim if result.nearest is some(nearest) {
-    @ledger.story_of(nearest.item) is some(story) and @ledger.phase(story) == :live
-  }
-
-  claim if result.nearest is some(nearest) and @options.is_near_copy(nearest) {
-    result.joins == @ledger.story_of(nearest.item)
-  }
-
-  found = @live.vocabularies.nearest_item(vector, neighbors)
-  nearest = found?.resemblance
-
-  // A near copy follows its nearest item, since that item's story may have moved on.
-  followed = if nearest is some(earlier) and @options.is_near_copy(earlier) { found } else { none }
-  joins = followed?.story else vocabularies.closest(neighbors, @options.join_similarity)?.story
-  story = joins else {
-    new_terms = vector.map(entry => entry.term)
-    return Judgment { verdict: :first_report, new_terms, novelty: 1.0, nearest }
-  }
-
-  Addition { new_terms, novelty } =
-    @live.vocabularies.addition(story, followed?.position, vector, at)
-  verdict: Verdict = if novelty >= @options.development_novelty { :development } else { :repeat }
-  Judgment { joins, verdict, new_terms, novelty, nearest }
-}
-
-fn Options.is_near_copy(self, nearest: Resemblance) -> Bool {
-  @near_copy_similarity is some(least) and nearest.similarity >= least
 }
 
 // The latest time that the stream has been given, if any.
@@ -633,6 +242,8 @@ pub fn Stream.status(self, story: StoryId) -> List<Text> {
   @live.statuses.current(@resolve(story) else return [])
 }
 
+// The claims here and in the parts are written in these terms.
+
 // Whether an item is in the story that an identifier leads to.
 pub spec fn Stream.holds(self, story: StoryId, item: ItemId) -> Bool {
   @story_of(item) is some(home) and @resolve(story) == home
@@ -641,35 +252,6 @@ pub spec fn Stream.holds(self, story: StoryId, item: ItemId) -> Bool {
 // Whether a story is live, and this is the notice of an item that it has now.
 spec fn Stream.has_notice(self, story: StoryId, notice: Notice) -> Bool {
   @is_live(story) and @holds(story, notice.item) and @notices.has(notice)
-}
-
-// Whether the one item that has arrived since `before` has a notice, with its timestamp and status
-// terms. It may only lack one if it has no such terms, or is an exact copy.
-spec fn Stream.has_noted(self, before: Stream, at: Moment, terms: [Text]) -> Bool {
-  item = ItemId(before.item_count())
-  if identical(@notices, before.notices) {
-    (every term in terms { not @options.status_terms.has(term) }) or @ledger.is_copy(item)
-  } else {
-    @notices.last() is some(added)
-      and @notices == before.notices + [added]
-      and added.item == item
-      and added.at == at
-      and not added.status.is_empty()
-      and @options.is_status_of(added.status, terms)
-  }
-}
-
-// Whether that item's notice changes the status that a story had `before`.
-spec fn Stream.has_changed_status(self, before: Stream, story: StoryId) -> Bool {
-  @notices.get(before.notices.size) is some(added)
-    and before.live.statuses.would_change(story, added)
-}
-
-// Whether these are the status terms among an item's terms, each once and in sorted order.
-spec fn Options.is_status_of(self, status: [Text], terms: [Text]) -> Bool {
-  ledger.is_ascending(status) and every term: Text {
-    status.has(term) == (terms.has(term) and @status_terms.has(term))
-  }
 }
 
 // Whether each identifier still leads to the items that it did `before`, apart from those taken.
