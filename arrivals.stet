@@ -183,15 +183,16 @@ pub fn Stream.add(edit self, at: Moment, terms: [Text]) -> Arrival fails Refusal
   vector = @live.vocabularies.weigh(bag)
   neighbors = @live.vocabularies.neighbors(vector)
   original = @ledger.find_original(bag)
-  Judgment { joins, verdict, new_terms, novelty, nearest } = if original is some(first) {
-    judge_copy(first)
+  Placement { joins, new_terms, novelty, nearest } = if original is some(first) {
+    @place_copy(first)
   } else {
-    @judge(at, vector, neighbors)
+    @place(at, vector, neighbors)
   }
 
   item = ItemId(@ledger.item_count())
   spec before = self
   (joined, changes_status) = @admit(at, bag, vector, original, joins)
+  verdict = @options.verdict(joins, novelty, changes_status)
   spec admitted = self
   prove if verdict != :first_report {
     before.ledger.phase(joined) == :live and (old self).ledger.phase(joined) == :live
@@ -260,16 +261,78 @@ pub fn Stream.add(edit self, at: Moment, terms: [Text]) -> Arrival fails Refusal
     }
   }
 
-  Arrival {
-    item,
-    story,
-    verdict: if verdict == :repeat and changes_status { :development } else { verdict },
-    new_terms,
-    novelty,
-    nearest,
-    merged,
-    retired,
+  Arrival { item, story, verdict, new_terms, novelty, nearest, merged, retired }
+}
+
+fn Stream.refusal(self, at: Moment, terms: [Text]) -> Refusal? {
+  if terms.is_empty() { return :no_terms }
+  leap = at - (try @now())
+  if leap > (try @options.max_leap) { :too_far_ahead(leap) } else { none }
+}
+
+// `joins` is the story that the item joined, or none if it began one. An exact copy is always a
+// repeat, since it has no novelty and no status.
+fn Options.verdict(self, joins: StoryId?, novelty: F64, changes_status: Bool) -> Verdict {
+  if joins is none { return :first_report }
+  if novelty >= @development_novelty or changes_status { :development } else { :repeat }
+}
+
+// Where an item belongs, and what it adds there.
+type Placement {
+  // The live story that it joins, or none if it begins one.
+  joins: StoryId?,
+  new_terms: List<Text>,
+  novelty: F64,
+  nearest: Resemblance?,
+}
+
+// A copy isn't compared with anything, since its story may have moved on or forgotten its terms.
+fn Stream.place_copy(self, original: ItemId) -> Placement {
+  nearest = Resemblance { item: original, similarity: 1.0 }
+  Placement { joins: @story_of(original), new_terms: [], novelty: 0.0, nearest }
+}
+
+// Places an item that's no exact copy.
+fn Stream.place(self, at: Moment, vector: Vector, neighbors: [Neighbor]) -> Placement {
+  proved require every neighbor in neighbors { @live.vocabularies.has(neighbor.story) }
+  claim every term in result.new_terms { vocabularies.terms_of(vector).has(term) }
+  claim if ledger.is_ascending(vocabularies.terms_of(vector)) {
+    ledger.is_ascending(result.new_terms)
   }
+
+  claim if result.joins is none {
+    result.novelty == 1.0 and result.new_terms == vocabularies.terms_of(vector)
+  }
+
+  claim if result.joins is some(story) { @ledger.phase(story) == :live }
+  claim if result.nearest is some(nearest) {
+    @ledger.story_of(nearest.item) is some(story) and @ledger.phase(story) == :live
+  }
+
+  claim if result.nearest is some(nearest) and @options.is_near_copy(nearest) {
+    result.joins == @ledger.story_of(nearest.item)
+  }
+
+  found = @live.vocabularies.nearest_item(vector, neighbors)
+  nearest = found?.resemblance
+
+  // A near copy follows its nearest item, since that item's story may have moved on.
+  followed = if nearest is some(earlier) and @options.is_near_copy(earlier) { found } else { none }
+  joins = followed?.story else vocabularies.closest(neighbors, @options.join_similarity)?.story
+  story = joins else return Placement {
+    joins,
+    new_terms: vector.map(entry => entry.term),
+    novelty: 1.0,
+    nearest,
+  }
+
+  Addition { new_terms, novelty } =
+    @live.vocabularies.addition(story, followed?.position, vector, at)
+  Placement { joins, new_terms, novelty, nearest }
+}
+
+fn Options.is_near_copy(self, nearest: Resemblance) -> Bool {
+  @near_copy_similarity is some(least) and nearest.similarity >= least
 }
 
 // Puts an item in its original's story, or else in the chosen one, or else in a new one. Returns
@@ -325,72 +388,6 @@ fn Stream.status_in(self, vector: Vector) -> List<Text> {
   claim if ledger.is_ascending(vocabularies.terms_of(vector)) { ledger.is_ascending(result) }
 
   vector.filter(entry => @status_terms.has(entry.term)).map(entry => entry.term)
-}
-
-fn Stream.refusal(self, at: Moment, terms: [Text]) -> Refusal? {
-  if terms.is_empty() { return :no_terms }
-  leap = at - (try @now())
-  if leap > (try @options.max_leap) { :too_far_ahead(leap) } else { none }
-}
-
-type Judgment {
-  // The story that the item's similarity points to.
-  joins: StoryId? = none,
-  verdict: Verdict,
-  new_terms: List<Text>,
-  novelty: F64,
-  nearest: Resemblance?,
-}
-
-// A copy isn't compared with anything, since its story may have moved on or forgotten its terms.
-// The ledger puts it with its original.
-fn judge_copy(original: ItemId) -> Judgment {
-  nearest = Resemblance { item: original, similarity: 1.0 }
-  Judgment { verdict: :repeat, new_terms: [], novelty: 0.0, nearest }
-}
-
-fn Stream.judge(self, at: Moment, vector: Vector, neighbors: [Neighbor]) -> Judgment {
-  proved require every neighbor in neighbors { @live.vocabularies.has(neighbor.story) }
-  claim (result.joins is none) == (result.verdict == :first_report)
-  claim every term in result.new_terms { vocabularies.terms_of(vector).has(term) }
-  claim if ledger.is_ascending(vocabularies.terms_of(vector)) {
-    ledger.is_ascending(result.new_terms)
-  }
-
-  claim if result.verdict == :first_report {
-    result.novelty == 1.0 and result.new_terms == vocabularies.terms_of(vector)
-  } else {
-    (result.verdict == :development) == (result.novelty >= @options.development_novelty)
-  }
-
-  claim if result.joins is some(story) { @ledger.phase(story) == :live }
-  claim if result.nearest is some(nearest) {
-    @ledger.story_of(nearest.item) is some(story) and @ledger.phase(story) == :live
-  }
-
-  claim if result.nearest is some(nearest) and @options.is_near_copy(nearest) {
-    result.joins == @ledger.story_of(nearest.item)
-  }
-
-  found = @live.vocabularies.nearest_item(vector, neighbors)
-  nearest = found?.resemblance
-
-  // A near copy follows its nearest item, since that item's story may have moved on.
-  followed = if nearest is some(earlier) and @options.is_near_copy(earlier) { found } else { none }
-  joins = followed?.story else vocabularies.closest(neighbors, @options.join_similarity)?.story
-  story = joins else {
-    new_terms = vector.map(entry => entry.term)
-    return Judgment { verdict: :first_report, new_terms, novelty: 1.0, nearest }
-  }
-
-  Addition { new_terms, novelty } =
-    @live.vocabularies.addition(story, followed?.position, vector, at)
-  verdict: Verdict = if novelty >= @options.development_novelty { :development } else { :repeat }
-  Judgment { joins, verdict, new_terms, novelty, nearest }
-}
-
-fn Options.is_near_copy(self, nearest: Resemblance) -> Bool {
-  @near_copy_similarity is some(least) and nearest.similarity >= least
 }
 
 // The claims above are written in these terms.
