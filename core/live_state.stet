@@ -2,7 +2,7 @@
 // methods below, which keep the parts in step when stories merge, divide or retire.
 
 import ./ledger { ItemId, Period, StoryId, is_distinct }
-import ./separations { Separations }
+import ./separations { Separations, is_pair }
 import ./statuses { Notice, Statuses }
 import ./vocabularies { Shares, Vocabularies }
 
@@ -29,6 +29,7 @@ pub fn LiveState.merge(edit self, absorbed: StoryId, survivor: StoryId) -> Share
 // Moves what's kept for these items to another story, and keeps the two stories apart.
 pub fn LiveState.transfer(edit self, items: Set<ItemId>, source: StoryId, target: StoryId) {
   proved require source != target, @vocabularies.has(source)
+  claim @has_transferred(old self, items, source, target)
 
   @vocabularies.transfer(items, source, target)
   @separations.divide(source, target)
@@ -47,6 +48,40 @@ pub fn LiveState.retire(edit self, stories: [StoryId]) {
     @separations.remove(story)
     @statuses.remove(story)
   }
+}
+
+// The claims above are written in these terms.
+
+// Whether these items' weights and notices have gone to another story, which is now kept apart from
+// their own, and all else is as it was `before`.
+pub spec fn LiveState.has_transferred(
+  self,
+  before: LiveState,
+  items: Set<ItemId>,
+  source: StoryId,
+  target: StoryId,
+) -> Bool {
+  (every story: StoryId {
+    story == source or story == target or @vocabularies.has(story) == before.vocabularies.has(story)
+  })
+    and (every story: StoryId, item: ItemId {
+      @vocabularies.lists(story, item)
+        == ((story != source and before.vocabularies.lists(story, item))
+          or (before.vocabularies.lists(source, item)
+            and story == if items.has(item) { target } else { source }))
+    })
+    and (every a: StoryId, b: StoryId {
+      @separations.has(a, b)
+        == (before.separations.has(a, b)
+          or before.separations.passes_on(source, target, a, b)
+          or is_pair(source, target, a, b))
+    })
+    and every story: StoryId, notice: Notice {
+      @statuses.has(story, notice)
+        == ((story != source and before.statuses.has(story, notice))
+          or (before.statuses.has(source, notice)
+            and story == if items.has(notice.item) { target } else { source }))
+    }
 }
 
 // Whether nothing is left of these stories, and the others are as they were `before`.
