@@ -115,18 +115,8 @@ pub fn Stream.add(edit self, at: Moment, terms: [Text]) -> Arrival fails Refusal
     result.novelty == 1.0 and every term in terms { result.new_terms.has(term) }
   }
 
-  // An item that joins a story is a development if its novelty is high enough, and otherwise only
-  // if it has a status term.
-  claim if succeeds and result.verdict != :first_report {
-    if result.novelty >= @options.development_novelty {
-      result.verdict == :development
-    } else {
-      result.verdict == :repeat or any term in terms { @options.status_terms.has(term) }
-    }
-  }
-
-  // Unless a merge follows, it's a development exactly when its novelty is high enough or the
-  // status that a caller sees has changed.
+  // Unless a merge follows, an item that joins a story is a development exactly when its novelty is
+  // high enough or the status that a caller sees has changed.
   claim if succeeds and result.verdict != :first_report and result.merged.is_empty() {
     (result.verdict == :development)
       == (result.novelty >= @options.development_novelty
@@ -159,16 +149,17 @@ pub fn Stream.add(edit self, at: Moment, terms: [Text]) -> Arrival fails Refusal
     result.verdict != :first_report and @story_of(nearest.item) == result.story
   }
 
-  // An exact copy of an item in a live story is a repeat, goes to that story, and has no status.
+  // An exact copy of an item in a live story is recorded as one, is a repeat, and goes to that
+  // story.
   claim if succeeds {
     every earlier: ItemId {
       if (old self).ledger.had_terms(earlier, terms)
           and @story_of(earlier) is some(story)
           and @is_live(story) {
-        result.verdict == :repeat
+        @ledger.is_copy(result.item)
+          and result.verdict == :repeat
           and result.story == story
           and result.new_terms.is_empty()
-          and identical(@notices, (old self).notices)
           and result.nearest is some(original)
           and @ledger.had_terms(original.item, terms)
       }
@@ -251,8 +242,7 @@ pub fn Stream.add(edit self, at: Moment, terms: [Text]) -> Arrival fails Refusal
     }
   }
 
-  // A copy that was found was given no notice.
-  prove if original is not none { identical(@notices, (old self).notices) }
+  prove if original is not none { @ledger.is_copy(item) }
 
   // Nor has anything retired since, so the nearest item's story is still live.
   prove every earlier: ItemId {
@@ -355,10 +345,6 @@ fn Stream.admit(
   claim @ledger.has_admitted(old @ledger, bag, chosen, result.0)
   claim result.1 == @has_changed_status(old self, result.0)
   claim result.1 == (@status(result.0) != (old self).status(result.0))
-  claim if result.1 {
-    original is none and any term in bag.terms { @options.status_terms.has(term) }
-  }
-
   claim @has_noted(old self, at, bag.terms)
 
   item = ItemId(@ledger.item_count())
@@ -393,11 +379,11 @@ fn Stream.status_in(self, vector: Vector) -> List<Text> {
 // The claims above are written in these terms.
 
 // Whether the one item that has arrived since `before` has a notice, with its timestamp and status
-// terms. It may only lack one if it has no such terms, or is an exact copy.
+// terms. It has none if it's an exact copy, or has no such terms.
 spec fn Stream.has_noted(self, before: Stream, at: Moment, terms: [Text]) -> Bool {
   item = ItemId(before.item_count())
-  if identical(@notices, before.notices) {
-    (every term in terms { not @options.status_terms.has(term) }) or @ledger.is_copy(item)
+  if @ledger.is_copy(item) or every term in terms { not @options.status_terms.has(term) } {
+    identical(@notices, before.notices)
   } else {
     @notices.last() is some(added)
       and @notices == before.notices + [added]
