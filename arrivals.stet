@@ -46,125 +46,18 @@ pub fn Stream.add(edit self, at: Moment, terms: [Text]) -> Arrival fails Refusal
   // `nearest_in` assumes that a story which shares a term has an item that does. That's only
   // tested.
   claim never panics except [Vocabularies.nearest_in]
-  claim fails
-    == (terms.is_empty()
-      or ((old self).now() is some(now) and @options.max_leap is some(limit) and at - now > limit))
+  claim if (old self).add_refusal(at, terms) is some(reason) { fails reason } else { succeeds }
   claim if fails { identical(self, old self) }
-  claim if terms.is_empty() { fails Refusal.no_terms }
-  claim if fails and not terms.is_empty() and (old self).now() is some(now) {
-    fails Refusal.too_far_ahead(at - now)
-  }
-
-  claim if succeeds {
-    Int(result.item) == (old self).item_count()
-      and @item_count() == Int(result.item) + 1
-      and @story_of(result.item) == result.story
-      and @is_live(result.story)
-  }
-
-  claim if succeeds {
-    @now() == max((old self).now() else at, at)
-      and @ledger.arrival_time(result.item) == @now()
-      and @ledger.had_terms(result.item, terms)
-  }
-
-  // `merged` lists each story that was merged, once. They were live, and all went into the item's.
-  claim if succeeds {
-    every story in result.merged { story != result.story and @resolve(story) == result.story }
-  }
-
-  claim if succeeds { @lists_merges(old self, result.merged) }
-  claim if succeeds {
-    every story in result.merged { (old self).is_live(story) }
-  }
-
+  claim if succeeds { @has_accepted(old self, at, terms, result) }
+  claim if succeeds { @has_limited_leap(old self) }
   claim if succeeds { @lists_retirements(old self, result.retired) }
-
-  // With the default `max_leap`, no item moves the clock more than 30 days.
-  claim if @options.max_leap == (Options {}).max_leap and (old self).now() is some(before) {
-    @now() is some(after) and after - before <= 30 * 24h
-  }
-
-  // However it's dated, an item can't retire a story more than `max_leap` early.
-  claim if succeeds and (old self).now() is some(now) and @options.max_leap is some(limit) {
-    every item: ItemId {
-      if (old self).ledger.arrival_time(item) is some(arrived)
-          and now + limit - arrived < @options.retire_after {
-        @story_of(item) is some(story) and @is_live(story)
-      }
-    }
-  }
-
-  // A first report begins a story, and is alone in it. Any other item joins one that was live.
-  claim if succeeds {
-    if result.verdict == :first_report {
-      (old self).resolve(result.story) is none
-        and every item: ItemId { @holds(result.story, item) == (item == result.item) }
-    } else {
-      (old self).resolve(result.story) == result.story and (old self).is_live(result.story)
-    }
-  }
-
-  // New terms are the item's own, each once and in sorted order. All of a first report's are new.
-  claim if succeeds {
-    every term in result.new_terms { terms.has(term) }
-  }
-
-  claim if succeeds { ledger.is_ascending(result.new_terms) }
-  claim if succeeds and result.verdict == :first_report {
-    result.novelty == 1.0 and every term in terms { result.new_terms.has(term) }
-  }
-
-  // Unless a merge follows, an item that joins a story is a development exactly when its novelty is
-  // high enough or the status that a caller sees has changed.
-  claim if succeeds and result.verdict != :first_report and result.merged.is_empty() {
-    (result.verdict == :development)
-      == (result.novelty >= @options.development_novelty
-        or @status(result.story) != (old self).status(result.story))
-  }
-
-  // If merges follow, that's judged by one of the stories that they unite, as it was before.
-  claim if succeeds and result.verdict != :first_report {
-    any joined: StoryId {
-      (old self).ledger.phase(joined) == :live
-        and @resolve(joined) == result.story
-        and (result.verdict == :development)
-          == (result.novelty >= @options.development_novelty
-            or @has_changed_status(old self, joined))
-    }
-  }
-
+  claim if succeeds { @begins_or_joins(old self, result) }
+  claim if succeeds { has_own_new_terms(result, terms) }
+  claim if succeeds { @has_live_nearest(result) and @follows_near_copy(result) }
+  claim if succeeds { @repeats_exact_copy(old self, terms, result) }
   claim if succeeds { @has_noted(old self, at, terms.sorted()) }
-
-  // The nearest item is an earlier one, in a live story.
-  claim if succeeds and result.nearest is some(nearest) {
-    nearest.item < result.item and @story_of(nearest.item) is some(story) and @is_live(story)
-  }
-
-  // A near copy is never a first report, and ends up with its nearest item.
-  claim if succeeds
-      and result.nearest is some(nearest)
-      and @options.near_copy_similarity is some(least)
-      and nearest.similarity >= least {
-    result.verdict != :first_report and @story_of(nearest.item) == result.story
-  }
-
-  // An exact copy of an item in a live story is recorded as one, is a repeat, and goes to that
-  // story.
-  claim if succeeds {
-    every earlier: ItemId {
-      if (old self).ledger.had_terms(earlier, terms)
-          and @story_of(earlier) is some(story)
-          and @is_live(story) {
-        @ledger.is_copy(result.item)
-          and result.verdict == :repeat
-          and result.story == story
-          and result.new_terms.is_empty()
-          and result.nearest is some(original)
-          and @ledger.had_terms(original.item, terms)
-      }
-    }
-  }
+  claim if succeeds and result.verdict != :first_report { @has_judged(old self, result) }
+  claim if succeeds { @has_merged_into(old self, result.merged, result.story) }
 
   if @refusal(at, terms) is some(reason) { fail reason }
 
@@ -376,7 +269,136 @@ fn Stream.status_in(self, vector: Vector) -> List<Text> {
   vector.filter(entry => @status_terms.has(entry.term)).map(entry => entry.term)
 }
 
-// The claims above are written in these terms.
+// The claims above are written in these terms. `before` is the stream before the item arrived.
+
+// The first of the refusals that applies, if any.
+pub spec fn Stream.add_refusal(self, at: Moment, terms: [Text]) -> Refusal? {
+  if terms.is_empty() {
+    :no_terms
+  } else if @now() is some(now) and @options.max_leap is some(limit) and at - now > limit {
+    :too_far_ahead(at - now)
+  } else {
+    none
+  }
+}
+
+// Whether the item has the next number and is in a live story, and the clock has reached its date.
+pub spec fn Stream.has_accepted(
+  self,
+  before: Stream,
+  at: Moment,
+  terms: [Text],
+  arrival: Arrival,
+) -> Bool {
+  Int(arrival.item) == before.item_count()
+    and @item_count() == Int(arrival.item) + 1
+    and @story_of(arrival.item) == arrival.story
+    and @is_live(arrival.story)
+    and @now() == max(before.now() else at, at)
+    and @ledger.arrival_time(arrival.item) == @now()
+    and @ledger.had_terms(arrival.item, terms)
+}
+
+// Whether no story has retired more than `max_leap` early, and with the default `max_leap`, the
+// clock has moved no more than 30 days. Neither applies unless the stream had a clock.
+pub spec fn Stream.has_limited_leap(self, before: Stream) -> Bool {
+  now = before.now() else return true
+  limit = @options.max_leap else return true
+  (limit != (Options {}).max_leap or (@now() is some(after) and after - now <= 30 * 24h))
+    and every item: ItemId {
+      if before.ledger.arrival_time(item) is some(arrived)
+          and now + limit - arrived < @options.retire_after {
+        @story_of(item) is some(story) and @is_live(story)
+      }
+    }
+}
+
+// Whether a first report has begun a story and is alone in it, and any other item has joined one
+// that was live.
+pub spec fn Stream.begins_or_joins(self, before: Stream, arrival: Arrival) -> Bool {
+  if arrival.verdict == :first_report {
+    before.resolve(arrival.story) is none
+      and every item: ItemId { @holds(arrival.story, item) == (item == arrival.item) }
+  } else {
+    before.resolve(arrival.story) == arrival.story and before.is_live(arrival.story)
+  }
+}
+
+// Whether the new terms are the item's own, each once and in sorted order. All of a first report's
+// are new.
+pub spec fn has_own_new_terms(arrival: Arrival, terms: [Text]) -> Bool {
+  ledger.is_ascending(arrival.new_terms)
+    and (every term in arrival.new_terms { terms.has(term) })
+    and (arrival.verdict != :first_report
+      or (arrival.novelty == 1.0 and every term in terms { arrival.new_terms.has(term) }))
+}
+
+// Whether the nearest item, if there is one, is an earlier one in a live story.
+pub spec fn Stream.has_live_nearest(self, arrival: Arrival) -> Bool {
+  nearest = arrival.nearest else return true
+  nearest.item < arrival.item and @story_of(nearest.item) is some(story) and @is_live(story)
+}
+
+// Whether the item, if it's a near copy, is no first report and has ended up with its nearest item.
+pub spec fn Stream.follows_near_copy(self, arrival: Arrival) -> Bool {
+  if arrival.nearest is some(nearest)
+      and @options.near_copy_similarity is some(least)
+      and nearest.similarity >= least {
+    arrival.verdict != :first_report and @story_of(nearest.item) == arrival.story
+  } else {
+    true
+  }
+}
+
+// Whether the item, if it has exactly the terms of one in a live story, is recorded as a copy and
+// is a repeat in that story.
+pub spec fn Stream.repeats_exact_copy(
+  self,
+  before: Stream,
+  terms: [Text],
+  arrival: Arrival,
+) -> Bool {
+  every earlier: ItemId {
+    if before.ledger.had_terms(earlier, terms)
+        and @story_of(earlier) is some(story)
+        and @is_live(story) {
+      @ledger.is_copy(arrival.item)
+        and arrival.verdict == :repeat
+        and arrival.story == story
+        and arrival.new_terms.is_empty()
+        and arrival.nearest is some(original)
+        and @ledger.had_terms(original.item, terms)
+    }
+  }
+}
+
+// Whether an item that joined a story is a development exactly when its novelty is high enough or
+// it changed the status. Unless a merge followed, that's the status that a caller sees. In any
+// case, it's judged by one of the stories that were united, as it was before.
+pub spec fn Stream.has_judged(self, before: Stream, arrival: Arrival) -> Bool {
+  is_development = arrival.verdict == :development
+  is_novel = arrival.novelty >= @options.development_novelty
+  (not arrival.merged.is_empty()
+      or is_development == (is_novel or @status(arrival.story) != before.status(arrival.story)))
+    and any joined: StoryId {
+      before.ledger.phase(joined) == :live
+        and @resolve(joined) == arrival.story
+        and is_development == (is_novel or @has_changed_status(before, joined))
+    }
+}
+
+// Whether these are the stories that have been merged, each listed once. They were live, and all
+// went into `survivor`.
+pub spec fn Stream.has_merged_into(
+  self,
+  before: Stream,
+  merged: [StoryId],
+  survivor: StoryId,
+) -> Bool {
+  @lists_merges(before, merged) and every story in merged {
+    before.is_live(story) and story != survivor and @resolve(story) == survivor
+  }
+}
 
 // Whether the one item that has arrived since `before` has a notice, with its timestamp and status
 // terms. It has none if it's an exact copy, or has no such terms.
