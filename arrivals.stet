@@ -74,76 +74,26 @@ pub fn Stream.add(edit self, at: Moment, terms: [Text]) -> Arrival fails Refusal
   }
 
   item = ItemId(@ledger.item_count())
-  spec before = self
   (joined, changes_status) = @admit(at, bag, vector, original, joins)
   verdict = @options.verdict(joins, novelty, changes_status)
   spec admitted = self
-  prove if verdict != :first_report {
-    before.ledger.phase(joined) == :live and (old self).ledger.phase(joined) == :live
-  }
 
   // A first report is less similar than `join_similarity` to every story, so it can't merge.
   merged = if verdict == :first_report { [] } else { @converge_after_gain(joined, neighbors) }
   story = @ledger.successor(joined)
-  prove @ledger.has_merged(admitted.ledger, merged)
-  prove @ledger.keeps_together(admitted.ledger)
-  prove if merged.is_empty() { @ledger.phase(joined) == :live }
-  prove if verdict == :first_report {
-    joined == advanced.next_story() and story == joined
-  } else {
-    admitted.ledger.next_story() == advanced.next_story()
+  proof arrival_changes_few_phases(advanced, admitted.ledger, @ledger, bag, joins, joined, merged)
+  proof items_stay_as_live(advanced, @ledger)
+  prove if original is not none { verdict == :repeat and @ledger.is_copy(item) }
+  prove if verdict != :first_report {
+    (old self).ledger.phase(joined) == :live and (old self).ledger.phase(story) == :live
   }
 
-  prove every other in merged {
-    @ledger.phase(other) == :merged
-      and advanced.phase(other) == :live
-      and (old self).ledger.phase(other) == :live
-  }
-
-  prove every other: StoryId {
-    other == joined or admitted.ledger.phase(other) == advanced.phase(other)
-  }
-
-  prove every other: StoryId {
-    (@ledger.phase(other) == :retired) == (advanced.phase(other) == :retired)
-  }
-
-  prove every other: StoryId {
-    (@ledger.phase(other) == :merged) == (merged.has(other) or advanced.phase(other) == :merged)
-  }
-
-  prove @ledger.phase(story) == :live and admitted.ledger.phase(story) == :live
-  prove if verdict != :first_report { (old self).ledger.phase(story) == :live }
   prove if merged.is_empty() {
     story == joined and @status(story) == admitted.status(joined)
   }
 
-  // Nothing has come back to life, so a story that's live now was live when the copy was looked up.
-  prove @ledger.keeps_together(advanced)
-  prove every earlier: ItemId {
-    if advanced.story_of(earlier) is some(was) {
-      (advanced.phase(was) == :live or advanced.phase(was) == :retired)
-        and @ledger.story_of(earlier) == @ledger.successor(was)
-    }
-  }
-
-  prove every earlier: ItemId {
-    if advanced.story_of(earlier) is some(was)
-        and @story_of(earlier) is some(home)
-        and @is_live(home) {
-      advanced.phase(was) == :live
-    }
-  }
-
-  prove if original is not none { @ledger.is_copy(item) }
-
-  // Nor has anything retired since, so the nearest item's story is still live.
-  prove every earlier: ItemId {
-    if advanced.story_of(earlier) is some(was) and advanced.phase(was) == :live {
-      @story_of(earlier) is some(home) and @ledger.phase(home) == :live
-    }
-  }
-
+  prove every other in merged { (old self).ledger.phase(other) == :live }
+  prove @lists_merges(old self, merged)
   Arrival { item, story, verdict, new_terms, novelty, nearest, merged, retired }
 }
 

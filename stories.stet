@@ -5,7 +5,7 @@ pub module
 
 must only panic explicitly
 
-part arrivals, corrections, merges
+part arrivals, corrections, merges, proofs/arrivals
 
 import ./core/contenders { Contenders }
 import ./core/ledger { Bag, Ledger }
