@@ -236,84 +236,24 @@ fn Stream.hand_over(
 
   target = @ledger.transfer(taken, source, chosen)
   @live.transfer(taken, source, target)
-  spec divided = @live
   retired = [source, target].filter(story => @ledger.phase(story) == :retired)
 
-  prove every item: ItemId {
-    if (old self).ledger.story_of(item) == source {
-      @ledger.original_of(item) is some(original)
-        and (old @live).vocabularies.lists(source, original)
-        and taken.has(original) == taken.has(item)
-    }
+  // Each lemma gives one of Stream's claims, or those above on parted items.
+  spec handover = Handover {
+    before: old self,
+    taken,
+    source,
+    target,
+    ledger: @ledger,
+    divided: @live,
+    retired,
   }
 
-  prove divided.vocabularies.has(source) and divided.vocabularies.has(target)
-  prove ledger.is_distinct(retired)
-  prove every story: StoryId {
-    retired.has(story)
-      == ((story == source or story == target) and @ledger.phase(story) == :retired)
-  }
-
+  proof both_stories_have_weights(handover)
   @live.retire(retired)
-
-  prove every story: StoryId {
-    (@ledger.phase(story) == :live)
-      == ((story == target or (old self).ledger.phase(story) == :live) and not retired.has(story))
-  }
-
-  prove every story: StoryId, item: ItemId {
-    @live.vocabularies.lists(story, item)
-      == (divided.vocabularies.lists(story, item) and not retired.has(story))
-  }
-
-  prove every story: StoryId, item: ItemId {
-    if divided.vocabularies.lists(story, item) { @ledger.story_of(item) == story }
-  }
-
-  prove every story: StoryId {
-    every original in @live.vocabularies.originals(story) {
-      @live.vocabularies.lists(story, original.item)
-    }
-  }
-
-  prove every item: ItemId {
-    if @ledger.story_of(item) is some(story) and @ledger.phase(story) == :live {
-      @ledger.original_of(item) is some(original) and divided.vocabularies.lists(story, original)
-    }
-  }
-
-  prove every story: StoryId, notice: Notice {
-    divided.statuses.has(story, notice)
-      == (@notices.has(notice)
-        and @ledger.story_of(notice.item) == story
-        and (story == target or (old self).ledger.phase(story) == :live))
-  }
-
-  proof separations.is_mutual(old @live.separations)
-  prove every one: StoryId, another: StoryId {
-    if (old @live.separations).has(one, another) { divided.separations.has(one, another) }
-  }
-
-  prove every one: StoryId {
-    if (old @live.separations).has(source, one) and one != target {
-      divided.separations.has(target, one) and divided.separations.has(one, target)
-    }
-  }
-
-  prove every one: StoryId, another: StoryId {
-    if divided.separations.has(one, another) {
-      @live.separations.has(one, another)
-        or @ledger.phase(one) == :retired
-        or @ledger.phase(another) == :retired
-    }
-  }
-
-  prove every one: StoryId, another: StoryId {
-    if @live.separations.has(one, another) {
-      @ledger.phase(one) == :live and @ledger.phase(another) == :live
-    }
-  }
-
+  proof weights_follow_items(handover, @live)
+  proof notices_follow_items(handover, @live)
+  proof parted_stories_stay_apart(handover, @live)
   (target, retired)
 }
 

@@ -5,7 +5,7 @@ pub module
 
 must only panic explicitly
 
-part arrivals, corrections, merges, proofs/arrivals
+part arrivals, corrections, merges, proofs/arrivals, proofs/corrections
 
 import ./core/contenders { Contenders }
 import ./core/ledger { Bag, Ledger }
