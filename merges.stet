@@ -90,11 +90,9 @@ fn Stream.add_contenders(
   claim identical(@live, LiveState { ..old @live, vocabularies: @live.vocabularies })
   claim @live.vocabularies.story_count() == (old @live.vocabularies).story_count()
 
-  added = others.filter(other => not contenders.has(story, other) and @may_merge(story, other))
+  added = contenders.missing(story, others, (a, b) => @may_merge(a, b))
   if added.is_empty() { return }
-  for n, similarity in @live.vocabularies.similarities(story, added) {
-    contenders.add(story, added[n], similarity)
-  }
+  contenders.add(story, added, @live.vocabularies.similarities(story, added))
 }
 
 fn Stream.may_merge(self, a: StoryId, b: StoryId) -> Bool {

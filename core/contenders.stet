@@ -16,16 +16,28 @@ pub data Pair { story: StoryId, contender: StoryId, similarity: F64 }
 
 pub fn Contenders.new() -> Contenders { Contenders {} }
 
-pub fn Contenders.has(self, story: StoryId, contender: StoryId) -> Bool {
-  @similarities.get(story) is some(row) and row.has(contender)
+// Returns those of the others that may merge with a story, and aren't its contenders yet.
+pub fn Contenders.missing(
+  self,
+  story: StoryId,
+  others: [StoryId],
+  may_merge: pure fn(StoryId, StoryId) -> Bool,
+) -> List<StoryId> {
+  claim every other in result { may_merge(story, other) }
+
+  row = @similarities.get(story) else return others.filter(other => may_merge(story, other))
+  others.filter(other => not row.has(other) and may_merge(story, other))
 }
 
-pub fn Contenders.add(edit self, story: StoryId, contender: StoryId, similarity: F64) {
+// Gives a story more contenders, and its similarity to each.
+pub fn Contenders.add(edit self, story: StoryId, added: [StoryId], similarities: [F64]) {
+  proved require similarities.size == added.size
   claim every other: StoryId {
     @covers(other) == (other == story or (old self).covers(other))
   }
 
-  @similarities.get_or_insert(story, Map())[contender] = similarity
+  edit row = @similarities.get_or_insert(story, Map())
+  for n, contender in added { row[contender] = similarities[n] }
 }
 
 // Records that a story has absorbed another, which had these neighbors. The absorbed story's own

@@ -18,7 +18,7 @@ test "two stories that are exactly as similar as the threshold reach it" {
 
   threshold = F64(shared) / F64(size)
   var contenders = Contenders.new()
-  contenders.add(0, 1, index.similarities(0, [1])[0])
+  contenders.add(0, [1], index.similarities(0, [1]))
   expect contenders.closest_pair(threshold, (_, _) => true)?.contender == 1
   expect contenders.closest_pair(threshold + 1e-9, (_, _) => true) is none
 }
@@ -26,7 +26,7 @@ test "two stories that are exactly as similar as the threshold reach it" {
 test "the closest is the oldest that ties once rounded, of those that may merge" {
   var contenders = Contenders.new()
   for (story, similarity) in [(4, 0.5000000001), (1, 0.4), (2, 0.4999999999), (3, 0.9)] {
-    contenders.add(0, StoryId(story), similarity)
+    contenders.add(0, [StoryId(story)], [similarity])
   }
 
   expect contenders.closest_pair(0.3, (_, other) => other != 3)
@@ -43,7 +43,7 @@ test "similarities stay equal to those that are worked out afresh, through many 
   }
 
   for n in 1..12 {
-    contenders.add(0, StoryId(n), index.similarities(0, [StoryId(n)])[0])
+    contenders.add(0, [StoryId(n)], index.similarities(0, [StoryId(n)]))
   }
 
   for n in 1..12 {
