@@ -81,9 +81,13 @@ pub fn Stream.add(edit self, at: Moment, terms: [Text]) -> Arrival fails Refusal
   // A first report is less similar than `join_similarity` to every story, so it can't merge.
   merged = if verdict == :first_report { [] } else { @converge_after_gain(joined, neighbors) }
   story = @ledger.successor(joined)
+
+  // The rest is proof. These lead to the claims on copies and on the nearest item.
   proof arrival_changes_few_phases(advanced, admitted.ledger, @ledger, bag, joins, joined, merged)
   proof items_stay_as_live(advanced, @ledger)
   prove if original is not none { verdict == :repeat and @ledger.is_copy(item) }
+
+  // These lead to `begins_or_joins` and `has_judged`.
   prove if verdict != :first_report {
     (old self).ledger.phase(joined) == :live and (old self).ledger.phase(story) == :live
   }
@@ -92,8 +96,10 @@ pub fn Stream.add(edit self, at: Moment, terms: [Text]) -> Arrival fails Refusal
     story == joined and @status(story) == admitted.status(joined)
   }
 
+  // These lead to `has_merged_into`.
   prove every other in merged { (old self).ledger.phase(other) == :live }
   prove @lists_merges(old self, merged)
+
   Arrival { item, story, verdict, new_terms, novelty, nearest, merged, retired }
 }
 

@@ -137,6 +137,8 @@ fn Stream.unite(edit self, a: StoryId, b: StoryId) -> Union {
   neighbors = @live.vocabularies.neighbors(@live.vocabularies.vector_of(absorbed))
   @ledger.merge(absorbed, survivor)
   shares = @live.merge(absorbed, survivor)
+
+  // These lead to the claims on parted items.
   prove every item: ItemId {
     @ledger.story_of(item)
       == if (old self).ledger.story_of(item) == absorbed {

@@ -125,7 +125,7 @@ pub type Stream {
       }
     }
   }
-  // The options, and an item's terms and arrival time, which the claims below rely on, never
+  // The options, and an item's terms and arrival time, which the methods' claims rely on, never
   // change.
   claim every method { identical(@options, (old self).options) }
   claim every method { @ledger.continues((old self).ledger) }
