@@ -1,6 +1,6 @@
 // Items that are dated ahead of the stream, and how far `max_leap` guards against them.
 import stories { Options, Refusal, Stream }
-import ./helpers { hear, start }
+import ./helpers { hear, start, stream_of }
 
 test "by default, an item with the wrong year is refused, and a later copy is still a repeat" {
   var stream = Stream.new()
@@ -27,6 +27,25 @@ test "without max_leap, an item with the wrong year retires every story" {
   _ = hear(edit stream, "quake japan")
   _ = hear(edit stream, "bank rates", 1h)
   expect hear(edit stream, "typo", 87_600h).retired == [0, 1]
+}
+
+test "by default, an item that's over 30 days ahead leaves the story live and the clock alone" {
+  leap = each(720h + 1us, 87_600h)
+  var stream = stream_of(["quake hits coast"])
+  expect hear(edit stream, "bank rates", leap) fails Refusal.too_far_ahead(leap)
+  expect stream.is_live(0) and stream.now() == start
+}
+
+test "an item can be as far ahead as max_leap allows, even if that's over 30 days" {
+  (options, leap) = each(
+    (Options {}, 720h),
+    (Options { max_leap: none }, 87_600h),
+    (Options { max_leap: 1000h }, 1000h),
+  )
+
+  var stream = stream_of(["quake hits coast"], options)
+  bank = hear(edit stream, "bank rates", leap)
+  expect bank.verdict == :first_report and bank.story == 1 and bank.retired == [0]
 }
 
 test "an item that's more than max_leap ahead is refused, and advance crosses a real gap" {
