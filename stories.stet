@@ -141,6 +141,11 @@ pub fn Stream.new(options: Options = Options {}) -> Stream {
   }
 }
 
+// `add`'s limit of 30 days also covers a stream that's given no options.
+pub proof fn new_stream_has_default_leap() {
+  claim Stream.new().options.max_leap == (Options {}).max_leap
+}
+
 // Lets time pass without an item, and returns the stories that retire, in the order that they fell
 // quiet. The stream's clock never goes back, so an earlier time does nothing.
 pub fn Stream.advance(edit self, time: Moment) -> List<StoryId> {
