@@ -50,6 +50,7 @@ pub fn Stream.add(edit self, at: Moment, terms: [Text]) -> Arrival fails Refusal
   claim if fails { identical(self, old self) }
   claim if succeeds { @has_accepted(old self, at, terms, result) }
   claim if succeeds { @has_limited_leap(old self) }
+  claim @keeps_default_leap(old self)
   claim if succeeds { @lists_retirements(old self, result.retired) }
   claim if succeeds { @begins_or_joins(old self, result) }
   claim if succeeds { has_own_new_terms(result, terms) }
@@ -255,18 +256,26 @@ pub spec fn Stream.has_accepted(
     and @ledger.had_terms(arrival.item, terms)
 }
 
-// Whether no story has retired more than `max_leap` early, and with the default `max_leap`, the
-// clock has moved no more than 30 days. Neither applies unless the stream had a clock.
+// Whether no story has retired more than `max_leap` early, if the stream had a clock and a limit.
 pub spec fn Stream.has_limited_leap(self, before: Stream) -> Bool {
   now = before.now() else return true
   limit = @options.max_leap else return true
-  (limit != (Options {}).max_leap or (@now() is some(after) and after - now <= 30 * 24h))
-    and every item: ItemId {
-      if before.ledger.arrival_time(item) is some(arrived)
-          and now + limit - arrived < @options.retire_after {
-        @story_of(item) is some(story) and @is_live(story)
-      }
+  every item: ItemId {
+    if before.ledger.arrival_time(item) is some(arrived)
+        and now + limit - arrived < @options.retire_after {
+      @story_of(item) is some(story) and @is_live(story)
     }
+  }
+}
+
+// Whether the clock, if the stream had one and has the default `max_leap`, has moved no more than
+// 30 days. That's asked whatever the default is, so a default of none breaks it.
+pub spec fn Stream.keeps_default_leap(self, before: Stream) -> Bool {
+  if @options.max_leap == (Options {}).max_leap and before.now() is some(now) {
+    @now() is some(after) and after - now <= 30 * 24h
+  } else {
+    true
+  }
 }
 
 // Whether a first report has begun a story and is alone in it, and any other item has joined one
